@@ -1,0 +1,15 @@
+# Notes
+
+## Open questions about the spec
+- **Does a beam stop cast a shadow?** Here it doesn't. A stop is only checked, and what lies behind it is worked out as if it were withdrawn, as a shutter can be. That can overstate the beam, but never understates it.
+- **Does a stop pass if no ray reaches it?** Here it does, since there's no span to cover. The report says so, and names the slit that closed the beam, in case that was a typing mistake.
+- **When does a slit "restrict nothing"?** Here, when every ray that can reach it also passes it, within its allowance. A slit that cuts rays still counts as restricting if a later one would have cut them too.
+- **Can misalignments depend on each other,** as on a shared girder? Here each part moves across the beam on its own, which is the worst case, and none moves along it.
+
+## Rules that must always hold
+1. No straight ray that passes the earlier openings lands outside the lit span, or where I'm told it's dark.
+2. Each extreme ray really passes every earlier opening within its stated allowance, so the span is no wider than it has to be.
+3. A beam stop passes only if it covers the whole exact span plus the required margin, however it's misaligned.
+4. Narrowing an opening never widens the beam downstream.
+5. A slit is said to restrict nothing only if it stops no ray that reaches it.
+6. No number is rounded, and no line of my file is skipped or guessed at.
