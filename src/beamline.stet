@@ -1,0 +1,35 @@
+// One plane of a beamline. A position is measured along the beam, and a height across it.
+
+// Within 18 digits, a height fits in an Int with its allowances, and a product fits in an i128.
+pub const max_micrometers = 999_999_999_999_999_999
+
+pub type Micrometers = Int where -max_micrometers <= it <= max_micrometers
+pub type Allowance = Int where 0 <= it <= max_micrometers
+
+// A part's two edges as drawn. It may really be shifted either way, by up to its misalignment.
+pub data Extent { low: Micrometers, high: Micrometers, misalignment: Allowance = 0 }
+  where low <= high
+
+pub data Stop { extent: Extent, margin: Allowance }
+pub type Kind = slit(Extent) | stop(Stop) | screen
+
+pub data Source { name: Text, position: Micrometers, extent: Extent }
+pub data Component { name: Text, position: Micrometers, kind: Kind }
+
+pub type Beamline { pub readonly source: Source, pub readonly components: List<Component> }
+  claim every component in @components { @source.position < component.position }
+  claim every i in 1..@components.size { @components[i - 1].position <= @components[i].position }
+
+pub type Misplaced = not_after_source | before_previous
+
+pub fn Beamline.new(take source: Source) -> Beamline { Beamline { source, components: [] } }
+
+// Components may share a position, and the beam then meets them in the order that they were added.
+pub fn Beamline.add(edit self, take component: Component) {
+  if component.position <= @source.position { fail Misplaced.not_after_source }
+  if @components.last() is some(previous) and component.position < previous.position {
+    fail Misplaced.before_previous
+  }
+
+  @components.push(component)
+}

@@ -1,0 +1,119 @@
+// Reads a layout file, which has a line such as `slit mask at=12_000_000 low=-900 high=900` for
+// each part. Whatever might be a typing mistake is refused, since it could change a stop's verdict.
+import ./beamline { Allowance, Beamline, Component, Extent, Kind, Micrometers, Source, Stop }
+
+pub type LayoutError = no_source | bad_line(number: Int, reason: Text)
+
+type BadLine { reason: Text }
+
+type Keyword = source | slit | stop | screen
+type Key = at | low | high | misalignment | margin
+
+table takes(keyword: Keyword, key: Key) -> Bool {
+  _                | :at                            => true
+  :source or :slit | :low or :high or :misalignment => true
+  :stop            | _                              => true
+  _                | _                              => false
+}
+
+type Entry { keyword: Keyword, name: Text, values: Map<Key, Micrometers> }
+
+pub fn parse(text: Str) -> Beamline {
+  var beamline: Beamline? = none, names = Set<Text>()
+  for index, line in text.lines() {
+    (content, _) = line.cut('#')
+    if content.is_blank() { continue }
+    add_entry(edit beamline, edit names, parse_entry(content)) catch e {
+      fail LayoutError.bad_line(index + 1, e.reason)
+    }
+  }
+
+  beamline else fail LayoutError.no_source
+}
+
+fn add_entry(edit beamline: Beamline?, edit names: Set<Text>, entry: Entry) {
+  name = entry.name
+  if names.has(name) { fail BadLine { reason: "the name {name} is already used" } }
+  names.add(name)
+
+  position = entry.required(:at)
+  kind: Kind = match entry.keyword {
+    :source => {
+      if beamline is not none { fail BadLine { reason: "there can be only one source" } }
+      beamline = Beamline(Source { name, position, extent: entry.extent() })
+      return
+    }
+    :slit => :slit(entry.extent())
+    :stop => :stop(Stop { extent: entry.extent(), margin: entry.allowance(:margin) })
+    :screen => :screen
+  }
+
+  edit started = beamline else fail BadLine { reason: "the source has to come first" }
+  started.add(Component { name, position, kind }) catch e {
+    reason = match e {
+      :not_after_source => "{name} has to be downstream of the source"
+      :before_previous => "{name} is upstream of the component that's listed before it"
+    }
+
+    fail BadLine { reason }
+  }
+}
+
+fn parse_entry(content: Str) -> Entry {
+  words = content.words().list()
+  keyword = Keyword.from_name(words[0])
+    else fail BadLine { reason: "expected source, slit, stop or screen, but found {words[0]}" }
+
+  if words.size < 2 or words[1].has('=') {
+    fail BadLine { reason: "the {keyword.name} needs a name" }
+  }
+
+  name = words[1]
+  if name.char_list().any(c => c.is_unsafe_to_print()) {
+    fail BadLine { reason: "the name has a control character" }
+  }
+
+  var values = Map<Key, Micrometers>()
+  for word in words[2..] {
+    (key, value) = parse_field(keyword, word)
+    if values.has(key) { fail BadLine { reason: "{key.name}= is given twice" } }
+    values[key] = value
+  }
+
+  Entry { keyword, name, values }
+}
+
+fn parse_field(keyword: Keyword, word: Str) -> (Key, Micrometers) {
+  (label, some(digits)) = word.cut('=')
+    else fail BadLine { reason: "expected KEY=NUMBER, but found {word}" }
+
+  key = Key.all.first_where(each => each.name == label and takes(keyword, each))
+    else fail BadLine { reason: "a {keyword.name} doesn't take {label}=" }
+
+  value = parse_micrometers(digits)
+    else fail BadLine { reason: "{word} isn't a whole number of micrometers, of up to 18 digits" }
+
+  (key, value)
+}
+
+// Digits may be grouped by single underscores, as in 12_000_000.
+fn parse_micrometers(text: Str) -> Micrometers? {
+  if not text.split('_').all(group => group.bytes.last() is some('0'..='9')) { return none }
+  Micrometers.of(try text.replace("_", "").to_int())
+}
+
+fn Entry.required(self, key: Key) -> Micrometers {
+  @values.get(key) else fail BadLine { reason: "{@name} needs {key.name}=" }
+}
+
+fn Entry.allowance(self, key: Key) -> Allowance {
+  Allowance.of(@required(key)) else fail BadLine { reason: "{key.name}= can't be negative" }
+}
+
+fn Entry.extent(self) -> Extent {
+  low = @required(:low)
+  high = @required(:high)
+  if low > high { fail BadLine { reason: "low= is above high=" } }
+  misalignment = if @values.has(:misalignment) { @allowance(:misalignment) } else { 0 }
+  Extent { low, high, misalignment }
+}

@@ -1,0 +1,83 @@
+const source_line = "source s at=0 low=-1 high=1"
+
+test "reads each kind of line, around comments and blank lines" {
+  beamline = parse(
+    "# plane: vertical\n\nsource s at=-5 low=-1 high=+2 misalignment=3\r\n"
+      + "  slit\tä high=5 low=5 at=1_000  # closed to a point\n"
+      + "stop b at=1000 low=-7 high=8 misalignment=9 margin=10\nscreen c at=2000"
+  )
+  stop = Stop { extent: Extent { low: -7, high: 8, misalignment: 9 }, margin: 10 }
+  expect beamline.source
+    == Source { name: "s", position: -5, extent: Extent { low: -1, high: 2, misalignment: 3 } }
+  expect beamline.components == [
+    Component { name: "ä", position: 1000, kind: :slit(Extent { low: 5, high: 5 }) },
+    Component { name: "b", position: 1000, kind: :stop(stop) },
+    Component { name: "c", position: 2000, kind: :screen },
+  ]
+}
+
+// Returns why a line is refused, when it follows a source and a screen.
+fn refusal(line: Str) -> Text? {
+  _ = parse("{source_line}\nscreen first at=10\n\n{line}") catch e {
+    :bad_line(4, reason) = e else panic("the wrong line was blamed")
+    return reason
+  }
+
+  none
+}
+
+test "a malformed line is refused" {
+  expect refusal("slot a at=20") == "expected source, slit, stop or screen, but found slot"
+  expect refusal(each("screen", "screen at=20")) == "the screen needs a name"
+  expect refusal("screen a\u{1b}b at=20") == "the name has a control character"
+  expect refusal("screen a 20") == "expected KEY=NUMBER, but found 20"
+  expect refusal("screen a at=20 at=20") == "at= is given twice"
+  expect refusal("screen a at=20 low=1") == "a screen doesn't take low="
+  expect refusal("slit a at=20 low=0 high=1 margin=1") == "a slit doesn't take margin="
+  expect refusal("slit a at=20 low=0 high=1 misalign=1") == "a slit doesn't take misalign="
+}
+
+test "a missing or impossible value is refused" {
+  expect refusal("screen a") == "a needs at="
+  expect refusal("slit a at=20 low=0") == "a needs high="
+  expect refusal("stop a at=20 low=0 high=1") == "a needs margin="
+  expect refusal("slit a at=20 low=1 high=0") == "low= is above high="
+  expect refusal("slit a at=20 low=0 high=1 misalignment=-1") == "misalignment= can't be negative"
+  expect refusal("stop a at=20 low=0 high=1 margin=-1") == "margin= can't be negative"
+}
+
+test "a number has to be whole, and in range" {
+  digits = each(
+    "",
+    "-",
+    "1.5",
+    "1e3",
+    "20mm",
+    "1,000",
+    "_20",
+    "20_",
+    "2__0",
+    "-_20",
+    "2_-0",
+    "1000000000000000000",
+    "-1000000000000000000",
+    "99999999999999999999",
+  )
+  expect refusal("screen a at={digits}")
+    == "at={digits} isn't a whole number of micrometers, of up to 18 digits"
+}
+
+test "every number in range reads back" (number: Micrometers) {
+  expect parse_micrometers("{number}") == number
+  expect parse_micrometers(number.with_commas().replace(",", "_")) == number
+}
+
+test "one source comes first, and the rest follow in order, under their own names" {
+  expect parse(each("", "# nothing\n")) fails :no_source
+  expect parse("screen a at=1") fails :bad_line(1, "the source has to come first")
+  expect refusal("source t at=20 low=0 high=0") == "there can be only one source"
+  expect refusal("screen a at=0") == "a has to be downstream of the source"
+  expect refusal("screen a at=9") == "a is upstream of the component that's listed before it"
+  expect refusal("screen s at=20") == "the name s is already used"
+  expect refusal("screen a at=10") is none
+}
