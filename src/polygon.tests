@@ -1,0 +1,60 @@
+type Small = Int where -12 <= it <= 12
+type Gap = Int where 0 <= it <= 3
+data Step { gap: Gap, is_low: Bool, height: Small }
+
+fn edge(is_low: Bool, position: Int, height: Int) -> Edge {
+  Edge { owner: :source, side: if is_low { :low } else { :high }, position, height }
+}
+
+const first_edges = [edge(true, 0, -3), edge(false, 0, 3), edge(true, 2, -2), edge(false, 2, 2)]
+
+fn parallelogram() -> Polygon {
+  Polygon(first_edges[0], first_edges[1], first_edges[2], first_edges[3])
+}
+
+fn span(polygon: Polygon, position: Int) -> Text {
+  "{polygon.lowest().height_at(position).mixed()} to {polygon.highest().height_at(position).mixed()}"
+}
+
+test "a polygon can shrink to a single ray, and then to nothing" {
+  expect span(parallelogram(), 4) == "-7 to 7"
+  single = parallelogram().clipped(edge(true, 4, 7)) else panic("a grazing ray passes")
+  expect span(single, 5) == "9 1/2 to 9 1/2"
+  expect single.clipped(edge(false, 5, 9)) is none
+}
+
+// Tries the ray through every pair of edges against all of the edges.
+fn all_corners(edges: [Edge]) -> List<Ray> {
+  var corners = List<Ray>()
+  for from in edges {
+    for to in edges {
+      if from.position < to.position { corners.push(Ray { from, to }) }
+    }
+  }
+
+  corners.filter(ray => edges.all(each => ray.clears(each)))
+}
+
+fn is_at_or_below(ray: Ray, other: Ray, position: Int) -> Bool {
+  (a, b) = (ray.height_at(position), other.height_at(position))
+  a.numerator * b.denominator <= b.numerator * a.denominator
+}
+
+test "clipping finds the same extremes as trying every pair of edges" (steps: [Step; 8]) {
+  var polygon = parallelogram(), edges = copy first_edges[..], position = 2
+  for step in steps {
+    position += step.gap
+    next = edge(step.is_low, position, step.height)
+    corners = all_corners(edges + [next])
+    clipped = polygon.clipped(next)
+    expect (clipped is none) == corners.is_empty()
+
+    polygon = clipped else continue
+    edges.push(next)
+    expect corners.has(polygon.lowest()) and corners.has(polygon.highest())
+    for at in [position, position + 100] {
+      expect corners.all(ray => is_at_or_below(polygon.lowest(), ray, at))
+      expect corners.all(ray => is_at_or_below(ray, polygon.highest(), at))
+    }
+  }
+}
