@@ -1,0 +1,73 @@
+import random
+import ./beamline { Component }
+import ./model { Lit, Part, Ratio, Small, lit_behind, row, whole }
+
+fn height(ray: Ray, at: Int) -> Ratio {
+  fraction = ray.height_at(at)
+  Ratio { above: fraction.numerator, below: fraction.denominator }
+}
+
+fn is_equal(a: Ratio, b: Ratio) -> Bool { a.is_at_most(b) and b.is_at_most(a) }
+
+fn agrees(light: Light, lit: Lit, at: Int) -> Bool {
+  match light {
+    :unbounded => lit is :everything
+    :dark => lit is :nothing
+    :between(span) => {
+      :from_to(low, high) = lit else return false
+      is_equal(height(span.lowest, at), low) and is_equal(height(span.highest, at), high)
+    }
+  }
+}
+
+fn matches_model(beamline: Beamline) -> Bool {
+  stations = trace_beam(beamline)
+  for index, component in beamline.components {
+    at = component.position
+    if not agrees(stations[index].arriving, lit_behind(beamline, index, at), at) { return false }
+    if not agrees(stations[index].leaving, lit_behind(beamline, index + 1, at), at) { return false }
+  }
+
+  true
+}
+
+test "every span matches the model" (source: Part, slits: [Part; 6], gap: Small) {
+  expect matches_model(row(source, slits, gap, :screen))
+}
+
+// Generated slits seldom leave more than a few corners, but those of a flared horn all do.
+test "spans match the model when a slit cuts off many corners at once" (seed: u64) {
+  var rng = random.new(seed)
+  var beamline =
+    Beamline(Source { name: "s", position: -11, extent: Extent { low: -900, high: 900 } })
+  for position in -10..14 {
+    reach = 600 + position * position
+    extent = if position < 10 {
+      Extent { low: -reach, high: reach }
+    } else {
+      Extent { low: -rng.below(reach), high: rng.below(reach) }
+    }
+
+    beamline.add(Component { name: "slit", position, kind: :slit(extent) })
+  }
+
+  expect matches_model(beamline)
+}
+
+fn passes_through(ray: Ray, at: Int, opening: Extent) -> Bool {
+  whole(opening.low - opening.misalignment).is_at_most(height(ray, at))
+    and height(ray, at).is_at_most(whole(opening.high + opening.misalignment))
+}
+
+test "each extreme ray passes every earlier opening" (source: Part, slits: [Part; 6]) {
+  beamline = row(source, slits, 1, :screen)
+  for index, station in trace_beam(beamline) {
+    :between(span) = station.arriving else continue
+    for ray in [span.lowest, span.highest] {
+      expect passes_through(ray, beamline.source.position, beamline.source.extent)
+      for at, slit in slits[..index] {
+        expect passes_through(ray, beamline.components[at].position, slit.extent())
+      }
+    }
+  }
+}
