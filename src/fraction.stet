@@ -7,7 +7,11 @@ pub data Fraction { numerator: i128, denominator: Denominator } where numerator 
 
 pub fn Fraction.is_negative(self) -> Bool { @numerator < 0 }
 
-pub fn Fraction.abs(self) -> Fraction { Fraction { ..self, numerator: @numerator.abs() } }
+pub fn Fraction.negated(self) -> Fraction { Fraction { ..self, numerator: -@numerator } }
+
+pub fn Fraction.minus(self, whole: Int) -> Fraction {
+  Fraction { ..self, numerator: @numerator - i128(whole) * @denominator }
+}
 
 // Writes a mixed number in lowest terms, such as "-12 1/3", which is exact and still shows its size
 // at a glance. The sign belongs to the whole number and the fraction together.
