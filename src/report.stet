@@ -1,0 +1,153 @@
+// Puts the spans, the extreme rays and the verdicts into tables.
+import unicode { Align }
+import ./beamline { Beamline, Component, Kind, Micrometers }
+import ./envelope { Light, Station, trace_beam }
+import ./fraction { Fraction }
+import ./rays { Edge, Ray, outermost_edge }
+import ./verdicts { Cover, Cut, cover, cut }
+
+pub data Report { text: Text, stops_pass: Bool }
+
+type Row = List<Text>
+
+pub fn report(beamline: Beamline) -> Report {
+  stations = trace_beam(beamline)
+  stops = stops_section(beamline, stations)
+  sections = [
+    spans_section(beamline, stations),
+    rays_section(beamline, stations),
+    slits_section(beamline, stations),
+    stops.text,
+  ]
+  Report { text: sections.join("\n"), stops_pass: stops.stops_pass }
+}
+
+fn section(title: Str, take heading: Row, alignments: [Align], take rows: List<Row>) -> Text {
+  if rows.is_empty() { return "{title}: none\n" }
+  rows.insert(0, heading)
+  "{title}\n{unicode.format_table(rows, alignments)}"
+}
+
+fn spans_section(beamline: Beamline, stations: [Station]) -> Text {
+  source = beamline.source
+  low = outermost_edge(:source, source.position, source.extent, :low).height
+  high = outermost_edge(:source, source.position, source.extent, :high).height
+  var rows: List<Row> = [[source.name, "source", "{source.position}", "", "", "{low}", "{high}"]]
+  for index, component in beamline.components {
+    var row: Row = [component.name, kind_name(component.kind), "{component.position}"]
+    row += span_cells(stations[index].arriving, component.position)
+    if component.kind is :slit(_) {
+      row += span_cells(stations[index].leaving, component.position)
+    }
+
+    rows.push(row)
+  }
+
+  section(
+    "Lit spans (um)",
+    ["name", "kind", "position", "lit from", "lit to", "leaves from", "leaves to"],
+    [:left, :left, :right, :right, :right, :right, :right],
+    rows,
+  )
+}
+
+fn kind_name(kind: Kind) -> Text {
+  match kind {
+    :slit(_) => "slit"
+    :stop(_) => "stop"
+    :screen => "screen"
+  }
+}
+
+fn span_cells(light: Light, position: Micrometers) -> Row {
+  match light {
+    :unbounded => ["unbounded", "unbounded"]
+    :dark => ["dark", "dark"]
+    :between(span) => [span.lowest, span.highest].map(ray => ray.height_at(position).mixed())
+  }
+}
+
+fn rays_section(beamline: Beamline, stations: [Station]) -> Text {
+  var rows = List<Row>()
+  for index, component in beamline.components {
+    :between(span) = stations[index].arriving else continue
+    rows.push(ray_row(beamline, component, "lowest", span.lowest))
+    rows.push(ray_row(beamline, component, "highest", span.highest))
+  }
+
+  section(
+    "Extreme rays (um, slopes in um/m)",
+    ["name", "ray", "lands at", "offset", "slope", "limited by"],
+    [:left, :left, :right, :right, :right],
+    rows,
+  )
+}
+
+fn ray_row(beamline: Beamline, component: Component, label: Str, ray: Ray) -> Row {
+  [
+    component.name,
+    label,
+    ray.height_at(component.position).mixed(),
+    ray.height_at(beamline.source.position).mixed(),
+    ray.slope().mixed(),
+    "{edge_name(beamline, ray.from)}, {edge_name(beamline, ray.to)}",
+  ]
+}
+
+fn edge_name(beamline: Beamline, edge: Edge) -> Text {
+  owner = match edge.owner {
+    :source => beamline.source.name
+    :component(index) => beamline.components[index].name
+  }
+
+  "{owner} {edge.side.name}"
+}
+
+fn slits_section(beamline: Beamline, stations: [Station]) -> Text {
+  var rows = List<Row>()
+  for index, component in beamline.components {
+    :slit(opening) = component.kind else continue
+    Station { arriving, leaving } = stations[index]
+    sides = cut(opening, component.position, arriving)
+    rows.push([component.name, slit_effect(sides, leaving is :dark)])
+  }
+
+  section("Slits", ["name", "effect"], [], rows)
+}
+
+table slit_effect(sides: Cut, is_dark_behind: Bool) -> Str {
+  :nothing    | false => "restricts nothing"
+  :nothing    | true  => "restricts nothing: no ray reaches it"
+  _           | true  => "closes the beam"
+  :low_side   | false => "cuts the low side"
+  :high_side  | false => "cuts the high side"
+  :both_sides | false => "cuts both sides"
+}
+
+fn stops_section(beamline: Beamline, stations: [Station]) -> Report {
+  var rows = List<Row>(), stops_pass = true
+  for index, component in beamline.components {
+    :stop(stop) = component.kind else continue
+    found = cover(stop, component.position, stations[index].arriving)
+    if not found.passes() { stops_pass = false }
+    rows.push([component.name, if found.passes() { "PASS" } else { "FAIL" }, cover_reason(found)])
+  }
+
+  Report { text: section("Beam stops (um)", ["name", "verdict", "reason"], [], rows), stops_pass }
+}
+
+fn cover_reason(found: Cover) -> Text {
+  match found {
+    :unbounded_beam => "no slit bounds the beam before it"
+    :no_beam => "no ray reaches it"
+    :spare(low, high) => "low edge {spare_text(low)}, high edge {spare_text(high)}"
+  }
+}
+
+fn spare_text(spare: Fraction) -> Text {
+  if spare.is_negative() {
+    "is {spare.negated().mixed()} short"
+  } else {
+    "has {spare.mixed()} to spare"
+  }
+}

@@ -1,0 +1,76 @@
+import ./layout
+
+fn report_on(lines: [Str]) -> Report {
+  report(layout.parse("source s at=10 low=-1 high=1\n" + lines.join("\n")))
+}
+
+// These numbers were worked out by hand.
+test "reports spans, rays, slits and stops" {
+  found = report_on([
+    "slit a at=13 low=0 high=0 misalignment=1",
+    "slit b at=14 low=-2 high=2",
+    "slit c at=16 low=-9 high=1",
+    "stop d at=17 low=-5 high=2 margin=1",
+  ])
+  expect not found.stops_pass
+  expect found.text == """
+    Lit spans (um)
+    name  kind    position   lit from     lit to  leaves from  leaves to
+    s     source        10                                 -1          1
+    a     slit          13  unbounded  unbounded           -1          1
+    b     slit          14     -1 2/3      1 2/3       -1 2/3      1 2/3
+    c     slit          16         -3          3           -3          1
+    d     stop          17     -3 2/3      1 1/3
+
+    Extreme rays (um, slopes in um/m)
+    name  ray      lands at  offset        slope  limited by
+    b     lowest     -1 2/3       1  -666666 2/3  s high, a low
+    b     highest     1 2/3      -1   666666 2/3  s low, a high
+    c     lowest         -3       1  -666666 2/3  s high, a low
+    c     highest         3      -1   666666 2/3  s low, a high
+    d     lowest     -3 2/3       1  -666666 2/3  s high, a low
+    d     highest     1 1/3      -1   333333 1/3  s low, c high
+
+    Slits
+    name  effect
+    a     cuts both sides
+    b     restricts nothing
+    c     cuts the high side
+
+    Beam stops (um)
+    name  verdict  reason
+    d     FAIL     low edge has 1/3 to spare, high edge is 1/3 short
+
+    """
+}
+
+test "names the slit that closes the beam" {
+  found = report_on([
+    "slit a at=11 low=-1 high=1",
+    "slit b at=12 low=4 high=5",
+    "slit c at=13 low=0 high=0",
+    "stop d at=14 low=0 high=0 margin=9",
+  ])
+  expect found.stops_pass
+  expect found.text.contains("b     closes the beam\nc     restricts nothing: no ray reaches it\n")
+  expect found.text.contains("d     stop          14       dark       dark\n")
+  expect found.text.ends_with("d     PASS     no ray reaches it\n")
+}
+
+test "a stop casts no shadow, and one that fails isn't made good by the next" {
+  found = report_on([
+    "stop a at=11 low=-99 high=99 margin=0",
+    "slit b at=11 low=-1 high=1",
+    "stop c at=12 low=-3 high=3 margin=0",
+    "screen d at=13",
+  ])
+  expect not found.stops_pass
+  expect found.text.contains("a     FAIL     no slit bounds the beam before it\n")
+  expect found.text.contains("c     PASS     low edge has 0 to spare, high edge has 0 to spare\n")
+  expect found.text.contains("d     screen        13         -5          5\n")
+}
+
+test "a source alone has nothing to judge" {
+  found = report_on([])
+  expect found.stops_pass and found.text.ends_with("Slits: none\n\nBeam stops (um): none\n")
+}
