@@ -2,6 +2,8 @@
 // each part. Whatever might be a typing mistake is refused, since it could change a stop's verdict.
 import ./beamline { Allowance, Beamline, Component, Extent, Kind, Micrometers, Source, Stop }
 
+const byte_order_mark = "\u{feff}"
+
 pub type LayoutError = no_source | bad_line(number: Int, reason: Text)
 
 type BadLine { reason: Text }
@@ -20,7 +22,12 @@ type Entry { keyword: Keyword, name: Text, values: Map<Key, Micrometers> }
 
 pub fn parse(text: Str) -> Beamline {
   var beamline: Beamline? = none, names = Set<Text>()
-  for index, line in text.lines() {
+  for index, line in text.trim_prefix(byte_order_mark).lines() {
+    // An editor may show a bare CR as a new line, which a comment would then hide from us.
+    if line.has('\r') {
+      fail LayoutError.bad_line(index + 1, "lines have to end with LF or CR LF")
+    }
+
     (content, _) = line.cut('#')
     if content.is_blank() { continue }
     add_entry(edit beamline, edit names, parse_entry(content)) catch e {

@@ -81,3 +81,10 @@ test "one source comes first, and the rest follow in order, under their own name
   expect refusal("screen s at=20") == "the name s is already used"
   expect refusal("screen a at=10") is none
 }
+
+test "a byte-order mark is ignored" { expect parse("\u{feff}{source_line}").source.name == "s" }
+
+test "a comment can't hide a stop behind a bare CR" {
+  expect refusal("# note\rstop a at=20 low=0 high=0 margin=0")
+    == "lines have to end with LF or CR LF"
+}
