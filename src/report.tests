@@ -1,3 +1,4 @@
+import ./beamline { Source }
 import ./layout
 
 fn report_on(lines: [Str]) -> Report {
@@ -73,4 +74,27 @@ test "a stop casts no shadow, and one that fails isn't made good by the next" {
 test "a source alone has nothing to judge" {
   found = report_on([])
   expect found.stops_pass and found.text.ends_with("Slits: none\n\nBeam stops (um): none\n")
+}
+
+test "the largest numbers give exact answers" {
+  most = 999_999_999_999_999_999
+  wide = "low=-{most} high={most} misalignment={most}"
+  lines = [
+    "source s at=-{most} {wide}",
+    "slit a at=-{most - 1} {wide}",
+    "stop b at={most} {wide} margin={most}",
+  ]
+
+  // The beam reaches 8 * most * most - 2 * most, and the stop is only sure to reach -most.
+  shortfall = 8 * i128(most) * most - most
+  expect report(layout.parse(lines.join("\n"))).text.contains("high edge is {shortfall} short")
+}
+
+test "parts of any size can be reported on" (source: Source, components: List<Component>) {
+  var beamline = Beamline(source)
+  for component in components.sorted_by(each => each.position) {
+    if component.position > source.position { beamline.add(component) }
+  }
+
+  expect report(beamline).text.starts_with("Lit spans")
 }
