@@ -18,7 +18,9 @@ pub data Component { name: Text, position: Micrometers, kind: Kind }
 
 pub type Beamline { pub readonly source: Source, pub readonly components: List<Component> }
   claim every component in @components { @source.position < component.position }
-  claim every i in 1..@components.size { @components[i - 1].position <= @components[i].position }
+  claim every later in 0..@components.size {
+    every earlier in 0..later { @components[earlier].position <= @components[later].position }
+  }
 
 pub type Misplaced = not_after_source | before_previous
 

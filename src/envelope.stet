@@ -1,7 +1,11 @@
 // Follows the beam down a beamline, and finds what's lit at each component.
-import ./beamline { Beamline, Extent, Micrometers, Source }
+import ./beamline { Beamline }
+import ./passing { gets_past, has_no_slit, is_real_edge, is_real_ray, passes_component }
 import ./polygon { Polygon }
-import ./rays { Ray, outermost_edge }
+import ./proofs/lines { diagonal_bounds }
+import ./rays { Edge, Line, Ray, outermost_edge }
+
+part proofs/envelope
 
 pub data Span { lowest: Ray, highest: Ray }
 
@@ -13,32 +17,64 @@ pub data Station { arriving: Light, leaving: Light }
 
 type Beam = unbounded | bounded(Polygon) | dark
 
-// Returns a station for each component. Only slits cut the beam: see NOTES.md about stops.
-pub fn trace_beam(beamline: Beamline) -> List<Station> {
-  var beam = Beam.unbounded, stations = List<Station>()
-  for index, component in beamline.components {
-    arriving = beam.light()
-    if component.kind is :slit(opening) {
-      beam = beam.through_slit(beamline.source, index, component.position, opening)
-    }
+pub spec fn Span.holds(self, line: Line, position: Int) -> Bool {
+  line.above_line(@lowest.line(), position) >= 0 and line.above_line(@highest.line(), position) <= 0
+}
 
-    stations.push(Station { arriving, leaving: beam.light() })
+// At this position, the light is just where the rays that pass the first `count` components land.
+pub spec fn Light.is_exact(self, beamline: Beamline, count: Int, position: Int) -> Bool {
+  match self {
+    :unbounded => has_no_slit(beamline, count)
+    :dark => every line: Line { not gets_past(line, beamline, count) }
+    :between(span) => is_real_ray(span.lowest, beamline, count)
+      and is_real_ray(span.highest, beamline, count)
+      and every line: Line {
+        if gets_past(line, beamline, count) { span.holds(line, position) }
+      }
+  }
+}
+
+pub spec fn Station.is_exact(self, beamline: Beamline, index: Int) -> Bool {
+  require 0 <= index < beamline.components.size
+
+  position = beamline.components[index].position
+  @arriving.is_exact(beamline, index, position) and @leaving.is_exact(beamline, index + 1, position)
+}
+
+// Returns a station for each component.
+pub fn trace_beam(beamline: Beamline) -> List<Station> {
+  claim result.size == beamline.components.size
+  claim every index, station in result { station.is_exact(beamline, index) }
+
+  var beam = Beam.unbounded, stations = List<Station>()
+  for index in 0..beamline.components.size {
+    invariant stations.size == index and beam.is_exact(beamline, index)
+    invariant every done, station in stations { station.is_exact(beamline, done) }
+
+    arriving = beam.light()
+    proof light_is_exact(beam, arriving, beamline, index, index)
+    beam = beam.behind(beamline, index)
+    leaving = beam.light()
+    proof light_is_exact(beam, leaving, beamline, index + 1, index)
+    stations.push(Station { arriving, leaving })
   }
 
   stations
 }
 
-fn Beam.through_slit(
-  take self,
-  source: Source,
-  index: Size,
-  position: Micrometers,
-  opening: Extent,
-) -> Beam {
+// Returns what's left behind a component. Only slits cut the beam: see NOTES.md about stops.
+fn Beam.behind(take self, beamline: Beamline, index: Size) -> Beam {
+  proved require index < beamline.components.size and @is_exact(beamline, index)
+  claim result.is_exact(beamline, index + 1)
+
+  proof one_more_component(beamline, index)
+  :slit(opening) = beamline.components[index].kind else return self
+  position = beamline.components[index].position
   low = outermost_edge(:component(index), position, opening, :low)
   high = outermost_edge(:component(index), position, opening, :high)
   match take self {
     :unbounded => {
+      source = beamline.source
       source_low = outermost_edge(:source, source.position, source.extent, :low)
       source_high = outermost_edge(:source, source.position, source.extent, :high)
       :bounded(Polygon(source_low, source_high, low, high))

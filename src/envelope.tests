@@ -1,5 +1,5 @@
 import random
-import ./beamline { Component }
+import ./beamline { Component, Extent, Source }
 import ./model { Lit, Part, Ratio, Small, lit_behind, row, whole }
 
 fn height(ray: Ray, at: Int) -> Ratio {

@@ -1,5 +1,5 @@
 // What the polygon's proofs need to know about straight lines.
-import /src/rays { Edge, Line }
+import /src/rays { Edge, Line, Ray }
 
 pub spec fn clearance(line: Line, edge: Edge) -> Int { line.above(edge.position, edge.height) }
 
@@ -106,4 +106,25 @@ pub proof fn between_clears(
   compare_at(line, lower, later)
   compare_at(line, lower, edge)
   turn_about(line, lower, pivot.position, later.position, edge.position)
+}
+
+// Two lines that meet at a position are treated alike by any edge there.
+pub proof fn alike_at_pivot(a: Line, b: Line, pivot: Edge, edge: Edge) {
+  require grazes(a, pivot), grazes(b, pivot)
+  claim if edge.position == pivot.position { a.clears(edge) == b.clears(edge) }
+
+  compare_at(a, b, pivot)
+  compare_at(a, b, edge)
+}
+
+// A ray that grazes a low edge and a high one bounds, from there on, every line that clears both.
+pub proof fn diagonal_bounds(ray: Ray, line: Line, position: Int) {
+  require ray.from.side != ray.to.side, ray.to.position <= position
+  require line.clears(ray.from), line.clears(ray.to)
+  claim if ray.to.side == :low { line.above_line(ray.line(), position) >= 0 }
+  claim if ray.to.side == :high { line.above_line(ray.line(), position) <= 0 }
+
+  compare_at(line, ray.line(), ray.from)
+  compare_at(line, ray.line(), ray.to)
+  gap_is_straight(line, ray.line(), ray.from.position, ray.to.position, position)
 }

@@ -1,0 +1,57 @@
+// What it means for a ray to pass the openings. The claims are stated in these terms, which are
+// written from the spec and call none of the code that they judge.
+import ./beamline { Beamline, Component, Extent }
+import ./rays { Edge, Line, Ray }
+
+pub spec fn passes_opening(line: Line, position: Int, opening: Extent) -> Bool {
+  line.above(position, opening.low - opening.misalignment) >= 0
+    and line.above(position, opening.high + opening.misalignment) <= 0
+}
+
+pub spec fn passes_component(line: Line, component: Component) -> Bool {
+  match component.kind {
+    :slit(opening) => passes_opening(line, component.position, opening)
+    :stop(_) | :screen => true
+  }
+}
+
+// The line leaves the source, and passes the first `count` components.
+pub spec fn gets_past(line: Line, beamline: Beamline, count: Int) -> Bool {
+  passes_opening(line, beamline.source.position, beamline.source.extent)
+    and every index, component in beamline.components {
+      if index < count { passes_component(line, component) }
+    }
+}
+
+pub spec fn has_no_slit(beamline: Beamline, count: Int) -> Bool {
+  every index, component in beamline.components {
+    if index < count { component.kind is not :slit(_) }
+  }
+}
+
+// The ray passes the first `count` components, and grazes the openings that it names.
+pub spec fn is_real_ray(ray: Ray, beamline: Beamline, count: Int) -> Bool {
+  gets_past(ray.line(), beamline, count)
+    and is_real_edge(ray.from, beamline, count)
+    and is_real_edge(ray.to, beamline, count)
+}
+
+// The edge really belongs to its owner, which is the source or one of the first `count` components.
+pub spec fn is_real_edge(edge: Edge, beamline: Beamline, count: Int) -> Bool {
+  match edge.owner {
+    :source => is_edge_of(edge, beamline.source.position, beamline.source.extent)
+    :component(index) => index < count
+      and index < beamline.components.size
+      and beamline.components[index].kind is :slit(opening)
+      and is_edge_of(edge, beamline.components[index].position, opening)
+  }
+}
+
+pub spec fn is_edge_of(edge: Edge, position: Int, opening: Extent) -> Bool {
+  height = match edge.side {
+    :low => opening.low - opening.misalignment
+    :high => opening.high + opening.misalignment
+  }
+
+  edge.position == position and edge.height == height
+}
