@@ -94,3 +94,15 @@ fn Beam.light(self) -> Light {
     :dark => :dark
   }
 }
+
+// Where the light is unbounded, some ray really does land at any height.
+pub spec fn ray_toward(beamline: Beamline, index: Int, height: Int) -> Line {
+  require 0 <= index < beamline.components.size, has_no_slit(beamline, index)
+  claim gets_past(result, beamline, index)
+  claim result.above(beamline.components[index].position, height) == 0
+
+  source = beamline.source
+  run = beamline.components[index].position - source.position
+  rise = height - source.extent.low
+  Line { offset: source.extent.low * run - rise * source.position, rise, run }
+}

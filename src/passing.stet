@@ -1,6 +1,6 @@
 // What it means for a ray to pass the openings. The claims are stated in these terms, which are
 // written from the spec and call none of the code that they judge.
-import ./beamline { Beamline, Component, Extent }
+import ./beamline { Beamline, Component, Extent, Stop }
 import ./rays { Edge, Line, Ray }
 
 pub spec fn passes_opening(line: Line, position: Int, opening: Extent) -> Bool {
@@ -54,4 +54,29 @@ pub spec fn is_edge_of(edge: Edge, position: Int, opening: Extent) -> Bool {
   }
 
   edge.position == position and edge.height == height
+}
+
+// The line hits the shifted stop, with at least the margin between it and each edge.
+pub spec fn is_caught(line: Line, position: Int, stop: Stop, shift: Int) -> Bool {
+  line.above(position, stop.extent.low + shift + stop.margin) >= 0
+    and line.above(position, stop.extent.high + shift - stop.margin) <= 0
+}
+
+// The stop catches every ray that reaches this component, however it's misaligned.
+pub spec fn is_safe_stop(stop: Stop, beamline: Beamline, index: Int) -> Bool {
+  require 0 <= index < beamline.components.size
+
+  every line: Line {
+    every shift in -stop.extent.misalignment..=stop.extent.misalignment {
+      if gets_past(line, beamline, index) {
+        is_caught(line, beamline.components[index].position, stop, shift)
+      }
+    }
+  }
+}
+
+pub spec fn stops_are_safe(beamline: Beamline, count: Int) -> Bool {
+  every index, component in beamline.components {
+    if index < count and component.kind is :stop(stop) { is_safe_stop(stop, beamline, index) }
+  }
 }

@@ -3,14 +3,17 @@ import unicode { Align }
 import ./beamline { Beamline, Component, Kind, Micrometers }
 import ./envelope { Light, Station, trace_beam }
 import ./fraction { Fraction }
+import ./passing { stops_are_safe }
 import ./rays { Edge, Ray, outermost_edge }
-import ./verdicts { Cover, Cut, cover, cut }
+import ./verdicts { Cover, Cut, cover, cut, stop_passes_just_if_safe }
 
 pub data Report { text: Text, stops_pass: Bool }
 
 type Row = List<Text>
 
 pub fn report(beamline: Beamline) -> Report {
+  claim result.stops_pass == stops_are_safe(beamline, beamline.components.size)
+
   stations = trace_beam(beamline)
   stops = stops_section(beamline, stations)
   sections = [
@@ -125,9 +128,16 @@ table slit_effect(sides: Cut, is_dark_behind: Bool) -> Str {
 }
 
 fn stops_section(beamline: Beamline, stations: [Station]) -> Report {
+  proved require stations.size == beamline.components.size
+  proved require every index, station in stations { station.is_exact(beamline, index) }
+  claim result.stops_pass == stops_are_safe(beamline, beamline.components.size)
+
   var rows = List<Row>(), stops_pass = true
   for index, component in beamline.components {
+    invariant stops_pass == stops_are_safe(beamline, index)
+
     :stop(stop) = component.kind else continue
+    proof stop_passes_just_if_safe(beamline, index, stop, stations[index].arriving)
     found = cover(stop, component.position, stations[index].arriving)
     if not found.passes() { stops_pass = false }
     rows.push([component.name, if found.passes() { "PASS" } else { "FAIL" }, cover_reason(found)])

@@ -1,7 +1,12 @@
 // Judges a stop or a slit by the light that arrives at it.
-import ./beamline { Extent, Micrometers, Stop }
-import ./envelope { Light }
+import ./beamline { Beamline, Extent, Micrometers, Stop }
+import ./envelope { Light, ray_toward }
 import ./fraction { Fraction }
+import ./passing { gets_past, is_caught, is_safe_stop, passes_opening }
+import ./proofs/lines { stays_above }
+import ./rays { Line }
+
+part proofs/verdicts
 
 // How much of a stop is left over at each edge, beyond the beam, the margin and its misalignment.
 // It's negative where the stop falls short.
@@ -28,6 +33,22 @@ pub fn Cover.passes(self) -> Bool {
   }
 }
 
+pub proof fn stop_passes_just_if_safe(
+  beamline: Beamline,
+  index: Size,
+  stop: Stop,
+  arriving: Light,
+) {
+  require index < beamline.components.size
+  require arriving.is_exact(beamline, index, beamline.components[index].position)
+  claim cover(stop, beamline.components[index].position, arriving).passes()
+    == is_safe_stop(stop, beamline, index)
+
+  inset = stop.extent.misalignment + stop.margin
+  extremes_decide(beamline, index, arriving, stop.extent.low + inset, stop.extent.high - inset)
+  worst_shifts_decide(beamline, index, stop)
+}
+
 // Which of a slit's edges stop some ray, even when they're as far out as its misalignment allows.
 pub type Cut = nothing | low_side | high_side | both_sides
 
@@ -48,4 +69,24 @@ table sides(cuts_low: Bool, cuts_high: Bool) -> Cut {
   true  | false => :low_side
   false | true  => :high_side
   true  | true  => :both_sides
+}
+
+pub proof fn nothing_is_cut_just_if_all_rays_pass(
+  beamline: Beamline,
+  index: Size,
+  opening: Extent,
+  arriving: Light,
+) {
+  require index < beamline.components.size
+
+  spec position = beamline.components[index].position
+
+  require arriving.is_exact(beamline, index, position)
+
+  claim (cut(opening, position, arriving) == :nothing) == every line: Line {
+    if gets_past(line, beamline, index) { passes_opening(line, position, opening) }
+  }
+
+  low = opening.low - opening.misalignment
+  extremes_decide(beamline, index, arriving, low, opening.high + opening.misalignment)
 }

@@ -128,3 +128,15 @@ pub proof fn diagonal_bounds(ray: Ray, line: Line, position: Int) {
   compare_at(line, ray.line(), ray.to)
   gap_is_straight(line, ray.line(), ray.from.position, ray.to.position, position)
 }
+
+pub proof fn stays_above(upper: Line, lower: Line, position: Int, height: Int) {
+  require upper.above_line(lower, position) >= 0
+  claim if lower.above(position, height) >= 0 { upper.above(position, height) >= 0 }
+  claim if upper.above(position, height) <= 0 { lower.above(position, height) <= 0 }
+
+  prove upper.above_line(lower, position)
+    == upper.above(position, height) * lower.run - lower.above(position, height) * upper.run
+
+  scaling_keeps_sign(upper.above(position, height), lower.run)
+  scaling_keeps_sign(lower.above(position, height), upper.run)
+}
