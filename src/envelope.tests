@@ -71,3 +71,18 @@ test "each extreme ray passes every earlier opening" (source: Part, slits: [Part
     }
   }
 }
+
+test "closing a slit's jaws never widens the beam" (parts: [Part; 5], which: Small, step: Small) {
+  var narrowed = parts
+  edit slit = narrowed[which + 1]
+  if slit.down + slit.up < 2 * step or min(slit.down, slit.up) - step < -2 { return }
+  slit.down -= step
+  slit.up -= step
+
+  wide = row(parts[0], parts[1..], 3, :screen)
+  at = wide.components[4].position
+  :between(after) = trace_beam(row(parts[0], narrowed[1..], 3, :screen))[4].arriving else return
+  :between(before) = trace_beam(wide)[4].arriving else panic("narrowing lit a dark screen")
+  expect height(before.lowest, at).is_at_most(height(after.lowest, at))
+  expect height(after.highest, at).is_at_most(height(before.highest, at))
+}

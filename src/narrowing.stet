@@ -1,0 +1,69 @@
+// Narrowing an opening never widens the beam. This holds of any exact stations, and so of those
+// that `trace_beam` returns.
+import ./beamline { Beamline, Component, Extent }
+import ./envelope { Light, Station }
+import ./passing { gets_past, has_no_slit }
+import ./rays { Line }
+
+pub proof fn narrowing_never_widens(
+  wide: Beamline,
+  narrow: Beamline,
+  index: Size,
+  before: Station,
+  after: Station,
+) {
+  require is_narrowed(narrow, wide), index < wide.components.size
+  require before.is_exact(wide, index), after.is_exact(narrow, index)
+  claim is_no_wider(after.arriving, before.arriving, wide.components[index].position)
+  claim is_no_wider(after.leaving, before.leaving, wide.components[index].position)
+
+  no_new_ray_passes(wide, narrow, index)
+  no_new_ray_passes(wide, narrow, index + 1)
+  unbounded_without_slits(before.arriving, wide, index, wide.components[index].position)
+  unbounded_without_slits(before.leaving, wide, index + 1, wide.components[index].position)
+}
+
+// Nothing has moved along the beam, and no opening reaches farther than it did, even if misaligned.
+pub spec fn is_narrowed(narrow: Beamline, wide: Beamline) -> Bool {
+  narrow.source.position == wide.source.position
+    and fits_in(narrow.source.extent, wide.source.extent)
+    and narrow.components.size == wide.components.size
+    and every index, component in wide.components {
+      is_as_tight(narrow.components[index], component)
+    }
+}
+
+spec fn is_as_tight(narrow: Component, wide: Component) -> Bool {
+  if narrow.position != wide.position { return false }
+  :slit(outer) = wide.kind else return true
+  narrow.kind is :slit(inner) and fits_in(inner, outer)
+}
+
+spec fn fits_in(inner: Extent, outer: Extent) -> Bool {
+  inner.low - inner.misalignment >= outer.low - outer.misalignment
+    and inner.high + inner.misalignment <= outer.high + outer.misalignment
+}
+
+pub spec fn is_no_wider(after: Light, before: Light, position: Int) -> Bool {
+  match (after, before) {
+    (:dark, _) | (_, :unbounded) => true
+    (:between(inner), :between(outer)) =>
+      outer.holds(inner.lowest.line(), position) and outer.holds(inner.highest.line(), position)
+    else => false
+  }
+}
+
+proof fn no_new_ray_passes(wide: Beamline, narrow: Beamline, count: Int) {
+  require is_narrowed(narrow, wide)
+  claim every line: Line {
+    if gets_past(line, narrow, count) { gets_past(line, wide, count) }
+  }
+}
+
+proof fn unbounded_without_slits(light: Light, beamline: Beamline, count: Int, position: Int) {
+  require light.is_exact(beamline, count, position)
+  claim if has_no_slit(beamline, count) { light is :unbounded }
+
+  level = Line { offset: beamline.source.extent.low, rise: 0, run: 1 }
+  prove if has_no_slit(beamline, count) { gets_past(level, beamline, count) }
+}
