@@ -41,10 +41,14 @@ pub spec fn Station.is_exact(self, beamline: Beamline, index: Int) -> Bool {
   @arriving.is_exact(beamline, index, position) and @leaving.is_exact(beamline, index + 1, position)
 }
 
+pub spec fn are_exact(stations: [Station], beamline: Beamline) -> Bool {
+  stations.size == beamline.components.size
+    and every index, station in stations { station.is_exact(beamline, index) }
+}
+
 // Returns a station for each component.
 pub fn trace_beam(beamline: Beamline) -> List<Station> {
-  claim result.size == beamline.components.size
-  claim every index, station in result { station.is_exact(beamline, index) }
+  claim are_exact(result, beamline)
 
   var beam = Beam.unbounded, stations = List<Station>()
   for index in 0..beamline.components.size {

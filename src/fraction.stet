@@ -10,6 +10,8 @@ pub fn Fraction.is_negative(self) -> Bool { @numerator < 0 }
 pub fn Fraction.negated(self) -> Fraction { Fraction { ..self, numerator: -@numerator } }
 
 pub fn Fraction.minus(self, whole: Int) -> Fraction {
+  proved require -(1 << 125) <= @numerator <= (1 << 125)
+
   Fraction { ..self, numerator: @numerator - i128(whole) * @denominator }
 }
 

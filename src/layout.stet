@@ -29,8 +29,9 @@ pub fn parse(text: Str) -> Beamline {
     }
 
     (content, _) = line.cut('#')
-    if content.is_blank() { continue }
-    add_entry(edit beamline, edit names, parse_entry(content)) catch e {
+    words = content.words().list()
+    if words.is_empty() { continue }
+    add_entry(edit beamline, edit names, parse_entry(words)) catch e {
       fail LayoutError.bad_line(index + 1, e.reason)
     }
   }
@@ -66,8 +67,9 @@ fn add_entry(edit beamline: Beamline?, edit names: Set<Text>, entry: Entry) {
   }
 }
 
-fn parse_entry(content: Str) -> Entry {
-  words = content.words().list()
+fn parse_entry(words: [Str]) -> Entry {
+  require not words.is_empty()
+
   keyword = Keyword.from_name(words[0])
     else fail BadLine { reason: "expected source, slit, stop or screen, but found {words[0]}" }
 

@@ -1,4 +1,6 @@
 // The command: reads a layout, prints its report, and exits with the stops' verdict.
+must not panic
+
 import cli
 import io
 import system

@@ -82,9 +82,17 @@ pub fn Polygon.clipped(take self, edge: Edge) -> Polygon? {
 }
 
 // Returns the ray that ends up farthest toward the side of the chain `near`.
-fn tip(near: Deque<Edge>, far: Deque<Edge>) -> Ray { Ray { from: far[0], to: near[near.size - 1] } }
+fn tip(near: Deque<Edge>, far: Deque<Edge>) -> Ray {
+  proved require near.size > 0 and far.size > 0 and far[0].position < near[near.size - 1].position
 
-fn corner(chain: Deque<Edge>, at: Int) -> Ray { Ray { from: chain[at], to: chain[at + 1] } }
+  Ray { from: far[0], to: near[near.size - 1] }
+}
+
+fn corner(chain: Deque<Edge>, at: Int) -> Ray {
+  proved require 0 <= at < chain.size - 1 and chain[at].position < chain[at + 1].position
+
+  Ray { from: chain[at], to: chain[at + 1] }
+}
 
 // `near` is the chain on the edge's own side. Returns false if the edge stops every ray.
 fn clip(edit near: Deque<Edge>, edit far: Deque<Edge>, edge: Edge) -> Bool {

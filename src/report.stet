@@ -1,9 +1,9 @@
 // Puts the spans, the extreme rays and the verdicts into tables.
 import unicode { Align }
 import ./beamline { Beamline, Component, Kind, Micrometers }
-import ./envelope { Light, Station, trace_beam }
+import ./envelope { Light, Station, are_exact, trace_beam }
 import ./fraction { Fraction }
-import ./passing { stops_are_safe }
+import ./passing { is_real_edge, stops_are_safe }
 import ./rays { Edge, Ray, outermost_edge }
 import ./verdicts { Cover, Cut, cover, cut, stop_passes_just_if_safe }
 
@@ -32,6 +32,8 @@ fn section(title: Str, take heading: Row, alignments: [Align], take rows: List<R
 }
 
 fn spans_section(beamline: Beamline, stations: [Station]) -> Text {
+  proved require are_exact(stations, beamline)
+
   source = beamline.source
   low = outermost_edge(:source, source.position, source.extent, :low).height
   high = outermost_edge(:source, source.position, source.extent, :high).height
@@ -71,6 +73,8 @@ fn span_cells(light: Light, position: Micrometers) -> Row {
 }
 
 fn rays_section(beamline: Beamline, stations: [Station]) -> Text {
+  proved require are_exact(stations, beamline)
+
   var rows = List<Row>()
   for index, component in beamline.components {
     :between(span) = stations[index].arriving else continue
@@ -87,6 +91,9 @@ fn rays_section(beamline: Beamline, stations: [Station]) -> Text {
 }
 
 fn ray_row(beamline: Beamline, component: Component, label: Str, ray: Ray) -> Row {
+  proved require is_real_edge(ray.from, beamline, beamline.components.size)
+  proved require is_real_edge(ray.to, beamline, beamline.components.size)
+
   [
     component.name,
     label,
@@ -98,6 +105,8 @@ fn ray_row(beamline: Beamline, component: Component, label: Str, ray: Ray) -> Ro
 }
 
 fn edge_name(beamline: Beamline, edge: Edge) -> Text {
+  proved require is_real_edge(edge, beamline, beamline.components.size)
+
   owner = match edge.owner {
     :source => beamline.source.name
     :component(index) => beamline.components[index].name
@@ -107,6 +116,8 @@ fn edge_name(beamline: Beamline, edge: Edge) -> Text {
 }
 
 fn slits_section(beamline: Beamline, stations: [Station]) -> Text {
+  proved require are_exact(stations, beamline)
+
   var rows = List<Row>()
   for index, component in beamline.components {
     :slit(opening) = component.kind else continue
@@ -128,8 +139,7 @@ table slit_effect(sides: Cut, is_dark_behind: Bool) -> Str {
 }
 
 fn stops_section(beamline: Beamline, stations: [Station]) -> Report {
-  proved require stations.size == beamline.components.size
-  proved require every index, station in stations { station.is_exact(beamline, index) }
+  proved require are_exact(stations, beamline)
   claim result.stops_pass == stops_are_safe(beamline, beamline.components.size)
 
   var rows = List<Row>(), stops_pass = true
