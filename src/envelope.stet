@@ -1,6 +1,6 @@
 // Follows the beam down a beamline, and finds what's lit at each component.
 import ./beamline { Beamline }
-import ./passing { gets_past, has_no_slit, is_real_edge, is_real_ray, passes_component }
+import ./passing { gets_past, has_no_slit, is_real_edge, is_real_ray }
 import ./polygon { Polygon }
 import ./proofs/lines { diagonal_bounds }
 import ./rays { Edge, Line, Ray, outermost_edge }
@@ -71,7 +71,6 @@ fn Beam.behind(take self, beamline: Beamline, index: Size) -> Beam {
   proved require index < beamline.components.size and @is_exact(beamline, index)
   claim result.is_exact(beamline, index + 1)
 
-  proof one_more_component(beamline, index)
   :slit(opening) = beamline.components[index].kind else return self
   position = beamline.components[index].position
   low = outermost_edge(:component(index), position, opening, :low)

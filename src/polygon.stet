@@ -4,7 +4,7 @@
 // that grazes the edges of both its sides. Edges come in order of position, so the sides form two
 // chains, of low edges and of high ones, which meet at the lowest ray and at the highest. A clip
 // only changes the ends of the chains, so n clips take time in proportion to n.
-import ./proofs/lines { alike_at_pivot, between_clears, cross_once, grazes }
+import ./proofs/lines { between_clears, cross_once, grazes }
 import ./rays { Edge, Line, Ray, Side }
 
 part proofs/polygon
@@ -145,7 +145,6 @@ fn clip(edit near: Deque<Edge>, edit far: Deque<Edge>, edge: Edge) -> Bool {
   spec last = near.size - 1
   prove is_cut(old_near, old_far, edge, first, last)
   near.push_back(edge)
-  prove near.items() == old_near[..last + 1] + [edge]
   proof cut_leaves_polygon(old_near, old_far, edge, first, last)
   prove every line: Line {
     is_inside(line, near.items(), far.items())

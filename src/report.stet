@@ -144,8 +144,6 @@ fn stops_section(beamline: Beamline, stations: [Station]) -> Report {
 
   var rows = List<Row>(), stops_pass = true
   for index, component in beamline.components {
-    invariant stops_pass == stops_are_safe(beamline, index)
-
     :stop(stop) = component.kind else continue
     proof stop_passes_just_if_safe(beamline, index, stop, stations[index].arriving)
     found = cover(stop, component.position, stations[index].arriving)

@@ -15,19 +15,6 @@ spec fn Beam.is_exact(self, beamline: Beamline, count: Int) -> Bool {
   }
 }
 
-proof fn one_more_component(beamline: Beamline, index: Int) {
-  require 0 <= index < beamline.components.size
-  claim every line: Line {
-    gets_past(line, beamline, index + 1)
-      == (gets_past(line, beamline, index) and passes_component(line, beamline.components[index]))
-  }
-}
-
-proof fn real_edge_is_cleared(edge: Edge, line: Line, beamline: Beamline, count: Int) {
-  require is_real_edge(edge, beamline, count), gets_past(line, beamline, count)
-  claim line.clears(edge)
-}
-
 proof fn real_diagonal_bounds(ray: Ray, line: Line, beamline: Beamline, count: Int, index: Int) {
   require 0 <= index < beamline.components.size, count <= index + 1, ray.from.side != ray.to.side
   require is_real_ray(ray, beamline, count), gets_past(line, beamline, count)
@@ -39,8 +26,6 @@ proof fn real_diagonal_bounds(ray: Ray, line: Line, beamline: Beamline, count: I
     line.above_line(ray.line(), beamline.components[index].position) <= 0
   }
 
-  real_edge_is_cleared(ray.from, line, beamline, count)
-  real_edge_is_cleared(ray.to, line, beamline, count)
   diagonal_bounds(ray, line, beamline.components[index].position)
 }
 
@@ -50,7 +35,6 @@ proof fn light_is_exact(beam: Beam, light: Light, beamline: Beamline, count: Int
   claim light.is_exact(beamline, count, beamline.components[index].position)
 
   if light is :between(span) {
-    prove is_real_ray(span.lowest, beamline, count) and is_real_ray(span.highest, beamline, count)
     prove every line: Line {
       if gets_past(line, beamline, count) { span.holds(line, beamline.components[index].position) }
     } by {

@@ -136,7 +136,6 @@ proof fn new_corner(near: [Edge], far: [Edge], edge: Edge, side: Edge, lost: Lin
   require grazes(lost, side), grazes(kept, side), not lost.clears(edge), kept.clears(edge)
   claim side.position < edge.position and is_inside(Ray { from: side, to: edge }.line(), near, far)
 
-  alike_at_pivot(lost, kept, side, edge)
   line = Ray { from: side, to: edge }.line()
   prove every other: Edge {
     if lost.clears(other) and kept.clears(other) { line.clears(other) }
@@ -169,22 +168,17 @@ proof fn cut_leaves_polygon(near: [Edge], far: [Edge], edge: Edge, first: Int, l
     if is_inside(line, near, far) and line.clears(edge) { is_inside(line, new_near, new_far) }
   }
 
-  prove is_inside(tip_line(new_near, new_far), new_near, new_far)
   prove tip_line(new_far, new_near) == tip_line(far, near)
   prove every at in 0..new_far.size - 1 {
     is_inside(corner_line(new_far, at), new_near, new_far)
   } by {
-    prove corner_line(new_far, at) == corner_line(far, first + at)
     kept_far_corner(near, far, edge, first, last, first + at)
   }
 
   prove every at in 0..new_near.size - 1 {
     is_inside(corner_line(new_near, at), new_near, new_far)
   } by {
-    if at < last {
-      prove corner_line(new_near, at) == corner_line(near, at)
-      kept_near_corner(near, far, edge, first, last, at)
-    }
+    if at < last { kept_near_corner(near, far, edge, first, last, at) }
   }
 }
 
@@ -195,9 +189,6 @@ proof fn cut_is_exact(near: [Edge], far: [Edge], edge: Edge, first: Int, last: I
 
   new_near = near[..last + 1] + [edge]
   if is_inside(line, new_near, far[first..]) {
-    prove line.clears(new_near[last + 1])
-      and line.clears(new_near[last])
-      and line.clears(far[first..][0])
     prove every at in 0..far.size { line.clears(far[at]) } by {
       if at <= first { dropped_far_side(near, far, edge, first, last, line, at) }
     }

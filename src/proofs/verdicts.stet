@@ -52,16 +52,4 @@ proof fn worst_shifts_decide(beamline: Beamline, index: Size, stop: Stop) {
   spec low = stop.extent.low + most + stop.margin
   spec high = stop.extent.high - most - stop.margin
   claim is_safe_stop(stop, beamline, index) == all_land_within(beamline, index, low, high)
-
-  position = beamline.components[index].position
-  prove every line: Line {
-    lands_within(line, position, low, high)
-      == (is_caught(line, position, stop, most) and is_caught(line, position, stop, -most))
-  }
-
-  prove every line: Line {
-    every shift in -most..=most {
-      if lands_within(line, position, low, high) { is_caught(line, position, stop, shift) }
-    }
-  }
 }
