@@ -13,3 +13,13 @@
 4. Narrowing an opening never widens the beam downstream.
 5. A slit is said to restrict nothing only if it stops no ray that reaches it.
 6. No number is rounded, and no line of my file is skipped or guessed at.
+
+## Other rules that a user would notice
+- The source shines in every direction, so the beam is unbounded as far as the first slit, and a stop before that slit fails.
+- A ray that just grazes an edge passes, so a slit with `low` equal to `high` is a pinhole and not a shutter.
+- A stop that has exactly its margin, with nothing to spare, passes.
+- Components may share a position, though not the source's. The beam meets them in the order that they're listed.
+- Components that are out of order are refused and not sorted, since a dropped digit is the likely cause.
+- An extreme ray that grazes more than two edges is reported with just two of them, which are enough to limit it.
+- The first bad line ends the run with its number and no report. An unknown or repeated key is a bad line, and so is a bare CR.
+- `#` starts a comment anywhere in a line. A name is one word, with no `=` or control character.

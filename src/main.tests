@@ -41,3 +41,15 @@ test "a damaged layout is reported on or refused, with no panic" (position: u16,
   beamline = layout.parse(input.utf8_lossy()) catch _ { return }
   expect report.report(beamline).text.starts_with("Lit spans")
 }
+
+const readme: [u8] = embed "../README.md"
+const example: [u8] = embed "../examples/vertical.txt"
+
+test "README.md shows the example, and just what it prints" with scenarios {
+  with_tool(() => {
+    write_file("example", example)
+    ran = run_command("example")
+    expect ran.exit_code == 0
+    expect readme.contains(example) and readme.contains("```\n{ran.stdout}```")
+  })
+}
