@@ -4,6 +4,9 @@ import ./beamline { Allowance, Beamline, Component, Extent, Kind, Micrometers, S
 
 const byte_order_mark = "\u{feff}"
 
+// A vertical tab, a form feed, and Unicode's next line, line separator and paragraph separator.
+const unusual_line_breaks = ["\u{b}", "\u{c}", "\u{85}", "\u{2028}", "\u{2029}"]
+
 pub type LayoutError = no_source | bad_line(number: Int, reason: Text)
 
 type BadLine { reason: Text }
@@ -23,8 +26,7 @@ type Entry { keyword: Keyword, name: Text, values: Map<Key, Micrometers> }
 pub fn parse(text: Str) -> Beamline {
   var beamline: Beamline? = none, names = Set<Text>()
   for index, line in text.trim_prefix(byte_order_mark).lines() {
-    // An editor may show a bare CR as a new line, which a comment would then hide from us.
-    if line.has('\r') {
+    if may_hide_a_line(line) {
       fail LayoutError.bad_line(index + 1, "lines have to end with LF or CR LF")
     }
 
@@ -37,6 +39,13 @@ pub fn parse(text: Str) -> Beamline {
   }
 
   beamline else fail LayoutError.no_source
+}
+
+// An editor may start a new line where we don't, and a comment would then hide that line from us.
+fn may_hide_a_line(line: Str) -> Bool {
+  if line.has('\r') { return true }
+  (_, some(comment)) = line.cut('#') else return false
+  unusual_line_breaks.any(line_break => comment.contains(line_break))
 }
 
 fn add_entry(edit beamline: Beamline?, edit names: Set<Text>, entry: Entry) {

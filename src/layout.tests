@@ -88,3 +88,13 @@ test "a comment can't hide a stop behind a bare CR" {
   expect refusal("# note\rstop a at=20 low=0 high=0 margin=0")
     == "lines have to end with LF or CR LF"
 }
+
+test "a comment can't hide a stop behind any other kind of line break" {
+  line_break = each("\u{b}", "\u{c}", "\u{85}", "\u{2028}", "\u{2029}")
+  hidden = "{line_break}stop a at=20 low=0 high=0 margin=0"
+  expect refusal("# note{hidden}") == "lines have to end with LF or CR LF"
+  expect refusal("screen b at=20 # note{hidden}") == "lines have to end with LF or CR LF"
+  expect refusal("screen b at=20{hidden}") is not none
+}
+
+test "a form feed can still start a new page" { expect refusal("\u{c}# second hutch") is none }
