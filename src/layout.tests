@@ -1,3 +1,6 @@
+import random
+import ./model { lined_up }
+
 const source_line = "source s at=0 low=-1 high=1"
 
 test "reads each kind of line, around comments and blank lines" {
@@ -98,3 +101,131 @@ test "a comment can't hide a stop behind any other kind of line break" {
 }
 
 test "a form feed can still start a new page" { expect refusal("\u{c}# second hutch") is none }
+
+// One part as a person would write it down. This shares nothing with the parser.
+data Draft { keyword: Text, name: Text, fields: List<(Text, Int)> }
+
+fn extent_fields(extent: Extent) -> List<(Text, Int)> {
+  [("low", extent.low), ("high", extent.high), ("misalignment", extent.misalignment)]
+}
+
+fn drafts_of(beamline: Beamline) -> List<Draft> {
+  source = beamline.source
+  var first = Draft { keyword: "source", name: source.name, fields: extent_fields(source.extent) }
+  first.fields.push(("at", source.position))
+  [first] + beamline.components.map(component => {
+    var draft = Draft {
+      keyword: "screen",
+      name: component.name,
+      fields: [("at", component.position)],
+    }
+
+    match component.kind {
+      :slit(extent) => {
+        draft.keyword = "slit"
+        draft.fields += extent_fields(extent)
+      }
+      :stop(stop) => {
+        draft.keyword = "stop"
+        draft.fields += extent_fields(stop.extent)
+        draft.fields.push(("margin", stop.margin))
+      }
+      :screen => {}
+    }
+
+    draft
+  })
+}
+
+fn one_of(edit rng: random.Rng, choices: [Str]) -> Text { choices[rng.below(choices.size)] }
+
+fn written_number(edit rng: random.Rng, number: Int) -> Text {
+  sign: Text = if number < 0 { "-" } else { one_of(edit rng, ["", "+", "0"]) }
+  sign + number.abs().with_commas().replace(",", one_of(edit rng, ["", "_"]))
+}
+
+// Writes the keys in any order, with any spacing, and perhaps a comment that looks like a key.
+fn written_line(edit rng: random.Rng, draft: Draft) -> Text {
+  var line = one_of(edit rng, ["", " ", "\t"]) + "{draft.keyword} {draft.name}"
+  var fields = copy draft.fields
+  rng.shuffle(edit fields)
+  for (key, number) in fields {
+    if key == "misalignment" and number == 0 and rng.below(2) == 0 { continue }
+    line += one_of(edit rng, [" ", "   ", "\t"])
+    line += "{key}={written_number(edit rng, number)}"
+  }
+
+  line + one_of(edit rng, ["", " ", "#7", " # misalignment=7 # again"])
+}
+
+// Returns the lines, and the index of each part's line among the blank ones and the comments.
+fn written_lines(edit rng: random.Rng, drafts: [Draft]) -> (List<Text>, List<Int>) {
+  var lines = List<Text>(), indexes = List<Int>()
+  for draft in drafts {
+    for _ in 0..rng.below(3) {
+      lines.push(one_of(edit rng, ["", " \t", "#", "# screen old at=5"]))
+    }
+
+    indexes.push(lines.size)
+    lines.push(written_line(edit rng, draft))
+  }
+
+  (lines, indexes)
+}
+
+fn written_file(edit rng: random.Rng, lines: [Text]) -> Text {
+  var text = one_of(edit rng, ["", "\u{feff}"]) + lines[0]
+  for line in lines[1..] { text += one_of(edit rng, ["\n", "\r\n"]) + line }
+  text + one_of(edit rng, ["", "\n", "\r\n", "\n\n# end"])
+}
+
+test "a layout reads back the same, however it's written" (
+  source: Source,
+  components: List<Component>,
+  seed: u64,
+) {
+  var rng = random.new(seed)
+  beamline = lined_up(source, components)
+  (lines, _) = written_lines(edit rng, drafts_of(beamline))
+  expect parse(written_file(edit rng, lines)) == beamline
+}
+
+type Slip = keyword | no_name | unknown_key | repeated_key | missing_key | too_many_digits | joined
+
+test "a slip on any line is refused, with that line's number" (
+  source: Source,
+  components: List<Component>,
+  seed: u64,
+) {
+  var rng = random.new(seed)
+  for slip in Slip.all {
+    var drafts = drafts_of(lined_up(source, components))
+    which = rng.below(drafts.size)
+    edit draft = drafts[which]
+
+    // The only key that's optional goes, so that every key that's left has to be written.
+    draft.fields.retain(((key, _)) => key != "misalignment")
+    at = rng.below(draft.fields.size)
+    match slip {
+      :keyword => draft.keyword += "s"
+      :no_name => draft.name = ""
+      :unknown_key => draft.fields.push(("misalign", 1))
+      :repeated_key => draft.fields.push(draft.fields[at])
+      :missing_key => _ = draft.fields.remove(at)
+      :too_many_digits => draft.fields[at].1 = 1_000_000_000_000_000_000
+      :joined => draft.name += " screen next"
+    }
+
+    (lines, indexes) = written_lines(edit rng, drafts)
+    expect blamed_line(written_file(edit rng, lines)) == indexes[which] + 1
+  }
+}
+
+fn blamed_line(text: Str) -> Int? {
+  _ = parse(text) catch e {
+    :bad_line(number, _) = e else return none
+    return number
+  }
+
+  none
+}

@@ -80,3 +80,15 @@ pub fn row(source: Part, slits: [Part], last_gap: Small, last: Kind) -> Beamline
   beamline.add(Component { name: "last", position: position + last_gap, kind: last })
   beamline
 }
+
+// Builds a beamline from parts of any size. Each gets a name of its own, which may be an odd one.
+pub fn lined_up(source: Source, components: [Component]) -> Beamline {
+  stems = ["mask", "Mask", "slit", "ä-", "光", "a,", ""]
+  var beamline = Beamline(Source { ..source, name: "source" })
+  for index, component in components.sorted_by(each => each.position) {
+    if component.position <= source.position { continue }
+    beamline.add(Component { ..component, name: "{stems[index % stems.size]}{index / stems.size}" })
+  }
+
+  beamline
+}
