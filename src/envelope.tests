@@ -1,13 +1,11 @@
 import random
 import ./beamline { Component, Extent, Source }
-import ./model { Lit, Part, Ratio, Small, lit_behind, row, whole }
+import ./model { Lit, Part, Ratio, Small, lit_behind, ratio, row, whole }
 
 fn height(ray: Ray, at: Int) -> Ratio {
   fraction = ray.height_at(at)
-  Ratio { above: fraction.numerator, below: fraction.denominator }
+  ratio(fraction.numerator, fraction.denominator)
 }
-
-fn is_equal(a: Ratio, b: Ratio) -> Bool { a.is_at_most(b) and b.is_at_most(a) }
 
 fn agrees(light: Light, lit: Lit, at: Int) -> Bool {
   match light {
@@ -15,7 +13,7 @@ fn agrees(light: Light, lit: Lit, at: Int) -> Bool {
     :dark => lit is :nothing
     :between(span) => {
       :from_to(low, high) = lit else return false
-      is_equal(height(span.lowest, at), low) and is_equal(height(span.highest, at), high)
+      height(span.lowest, at).equals(low) and height(span.highest, at).equals(high)
     }
   }
 }

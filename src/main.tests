@@ -1,5 +1,6 @@
 // These tests run the real main on a simulated machine.
 import server/scenarios { CommandResult, run_command, write_file }
+import ./audit { audit }
 
 const openings = "source s at=0 low=-1 high=1\nslit a at=1_0 low=0 high=0 misalignment=1 # mask\n"
 const covered = openings + "stop b at=20 low=-4 high=4 margin=1\nscreen c at=30\n"
@@ -34,12 +35,13 @@ test "bad input exits with 2, and prints no report" with scenarios {
   })
 }
 
-test "a damaged layout is reported on or refused, with no panic" (position: u16, new_byte: u8?) {
+test "a damaged layout is refused, or gets a true report" (position: u16, new_byte: u8?) {
   var input = copy covered.bytes
   index = Int(position) % input.size
   if new_byte is some(byte) { input[index] = byte } else { input.truncate(index) }
   beamline = layout.parse(input.utf8_lossy()) catch _ { return }
-  expect report.report(beamline).text.starts_with("Lit spans")
+  found = report.report(beamline)
+  expect audit(beamline, found.text) == found.stops_pass
 }
 
 const readme: [u8] = embed "../README.md"

@@ -1,26 +1,52 @@
 // A slow model of the lit span, which has no polygon and shares no arithmetic with the program, and
 // the beamlines that tests generate for it.
-import ./beamline { Beamline, Component, Extent, Kind, Source }
+import big { Integer }
+import ./beamline { Beamline, Component, Extent, Kind, Source, Stop }
 
-pub data Ratio { above: i128, below: i128 }
+// `below` is positive. Both parts can have any size, so the model can follow the largest layouts.
+pub data Ratio { above: Integer, below: Integer }
 
-pub fn whole(number: Int) -> Ratio { Ratio { above: number, below: 1 } }
+pub fn ratio(above: i128, below: i128) -> Ratio {
+  require below > 0
 
-pub fn Ratio.is_at_most(self, other: Ratio) -> Bool { @above * other.below <= other.above * @below }
+  Ratio { above: Integer.from_i128(above), below: Integer.from_i128(below) }
+}
+
+pub fn whole(number: Int) -> Ratio { ratio(number, 1) }
+
+pub fn Ratio.plus(self, other: Ratio) -> Ratio {
+  Ratio {
+    above: @above.mul(other.below).add(other.above.mul(@below)),
+    below: @below.mul(other.below),
+  }
+}
+
+pub fn Ratio.minus(self, other: Ratio) -> Ratio {
+  @plus(Ratio { ..other, above: other.above.neg() })
+}
+
+pub fn Ratio.times(self, other: Ratio) -> Ratio {
+  Ratio { above: @above.mul(other.above), below: @below.mul(other.below) }
+}
+
+pub fn Ratio.is_at_most(self, other: Ratio) -> Bool {
+  @above.mul(other.below).compare(other.above.mul(@below)) <= 0
+}
+
+pub fn Ratio.equals(self, other: Ratio) -> Bool {
+  @above.mul(other.below) == other.above.mul(@below)
+}
 
 pub type Lit = everything | from_to(Ratio, Ratio) | nothing
 
-data Gate { at: Int, low: Int, high: Int }
+pub data Gate { at: Int, low: Int, high: Int }
 
-fn gate(at: Int, extent: Extent) -> Gate {
+pub fn gate(at: Int, extent: Extent) -> Gate {
   Gate { at, low: extent.low - extent.misalignment, high: extent.high + extent.misalignment }
 }
 
 fn interpolate(first: Int, first_height: Int, second: Int, second_height: Int, at: Int) -> Ratio {
-  Ratio {
-    above: first_height * (second - at) + second_height * (at - first),
-    below: second - first,
-  }
+  ratio(i128(first_height) * (second - at) + i128(second_height) * (at - first), second - first)
 }
 
 // Each pair of gates bounds the beam by its two diagonals, and the tightest bounds hold.
@@ -79,6 +105,26 @@ pub fn row(source: Part, slits: [Part], last_gap: Small, last: Kind) -> Beamline
 
   beamline.add(Component { name: "last", position: position + last_gap, kind: last })
   beamline
+}
+
+// Slits are the commonest, since they shape the beam.
+pub data Step { part: Part, choice: Small, margin: Small }
+
+// Builds a source, and then slits, stops and screens in any order.
+pub fn mixed_row(source: Part, steps: [Step]) -> Beamline {
+  var components = List<Component>(), position = -1
+  for step in steps {
+    position += step.part.gap
+    kind: Kind = match step.choice {
+      0 | 1 => :slit(step.part.extent())
+      2 => :screen
+      else => :stop(Stop { extent: step.part.extent(), margin: step.margin })
+    }
+
+    components.push(Component { name: "", position, kind })
+  }
+
+  lined_up(Source { name: "", position: -2, extent: source.extent() }, components)
 }
 
 // Builds a beamline from parts of any size. Each gets a name of its own, which may be an odd one.

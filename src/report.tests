@@ -1,5 +1,7 @@
+import ./audit { audit }
 import ./beamline { Source }
 import ./layout
+import ./model { Part, Step, lined_up, mixed_row }
 
 fn report_on(lines: [Str]) -> Report {
   report(layout.parse("source s at=10 low=-1 high=1\n" + lines.join("\n")))
@@ -43,6 +45,12 @@ test "reports spans, rays, slits and stops" {
     d     FAIL     low edge has 1/3 to spare, high edge is 1/3 short
 
     """
+}
+
+test "a slit that cuts the low side limits the lowest ray" {
+  found = report_on(["slit a at=13 low=-1 high=1", "slit b at=16 low=-1 high=9", "screen c at=17"])
+  expect found.text.contains("b     cuts the low side\n")
+  expect found.text.contains("c     lowest     -1 1/3       1  -333333 1/3  s high, b low\n")
 }
 
 test "names the slit that closes the beam" {
@@ -90,7 +98,23 @@ test "the largest numbers give exact answers" {
   expect report(layout.parse(lines.join("\n"))).text.contains("high edge is {shortfall} short")
 }
 
-test "parts of any size can be reported on" (source: Source, components: List<Component>) {
+fn check_report(beamline: Beamline) {
+  found = report(beamline)
+  expect audit(beamline, found.text) == found.stops_pass
+}
+
+test "every printed cell matches the model" (source: Part, steps: [Step; 7]) {
+  check_report(mixed_row(source, steps))
+}
+
+test "every printed cell is exact for parts of any size" (
+  source: Source,
+  components: List<Component>,
+) {
+  check_report(lined_up(source, components))
+}
+
+test "parts with any names can be reported on" (source: Source, components: List<Component>) {
   var beamline = Beamline(source)
   for component in components.sorted_by(each => each.position) {
     if component.position > source.position { beamline.add(component) }

@@ -1,0 +1,198 @@
+// Reads a printed report as an engineer would, and checks every cell against the model. It sees
+// only the layout and the text, and calls none of the code that made the report.
+import ./beamline { Beamline, Extent, Stop }
+import ./model { Gate, Lit, Ratio, gate, lit_behind, ratio, whole }
+
+type Row = List<Text>
+
+// Returns true if every stop is printed as passing.
+pub fn audit(beamline: Beamline, text: Str) -> Bool {
+  sections = text.split_text("\n\n")
+  expect sections.size == 4
+  audit_spans(beamline, rows_of(sections[0], "Lit spans (um)", span_heading))
+  audit_rays(beamline, rows_of(sections[1], "Extreme rays (um, slopes in um/m)", ray_heading))
+  audit_slits(beamline, rows_of(sections[2], "Slits", "name, effect"))
+  audit_stops(beamline, rows_of(sections[3], "Beam stops (um)", "name, verdict, reason"))
+}
+
+const span_heading = "name, kind, position, lit from, lit to, leaves from, leaves to"
+const ray_heading = "name, ray, lands at, offset, slope, limited by"
+
+// Two or more spaces divide the cells, so an empty cell isn't seen.
+fn cells_of(line: Str) -> Row {
+  var cells = Row()
+  for cell in line.split_text("  ") {
+    if not cell.is_blank() { cells.push(cell.trim()) }
+  }
+
+  cells
+}
+
+fn rows_of(section: Str, title: Str, heading: Str) -> List<Row> {
+  if section.trim_end() == "{title}: none" { return [] }
+  lines = section.lines()
+  expect lines[0] == title and cells_of(lines[1]).join(", ") == heading
+  lines[2..].map(line => cells_of(line))
+}
+
+// Reads a mixed number, such as "-12 1/3".
+fn value_of(cell: Str) -> Ratio {
+  var size = whole(0)
+  for word in cell.trim_prefix("-").words() {
+    (above, below) = word.cut('/')
+    size = size.plus(ratio(i128.parse(above), i128.parse(below else "1")))
+  }
+
+  if cell.starts_with("-") { whole(0).minus(size) } else { size }
+}
+
+fn lit_at(beamline: Beamline, index: Int) -> Lit {
+  lit_behind(beamline, index, beamline.components[index].position)
+}
+
+fn audit_spans(beamline: Beamline, rows: [Row]) {
+  expect rows.size == 1 + beamline.components.size
+  Gate { at, low, high } = gate(beamline.source.position, beamline.source.extent)
+  expect rows[0] == [beamline.source.name, "source", "{at}", "{low}", "{high}"]
+  for index, component in beamline.components {
+    row = rows[index + 1]
+    (kind, width) = match component.kind {
+      :slit(_) => ("slit", 7)
+      :stop(_) => ("stop", 5)
+      :screen => ("screen", 5)
+    }
+
+    expect row.size == width
+    expect row[0] == component.name and row[1] == kind and row[2] == "{component.position}"
+    audit_span(row[3], row[4], lit_at(beamline, index))
+    if kind == "slit" {
+      audit_span(row[5], row[6], lit_behind(beamline, index + 1, component.position))
+    }
+  }
+}
+
+fn audit_span(from: Str, to: Str, lit: Lit) {
+  expect match lit {
+    :everything => from == "unbounded" and to == "unbounded"
+    :nothing => from == "dark" and to == "dark"
+    :from_to(low, high) => value_of(from).equals(low) and value_of(to).equals(high)
+  }
+}
+
+// Returns the source and the slits before a component, by name.
+fn gates_before(beamline: Beamline, index: Int) -> Map<Text, Gate> {
+  var gates = Map<Text, Gate>()
+  gates[beamline.source.name] = gate(beamline.source.position, beamline.source.extent)
+  for component in beamline.components[..index] {
+    if component.kind is :slit(opening) {
+      gates[component.name] = gate(component.position, opening)
+    }
+  }
+
+  gates
+}
+
+// A ray as its printed offset and slope describe it.
+data PrintedRay { start: Int, offset: Ratio, slope: Ratio }
+
+fn PrintedRay.height(self, at: Int) -> Ratio {
+  @offset.plus(@slope.times(ratio(at - @start, 1_000_000)))
+}
+
+fn audit_rays(beamline: Beamline, take rows: List<Row>) {
+  start = beamline.source.position
+  for index, component in beamline.components {
+    :from_to(low, high) = lit_at(beamline, index) else continue
+    gates = gates_before(beamline, index)
+    for is_lowest in [true, false] {
+      row = rows.remove(0)
+      expect row.size == 6 and row[0] == component.name
+      expect row[1] == if is_lowest { "lowest" } else { "highest" }
+      expect value_of(row[2]).equals(if is_lowest { low } else { high })
+
+      ray = PrintedRay { start, offset: value_of(row[3]), slope: value_of(row[4]) }
+      expect ray.height(component.position).equals(value_of(row[2]))
+      for _, opening in gates {
+        height = ray.height(opening.at)
+        expect whole(opening.low).is_at_most(height) and height.is_at_most(whole(opening.high))
+      }
+
+      // To land any lower, a ray would have to pass over the first edge or under the second.
+      (first, some(second)) = row[5].cut_text(if is_lowest { " high, " } else { " low, " })
+        else panic("the first edge is on the wrong side")
+      (name, side) = second.cut(' ')
+      expect side == if is_lowest { "low" } else { "high" }
+      from = gates.get(first) else panic("the first edge isn't an earlier opening's")
+      to = gates.get(name) else panic("the second edge isn't an earlier opening's")
+      expect from.at < to.at
+      expect ray.height(from.at).equals(whole(if is_lowest { from.high } else { from.low }))
+      expect ray.height(to.at).equals(whole(if is_lowest { to.low } else { to.high }))
+    }
+  }
+
+  expect rows.is_empty()
+}
+
+fn audit_slits(beamline: Beamline, take rows: List<Row>) {
+  for index, component in beamline.components {
+    :slit(opening) = component.kind else continue
+    row = rows.remove(0)
+    expect row
+      == [component.name, effect_of(gate(component.position, opening), lit_at(beamline, index))]
+  }
+
+  expect rows.is_empty()
+}
+
+fn effect_of(opening: Gate, lit: Lit) -> Text {
+  if lit is :nothing { return "restricts nothing: no ray reaches it" }
+  :from_to(low, high) = lit else return "cuts both sides"
+  if not low.is_at_most(whole(opening.high)) or not whole(opening.low).is_at_most(high) {
+    return "closes the beam"
+  }
+
+  match (whole(opening.low).is_at_most(low), high.is_at_most(whole(opening.high))) {
+    (true, true) => "restricts nothing"
+    (false, true) => "cuts the low side"
+    (true, false) => "cuts the high side"
+    (false, false) => "cuts both sides"
+  }
+}
+
+fn audit_stops(beamline: Beamline, take rows: List<Row>) -> Bool {
+  all_pass = rows.all(row => row[1] == "PASS")
+  for index, component in beamline.components {
+    :stop(stop) = component.kind else continue
+    row = rows.remove(0)
+    expect row.size == 3 and row[0] == component.name
+    match lit_at(beamline, index) {
+      :everything => expect row[1] == "FAIL" and row[2] == "no slit bounds the beam before it"
+      :nothing => expect row[1] == "PASS" and row[2] == "no ray reaches it"
+      :from_to(low, high) => {
+        inset = stop.extent.misalignment + stop.margin
+        below = low.minus(whole(stop.extent.low + inset))
+        above = whole(stop.extent.high - inset).minus(high)
+        (first, some(second)) = row[2].cut_text(", ") else panic("a reason names both edges")
+        expect tells_spare(first, "low", below) and tells_spare(second, "high", above)
+        is_covered = whole(0).is_at_most(below) and whole(0).is_at_most(above)
+        expect row[1] == if is_covered { "PASS" } else { "FAIL" }
+      }
+    }
+  }
+
+  expect rows.is_empty()
+  all_pass
+}
+
+fn tells_spare(phrase: Str, side: Str, spare: Ratio) -> Bool {
+  if whole(0).is_at_most(spare) {
+    has_amount(phrase, "{side} edge has ", spare, " to spare")
+  } else {
+    has_amount(phrase, "{side} edge is ", whole(0).minus(spare), " short")
+  }
+}
+
+fn has_amount(phrase: Str, prefix: Str, amount: Ratio, suffix: Str) -> Bool {
+  rest = phrase.strip_prefix(prefix) else return false
+  rest.strip_suffix(suffix) is some(number) and value_of(number).equals(amount)
+}
