@@ -1,6 +1,6 @@
 // Follows the beam down a beamline, and finds what's lit at each component.
 import ./beamline { Beamline }
-import ./passing { gets_past, has_no_slit, is_real_edge, is_real_ray }
+import ./passing { gets_past, has_no_slit, is_beyond, is_limited, is_real_edge, is_real_ray }
 import ./polygon { Polygon }
 import ./proofs/lines { diagonal_bounds }
 import ./rays { Edge, Line, Ray, outermost_edge }
@@ -28,6 +28,8 @@ pub spec fn Light.is_exact(self, beamline: Beamline, count: Int, position: Int) 
     :dark => every line: Line { not gets_past(line, beamline, count) }
     :between(span) => is_real_ray(span.lowest, beamline, count)
       and is_real_ray(span.highest, beamline, count)
+      and is_limited(span.lowest, :low, position)
+      and is_limited(span.highest, :high, position)
       and every line: Line {
         if gets_past(line, beamline, count) { span.holds(line, position) }
       }

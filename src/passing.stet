@@ -1,7 +1,7 @@
 // What it means for a ray to pass the openings. The claims are stated in these terms, which are
 // written from the spec and call none of the code that they judge.
 import ./beamline { Beamline, Component, Extent, Stop }
-import ./rays { Edge, Line, Ray }
+import ./rays { Edge, Line, Ray, Side }
 
 pub spec fn passes_opening(line: Line, position: Int, opening: Extent) -> Bool {
   line.above(position, opening.low - opening.misalignment) >= 0
@@ -34,6 +34,24 @@ pub spec fn is_real_ray(ray: Ray, beamline: Beamline, count: Int) -> Bool {
   gets_past(ray.line(), beamline, count)
     and is_real_edge(ray.from, beamline, count)
     and is_real_edge(ray.to, beamline, count)
+}
+
+// At this position, the line is strictly farther toward the side than the other one is.
+pub spec fn is_beyond(line: Line, other: Line, side: Side, position: Int) -> Bool {
+  match side {
+    :low => line.above_line(other, position) < 0
+    :high => line.above_line(other, position) > 0
+  }
+}
+
+// The ray's two edges are enough to limit it. Even with every other edge taken away, no line that
+// clears these two lands beyond it.
+pub spec fn is_limited(ray: Ray, side: Side, position: Int) -> Bool {
+  every line: Line {
+    if line.clears(ray.from) and line.clears(ray.to) {
+      not is_beyond(line, ray.line(), side, position)
+    }
+  }
 }
 
 // The edge really belongs to its owner, which is the source or one of the first `count` components.

@@ -15,18 +15,17 @@ spec fn Beam.is_exact(self, beamline: Beamline, count: Int) -> Bool {
   }
 }
 
-proof fn real_diagonal_bounds(ray: Ray, line: Line, beamline: Beamline, count: Int, index: Int) {
-  require 0 <= index < beamline.components.size, count <= index + 1, ray.from.side != ray.to.side
-  require is_real_ray(ray, beamline, count), gets_past(line, beamline, count)
-  claim if ray.to.side == :low {
-    line.above_line(ray.line(), beamline.components[index].position) >= 0
-  }
+proof fn diagonal_is_limited(ray: Ray, position: Int) {
+  require ray.from.side != ray.to.side, ray.to.position <= position
+  claim is_limited(ray, ray.to.side, position)
 
-  claim if ray.to.side == :high {
-    line.above_line(ray.line(), beamline.components[index].position) <= 0
+  prove every line: Line {
+    if line.clears(ray.from) and line.clears(ray.to) {
+      not is_beyond(line, ray.line(), ray.to.side, position)
+    }
+  } by {
+    diagonal_bounds(ray, line, position)
   }
-
-  diagonal_bounds(ray, line, beamline.components[index].position)
 }
 
 proof fn light_is_exact(beam: Beam, light: Light, beamline: Beamline, count: Int, index: Int) {
@@ -35,11 +34,7 @@ proof fn light_is_exact(beam: Beam, light: Light, beamline: Beamline, count: Int
   claim light.is_exact(beamline, count, beamline.components[index].position)
 
   if light is :between(span) {
-    prove every line: Line {
-      if gets_past(line, beamline, count) { span.holds(line, beamline.components[index].position) }
-    } by {
-      real_diagonal_bounds(span.lowest, line, beamline, count, index)
-      real_diagonal_bounds(span.highest, line, beamline, count, index)
-    }
+    diagonal_is_limited(span.lowest, beamline.components[index].position)
+    diagonal_is_limited(span.highest, beamline.components[index].position)
   }
 }
