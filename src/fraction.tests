@@ -28,6 +28,6 @@ test "what's printed has the fraction's exact value" (numerator: Int, denominato
   }
 
   sign = if text.starts_with("-") { -1 } else { 1 }
-  expect above < below
+  expect above < below and Int(above).gcd(Int(below)) == 1
   expect sign * (whole * below + above) * denominator == numerator * below
 }
