@@ -74,6 +74,20 @@ pub spec fn is_edge_of(edge: Edge, position: Int, opening: Extent) -> Bool {
   edge.position == position and edge.height == height
 }
 
+// Some ray that reaches this component is stopped by the opening's edge on this side, even when
+// that edge is as far out as it can be.
+pub spec fn stops_a_ray(opening: Extent, side: Side, beamline: Beamline, index: Int) -> Bool {
+  require 0 <= index < beamline.components.size
+
+  position = beamline.components[index].position
+  any line: Line {
+    gets_past(line, beamline, index) and match side {
+      :low => line.above(position, opening.low - opening.misalignment) < 0
+      :high => line.above(position, opening.high + opening.misalignment) > 0
+    }
+  }
+}
+
 // The line hits the shifted stop, with at least the margin between it and each edge.
 pub spec fn is_caught(line: Line, position: Int, stop: Stop, shift: Int) -> Bool {
   line.above(position, stop.extent.low + shift + stop.margin) >= 0

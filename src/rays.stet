@@ -35,6 +35,8 @@ pub fn Ray.height_at(self, position: Micrometers) -> Fraction {
 
 // Returns the slope in micrometers per meter.
 pub fn Ray.slope(self) -> Fraction {
+  claim result.numerator == @line().rise_per_meter() and result.denominator == @line().run
+
   rise = i128(@to.height - @from.height)
   Fraction { numerator: rise * 1_000_000, denominator: @to.position - @from.position }
 }
@@ -58,6 +60,9 @@ pub spec data Line { offset: Int, rise: Int, run: Int } where run > 0
 pub spec fn Line.above(self, position: Int, height: Int) -> Int {
   @offset + @rise * position - height * @run
 }
+
+// How much higher the line is after a meter, times its run.
+pub spec fn Line.rise_per_meter(self) -> Int { @above(1_000_000, 0) - @above(0, 0) }
 
 // How far the line passes above another, times both of their runs.
 pub spec fn Line.above_line(self, other: Line, position: Int) -> Int {

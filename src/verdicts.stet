@@ -2,7 +2,7 @@
 import ./beamline { Beamline, Extent, Micrometers, Stop }
 import ./envelope { Light, ray_toward }
 import ./fraction { Fraction }
-import ./passing { gets_past, is_caught, is_safe_stop, passes_opening }
+import ./passing { gets_past, is_caught, is_safe_stop, passes_opening, stops_a_ray }
 import ./proofs/lines { stays_above }
 import ./rays { Line }
 
@@ -86,6 +86,27 @@ pub proof fn nothing_is_cut_just_if_all_rays_pass(
   claim (cut(opening, position, arriving) == :nothing) == every line: Line {
     if gets_past(line, beamline, index) { passes_opening(line, position, opening) }
   }
+
+  low = opening.low - opening.misalignment
+  extremes_decide(beamline, index, arriving, low, opening.high + opening.misalignment)
+}
+
+pub proof fn a_side_is_cut_just_if_it_stops_a_ray(
+  beamline: Beamline,
+  index: Size,
+  opening: Extent,
+  arriving: Light,
+) {
+  require index < beamline.components.size
+
+  spec position = beamline.components[index].position
+
+  require arriving.is_exact(beamline, index, position)
+
+  claim (cut(opening, position, arriving) is :low_side | :both_sides)
+    == stops_a_ray(opening, :low, beamline, index)
+  claim (cut(opening, position, arriving) is :high_side | :both_sides)
+    == stops_a_ray(opening, :high, beamline, index)
 
   low = opening.low - opening.misalignment
   extremes_decide(beamline, index, arriving, low, opening.high + opening.misalignment)

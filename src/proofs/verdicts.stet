@@ -1,16 +1,21 @@
 // Why a verdict on the two extreme rays holds for every ray.
 part of verdicts
 
-spec fn lands_within(line: Line, position: Int, low: Int, high: Int) -> Bool {
-  line.above(position, low) >= 0 and line.above(position, high) <= 0
-}
-
-spec fn all_land_within(beamline: Beamline, index: Int, low: Int, high: Int) -> Bool {
+spec fn none_land_below(beamline: Beamline, index: Int, low: Int) -> Bool {
   require 0 <= index < beamline.components.size
 
   position = beamline.components[index].position
   every line: Line {
-    if gets_past(line, beamline, index) { lands_within(line, position, low, high) }
+    if gets_past(line, beamline, index) { line.above(position, low) >= 0 }
+  }
+}
+
+spec fn none_land_above(beamline: Beamline, index: Int, high: Int) -> Bool {
+  require 0 <= index < beamline.components.size
+
+  position = beamline.components[index].position
+  every line: Line {
+    if gets_past(line, beamline, index) { line.above(position, high) <= 0 }
   }
 }
 
@@ -21,23 +26,29 @@ proof fn extremes_decide(beamline: Beamline, index: Size, light: Light, low: Int
 
   require light.is_exact(beamline, index, position)
 
-  claim all_land_within(beamline, index, low, high) == match light {
+  claim none_land_below(beamline, index, low) == match light {
     :unbounded => false
     :dark => true
     :between(span) => span.lowest.line().above(position, low) >= 0
-      and span.highest.line().above(position, high) <= 0
+  }
+
+  claim none_land_above(beamline, index, high) == match light {
+    :unbounded => false
+    :dark => true
+    :between(span) => span.highest.line().above(position, high) <= 0
   }
 
   if light is :unbounded {
-    stray = ray_toward(beamline, index, high + 1)
-    prove not lands_within(stray, position, low, high)
+    prove ray_toward(beamline, index, low - 1).above(position, low) < 0
+    prove ray_toward(beamline, index, high + 1).above(position, high) > 0
   }
 
-  if light is :between(span)
-      and span.lowest.line().above(position, low) >= 0
-      and span.highest.line().above(position, high) <= 0 {
+  if light is :between(span) {
     prove every line: Line {
-      if gets_past(line, beamline, index) { lands_within(line, position, low, high) }
+      if gets_past(line, beamline, index) {
+        (span.lowest.line().above(position, low) < 0 or line.above(position, low) >= 0)
+          and (span.highest.line().above(position, high) > 0 or line.above(position, high) <= 0)
+      }
     } by {
       stays_above(line, span.lowest.line(), position, low)
       stays_above(span.highest.line(), line, position, high)
@@ -51,5 +62,6 @@ proof fn worst_shifts_decide(beamline: Beamline, index: Size, stop: Stop) {
   spec most = stop.extent.misalignment
   spec low = stop.extent.low + most + stop.margin
   spec high = stop.extent.high - most - stop.margin
-  claim is_safe_stop(stop, beamline, index) == all_land_within(beamline, index, low, high)
+  claim is_safe_stop(stop, beamline, index)
+    == (none_land_below(beamline, index, low) and none_land_above(beamline, index, high))
 }
