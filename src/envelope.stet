@@ -1,6 +1,8 @@
 // Follows the beam down a beamline, and finds what's lit at each component.
 import ./beamline { Beamline }
-import ./passing { gets_past, has_no_slit, is_beyond, is_limited, is_real_edge, is_real_ray }
+import ./passing {
+  gets_past, has_no_slit, is_beyond, is_dark, is_limited, is_real_edge, is_real_ray,
+}
 import ./polygon { Polygon }
 import ./proofs/lines { diagonal_bounds }
 import ./rays { Edge, Line, Ray, outermost_edge }
@@ -25,7 +27,7 @@ pub spec fn Span.holds(self, line: Line, position: Int) -> Bool {
 pub spec fn Light.is_exact(self, beamline: Beamline, count: Int, position: Int) -> Bool {
   match self {
     :unbounded => has_no_slit(beamline, count)
-    :dark => every line: Line { not gets_past(line, beamline, count) }
+    :dark => is_dark(beamline, count)
     :between(span) => is_real_ray(span.lowest, beamline, count)
       and is_real_ray(span.highest, beamline, count)
       and is_limited(span.lowest, :low, position)

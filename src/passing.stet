@@ -23,6 +23,10 @@ pub spec fn gets_past(line: Line, beamline: Beamline, count: Int) -> Bool {
     }
 }
 
+pub spec fn is_dark(beamline: Beamline, count: Int) -> Bool {
+  every line: Line { not gets_past(line, beamline, count) }
+}
+
 pub spec fn has_no_slit(beamline: Beamline, count: Int) -> Bool {
   every index, component in beamline.components {
     if index < count { component.kind is not :slit(_) }

@@ -1,17 +1,21 @@
 // Puts the spans, the extreme rays and the verdicts into tables.
 import unicode { Align }
-import ./beamline { Beamline, Component, Kind, Micrometers }
+import ./beamline { Beamline, Component, Extent, Kind, Micrometers }
 import ./envelope { Light, Station, are_exact, trace_beam }
 import ./fraction { Fraction }
 import ./passing { is_real_edge, stops_are_safe }
 import ./rays { Edge, Ray, outermost_edge }
-import ./verdicts { Cover, Cut, cover, cut, stop_passes_just_if_safe }
+import ./true_report {
+  Row, are_slit_rows, is_section, is_slit_row, is_slits_section, is_true_report,
+}
+import ./verdicts {
+  Cover, Cut, a_side_is_cut_just_if_it_stops_a_ray, cover, cut, stop_passes_just_if_safe,
+}
 
 pub data Report { text: Text, stops_pass: Bool }
 
-type Row = List<Text>
-
 pub fn report(beamline: Beamline) -> Report {
+  claim is_true_report(result.text, beamline)
   claim result.stops_pass == stops_are_safe(beamline, beamline.components.size)
 
   stations = trace_beam(beamline)
@@ -26,6 +30,8 @@ pub fn report(beamline: Beamline) -> Report {
 }
 
 fn section(title: Str, take heading: Row, alignments: [Align], take rows: List<Row>) -> Text {
+  claim is_section(result, title, old heading, old rows)
+
   if rows.is_empty() { return "{title}: none\n" }
   rows.insert(0, heading)
   "{title}\n{unicode.format_table(rows, alignments)}"
@@ -117,16 +123,28 @@ fn edge_name(beamline: Beamline, edge: Edge) -> Text {
 
 fn slits_section(beamline: Beamline, stations: [Station]) -> Text {
   proved require are_exact(stations, beamline)
+  claim is_slits_section(result, beamline)
 
   var rows = List<Row>()
   for index, component in beamline.components {
+    invariant are_slit_rows(rows, beamline, index)
+
     :slit(opening) = component.kind else continue
-    Station { arriving, leaving } = stations[index]
-    sides = cut(opening, component.position, arriving)
-    rows.push([component.name, slit_effect(sides, leaving is :dark)])
+    rows.push(slit_row(beamline, index, opening, stations[index]))
   }
 
   section("Slits", ["name", "effect"], [], rows)
+}
+
+fn slit_row(beamline: Beamline, index: Size, opening: Extent, station: Station) -> Row {
+  proved require index < beamline.components.size and station.is_exact(beamline, index)
+  proved require beamline.components[index].kind == :slit(opening)
+  claim is_slit_row(result, beamline, index)
+
+  proof a_side_is_cut_just_if_it_stops_a_ray(beamline, index, opening, station.arriving)
+  component = beamline.components[index]
+  sides = cut(opening, component.position, station.arriving)
+  [component.name, slit_effect(sides, station.leaving is :dark)]
 }
 
 table slit_effect(sides: Cut, is_dark_behind: Bool) -> Str {

@@ -5,7 +5,7 @@ part of envelope
 spec fn Beam.is_exact(self, beamline: Beamline, count: Int) -> Bool {
   match self {
     :unbounded => has_no_slit(beamline, count)
-    :dark => every line: Line { not gets_past(line, beamline, count) }
+    :dark => is_dark(beamline, count)
     :bounded(polygon) => (every line: Line {
       polygon.contains(line) == gets_past(line, beamline, count)
     })

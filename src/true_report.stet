@@ -1,0 +1,63 @@
+// What a report has to say to be true of a beamline, down to the text of each cell. It's stated in
+// terms of rays, and calls none of the code that makes the report.
+import unicode { Align }
+import ./beamline { Beamline, Extent }
+import ./passing { is_dark, stops_a_ray }
+
+pub type Row = List<Text>
+
+pub spec fn is_true_report(text: Str, beamline: Beamline) -> Bool {
+  any sections: List<Text> {
+    sections.size == 4 and text == sections.join("\n") and is_slits_section(sections[2], beamline)
+  }
+}
+
+// The text is a title and a table of just these rows. The library lines up the columns, and the
+// proofs don't look into that.
+pub spec fn is_section(text: Str, title: Str, heading: [Text], rows: [Row]) -> Bool {
+  opaque
+
+  if rows.size == 0 { return text == "{title}: none\n" }
+  any table: List<Row> {
+    table == [heading] + rows and any alignments: List<Align> {
+      unicode.format_table(table, alignments) returns _
+        and text == "{title}\n{unicode.format_table(table, alignments)}"
+    }
+  }
+}
+
+pub spec fn is_slits_section(text: Str, beamline: Beamline) -> Bool {
+  any rows: List<Row> {
+    is_section(text, "Slits", ["name", "effect"], rows)
+      and are_slit_rows(rows, beamline, beamline.components.size)
+  }
+}
+
+// Each slit among the first `count` components has one row, in order.
+pub spec fn are_slit_rows(rows: [Row], beamline: Beamline, count: Int) -> Bool {
+  slits =
+    range_list(0, count).filter(index => beamline.components.get(index)?.kind is some(:slit(_)))
+  rows.size == slits.size and every at, row in rows { is_slit_row(row, beamline, slits[at]) }
+}
+
+pub spec fn is_slit_row(row: [Text], beamline: Beamline, index: Int) -> Bool {
+  component = beamline.components.get(index) else return false
+  :slit(opening) = component.kind else return false
+  row.size == 2 and row[0] == component.name and row[1] == true_effect(opening, beamline, index)
+}
+
+pub spec fn true_effect(opening: Extent, beamline: Beamline, index: Int) -> Str {
+  require 0 <= index < beamline.components.size
+
+  if is_dark(beamline, index) { return "restricts nothing: no ray reaches it" }
+  if is_dark(beamline, index + 1) { return "closes the beam" }
+  match (
+    stops_a_ray(opening, :low, beamline, index),
+    stops_a_ray(opening, :high, beamline, index),
+  ) {
+    (false, false) => "restricts nothing"
+    (true, false) => "cuts the low side"
+    (false, true) => "cuts the high side"
+    (true, true) => "cuts both sides"
+  }
+}
