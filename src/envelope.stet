@@ -113,3 +113,11 @@ pub spec fn ray_toward(beamline: Beamline, index: Int, height: Int) -> Line {
   rise = height - source.extent.low
   Line { offset: source.extent.low * run - rise * source.position, rise, run }
 }
+
+pub proof fn unbounded_without_slits(light: Light, beamline: Beamline, count: Int, position: Int) {
+  require light.is_exact(beamline, count, position)
+  claim if has_no_slit(beamline, count) { light is :unbounded }
+
+  level = Line { offset: beamline.source.extent.low, rise: 0, run: 1 }
+  prove if has_no_slit(beamline, count) { gets_past(level, beamline, count) }
+}

@@ -1,8 +1,8 @@
 // Narrowing an opening never widens the beam. This holds of any exact stations, and so of those
 // that `trace_beam` returns.
 import ./beamline { Beamline, Component, Extent }
-import ./envelope { Light, Station }
-import ./passing { gets_past, has_no_slit }
+import ./envelope { Light, Station, unbounded_without_slits }
+import ./passing { gets_past }
 import ./rays { Line }
 
 pub proof fn narrowing_never_widens(
@@ -58,12 +58,4 @@ proof fn no_new_ray_passes(wide: Beamline, narrow: Beamline, count: Int) {
   claim every line: Line {
     if gets_past(line, narrow, count) { gets_past(line, wide, count) }
   }
-}
-
-proof fn unbounded_without_slits(light: Light, beamline: Beamline, count: Int, position: Int) {
-  require light.is_exact(beamline, count, position)
-  claim if has_no_slit(beamline, count) { light is :unbounded }
-
-  level = Line { offset: beamline.source.extent.low, rise: 0, run: 1 }
-  prove if has_no_slit(beamline, count) { gets_past(level, beamline, count) }
 }

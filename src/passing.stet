@@ -48,6 +48,19 @@ pub spec fn is_beyond(line: Line, other: Line, side: Side, position: Int) -> Boo
   }
 }
 
+// The line passes the first `count` components, and no other that does lands beyond it.
+pub spec fn is_extreme(
+  line: Line,
+  side: Side,
+  beamline: Beamline,
+  count: Int,
+  position: Int,
+) -> Bool {
+  gets_past(line, beamline, count) and every other: Line {
+    if gets_past(other, beamline, count) { not is_beyond(other, line, side, position) }
+  }
+}
+
 // The ray's two edges are enough to limit it. Even with every other edge taken away, no line that
 // clears these two lands beyond it.
 pub spec fn is_limited(ray: Ray, side: Side, position: Int) -> Bool {

@@ -1,16 +1,19 @@
 // Puts the spans, the extreme rays and the verdicts into tables.
 import unicode { Align }
-import ./beamline { Beamline, Component, Extent, Kind, Micrometers }
-import ./envelope { Light, Station, are_exact, trace_beam }
+import ./beamline { Beamline, Component, Extent, Kind, Micrometers, Stop }
+import ./envelope { Light, Station, are_exact, trace_beam, unbounded_without_slits }
 import ./fraction { Fraction }
-import ./passing { is_real_edge, stops_are_safe }
+import ./passing { is_extreme, is_real_edge, is_safe_stop, stops_are_safe }
 import ./rays { Edge, Ray, outermost_edge }
 import ./true_report {
-  Row, are_slit_rows, is_section, is_slit_row, is_slits_section, is_true_report,
+  Row, are_slit_rows, are_stop_rows, is_reason, is_section, is_slit_row, is_slits_section,
+  is_stop_row, is_stops_section, is_true_report, tells_amount, tells_spare,
 }
 import ./verdicts {
   Cover, Cut, a_side_is_cut_just_if_it_stops_a_ray, cover, cut, stop_passes_just_if_safe,
 }
+
+part proofs/report
 
 pub data Report { text: Text, stops_pass: Bool }
 
@@ -158,18 +161,37 @@ table slit_effect(sides: Cut, is_dark_behind: Bool) -> Str {
 
 fn stops_section(beamline: Beamline, stations: [Station]) -> Report {
   proved require are_exact(stations, beamline)
+  claim is_stops_section(result.text, beamline)
   claim result.stops_pass == stops_are_safe(beamline, beamline.components.size)
 
   var rows = List<Row>(), stops_pass = true
   for index, component in beamline.components {
+    invariant are_stop_rows(rows, beamline, index)
+    invariant stops_pass == stops_are_safe(beamline, index)
+
     :stop(stop) = component.kind else continue
-    proof stop_passes_just_if_safe(beamline, index, stop, stations[index].arriving)
-    found = cover(stop, component.position, stations[index].arriving)
-    if not found.passes() { stops_pass = false }
-    rows.push([component.name, if found.passes() { "PASS" } else { "FAIL" }, cover_reason(found)])
+    (row, passes) = judge_stop(beamline, index, stop, stations[index])
+    if not passes { stops_pass = false }
+    rows.push(row)
   }
 
   Report { text: section("Beam stops (um)", ["name", "verdict", "reason"], [], rows), stops_pass }
+}
+
+// Returns the stop's row, and whether it passes.
+fn judge_stop(beamline: Beamline, index: Size, stop: Stop, station: Station) -> (Row, Bool) {
+  proved require index < beamline.components.size and station.is_exact(beamline, index)
+  proved require beamline.components[index].kind == :stop(stop)
+  claim is_stop_row(result.0, beamline, index)
+  claim result.1 == is_safe_stop(stop, beamline, index)
+
+  component = beamline.components[index]
+  proof stop_passes_just_if_safe(beamline, index, stop, station.arriving)
+  found = cover(stop, component.position, station.arriving)
+  verdict = if found.passes() { "PASS" } else { "FAIL" }
+  reason = cover_reason(found)
+  proof reason_is_true(beamline, index, stop, station.arriving, reason)
+  ([component.name, verdict, reason], found.passes())
 }
 
 fn cover_reason(found: Cover) -> Text {
@@ -181,6 +203,8 @@ fn cover_reason(found: Cover) -> Text {
 }
 
 fn spare_text(spare: Fraction) -> Text {
+  claim tells_amount(result, spare.numerator, spare.denominator)
+
   if spare.is_negative() {
     "is {spare.negated().mixed()} short"
   } else {

@@ -1,14 +1,19 @@
 // What a report has to say to be true of a beamline, down to the text of each cell. It's stated in
 // terms of rays, and calls none of the code that makes the report.
 import unicode { Align }
-import ./beamline { Beamline, Extent }
-import ./passing { is_dark, stops_a_ray }
+import ./beamline { Beamline, Extent, Stop }
+import ./fraction { spells }
+import ./passing { has_no_slit, is_dark, is_extreme, is_safe_stop, stops_a_ray }
+import ./rays { Line, Side }
 
 pub type Row = List<Text>
 
 pub spec fn is_true_report(text: Str, beamline: Beamline) -> Bool {
   any sections: List<Text> {
-    sections.size == 4 and text == sections.join("\n") and is_slits_section(sections[2], beamline)
+    sections.size == 4
+      and text == sections.join("\n")
+      and is_slits_section(sections[2], beamline)
+      and is_stops_section(sections[3], beamline)
   }
 }
 
@@ -59,5 +64,76 @@ pub spec fn true_effect(opening: Extent, beamline: Beamline, index: Int) -> Str 
     (true, false) => "cuts the low side"
     (false, true) => "cuts the high side"
     (true, true) => "cuts both sides"
+  }
+}
+
+pub spec fn is_stops_section(text: Str, beamline: Beamline) -> Bool {
+  any rows: List<Row> {
+    is_section(text, "Beam stops (um)", ["name", "verdict", "reason"], rows)
+      and are_stop_rows(rows, beamline, beamline.components.size)
+  }
+}
+
+// Each stop among the first `count` components has one row, in order.
+pub spec fn are_stop_rows(rows: [Row], beamline: Beamline, count: Int) -> Bool {
+  stops =
+    range_list(0, count).filter(index => beamline.components.get(index)?.kind is some(:stop(_)))
+  rows.size == stops.size and every at, row in rows { is_stop_row(row, beamline, stops[at]) }
+}
+
+pub spec fn is_stop_row(row: [Text], beamline: Beamline, index: Int) -> Bool {
+  component = beamline.components.get(index) else return false
+  :stop(stop) = component.kind else return false
+  verdict = if is_safe_stop(stop, beamline, index) { "PASS" } else { "FAIL" }
+  row.size == 3
+    and row[0] == component.name
+    and row[1] == verdict
+    and is_reason(row[2], stop, beamline, index)
+}
+
+pub spec fn is_reason(cell: Str, stop: Stop, beamline: Beamline, index: Int) -> Bool {
+  require 0 <= index < beamline.components.size
+
+  if has_no_slit(beamline, index) { return cell == "no slit bounds the beam before it" }
+  if is_dark(beamline, index) { return cell == "no ray reaches it" }
+  any low: Text {
+    any high: Text {
+      cell == "low edge {low}, high edge {high}"
+        and tells_spare(low, stop, :low, beamline, index)
+        and tells_spare(high, stop, :high, beamline, index)
+    }
+  }
+}
+
+// What's spare is how far the outermost ray lands inside the margin, at the stop's worst shift.
+pub spec fn tells_spare(
+  phrase: Str,
+  stop: Stop,
+  side: Side,
+  beamline: Beamline,
+  index: Int,
+) -> Bool {
+  require 0 <= index < beamline.components.size
+
+  position = beamline.components[index].position
+  Extent { low, high, misalignment } = stop.extent
+  any line: Line {
+    is_extreme(line, side, beamline, index, position) and match side {
+      :low => tells_amount(phrase, line.above(position, low + misalignment + stop.margin), line.run)
+      :high =>
+        tells_amount(phrase, -line.above(position, high - misalignment - stop.margin), line.run)
+    }
+  }
+}
+
+pub spec fn tells_amount(phrase: Str, numerator: Int, denominator: Int) -> Bool {
+  opaque
+
+  any amount: Text {
+    if numerator >= 0 {
+      phrase == "has {amount} to spare" and spells(amount, numerator, denominator)
+    } else {
+      phrase == "is {amount} short" and spells(amount, -numerator, denominator)
+    }
   }
 }

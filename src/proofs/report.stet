@@ -1,0 +1,22 @@
+// Why the cells that are made from exact stations are true.
+part of report
+
+proof fn reason_is_true(beamline: Beamline, index: Size, stop: Stop, light: Light, reason: Str) {
+  require index < beamline.components.size
+
+  spec position = beamline.components[index].position
+
+  require light.is_exact(beamline, index, position)
+  require reason == cover_reason(cover(stop, position, light))
+
+  claim is_reason(reason, stop, beamline, index)
+
+  unbounded_without_slits(light, beamline, index, position)
+  if light is :between(span) and cover(stop, position, light) is :spare(low, high) {
+    prove is_extreme(span.lowest.line(), :low, beamline, index, position)
+    prove is_extreme(span.highest.line(), :high, beamline, index, position)
+    prove tells_spare(spare_text(low), stop, :low, beamline, index)
+    prove tells_spare(spare_text(high), stop, :high, beamline, index)
+    prove reason == "low edge {spare_text(low)}, high edge {spare_text(high)}"
+  }
+}
