@@ -6,8 +6,9 @@ import ./fraction { Fraction }
 import ./passing { is_extreme, is_real_edge, is_safe_stop, stops_are_safe }
 import ./rays { Edge, Ray, outermost_edge }
 import ./true_report {
-  Row, are_slit_rows, are_stop_rows, is_reason, is_section, is_slit_row, is_slits_section,
-  is_stop_row, is_stops_section, is_true_report, tells_amount, tells_spare,
+  Row, are_slit_rows, are_span_rows, are_stop_rows, is_reason, is_section, is_slit_row,
+  is_slits_section, is_span, is_span_row, is_spans_section, is_stop_row, is_stops_section,
+  is_true_report, tells_amount, tells_spare,
 }
 import ./verdicts {
   Cover, Cut, a_side_is_cut_just_if_it_stops_a_ray, cover, cut, stop_passes_just_if_safe,
@@ -42,19 +43,16 @@ fn section(title: Str, take heading: Row, alignments: [Align], take rows: List<R
 
 fn spans_section(beamline: Beamline, stations: [Station]) -> Text {
   proved require are_exact(stations, beamline)
+  claim is_spans_section(result, beamline)
 
   source = beamline.source
   low = outermost_edge(:source, source.position, source.extent, :low).height
   high = outermost_edge(:source, source.position, source.extent, :high).height
   var rows: List<Row> = [[source.name, "source", "{source.position}", "", "", "{low}", "{high}"]]
-  for index, component in beamline.components {
-    var row: Row = [component.name, kind_name(component.kind), "{component.position}"]
-    row += span_cells(stations[index].arriving, component.position)
-    if component.kind is :slit(_) {
-      row += span_cells(stations[index].leaving, component.position)
-    }
+  for index, station in stations {
+    invariant are_span_rows(rows, beamline, index)
 
-    rows.push(row)
+    rows.push(span_row(beamline, index, station))
   }
 
   section(
@@ -63,6 +61,22 @@ fn spans_section(beamline: Beamline, stations: [Station]) -> Text {
     [:left, :left, :right, :right, :right, :right, :right],
     rows,
   )
+}
+
+fn span_row(beamline: Beamline, index: Size, station: Station) -> Row {
+  proved require index < beamline.components.size and station.is_exact(beamline, index)
+  claim is_span_row(result, beamline, index)
+
+  component = beamline.components[index]
+  var row: Row = [component.name, kind_name(component.kind), "{component.position}"]
+  row += span_cells(station.arriving, component.position)
+  proof span_is_true(station.arriving, beamline, index, component.position)
+  if component.kind is :slit(_) {
+    row += span_cells(station.leaving, component.position)
+    proof span_is_true(station.leaving, beamline, index + 1, component.position)
+  }
+
+  row
 }
 
 fn kind_name(kind: Kind) -> Text {

@@ -1,7 +1,7 @@
 // What a report has to say to be true of a beamline, down to the text of each cell. It's stated in
 // terms of rays, and calls none of the code that makes the report.
 import unicode { Align }
-import ./beamline { Beamline, Extent, Stop }
+import ./beamline { Beamline, Extent, Source, Stop }
 import ./fraction { spells }
 import ./passing { has_no_slit, is_dark, is_extreme, is_safe_stop, stops_a_ray }
 import ./rays { Line, Side }
@@ -12,6 +12,7 @@ pub spec fn is_true_report(text: Str, beamline: Beamline) -> Bool {
   any sections: List<Text> {
     sections.size == 4
       and text == sections.join("\n")
+      and is_spans_section(sections[0], beamline)
       and is_slits_section(sections[2], beamline)
       and is_stops_section(sections[3], beamline)
   }
@@ -29,6 +30,73 @@ pub spec fn is_section(text: Str, title: Str, heading: [Text], rows: [Row]) -> B
         and text == "{title}\n{unicode.format_table(table, alignments)}"
     }
   }
+}
+
+pub spec fn is_spans_section(text: Str, beamline: Beamline) -> Bool {
+  heading: [Text] = ["name", "kind", "position", "lit from", "lit to", "leaves from", "leaves to"]
+  any rows: List<Row> {
+    is_section(text, "Lit spans (um)", heading, rows)
+      and are_span_rows(rows, beamline, beamline.components.size)
+  }
+}
+
+// The source and each of the first `count` components have one row, in order.
+pub spec fn are_span_rows(rows: [Row], beamline: Beamline, count: Int) -> Bool {
+  rows.size == 1 + count and every at, row in rows {
+    if at == 0 { is_source_row(row, beamline.source) } else { is_span_row(row, beamline, at - 1) }
+  }
+}
+
+pub spec fn is_source_row(row: [Text], source: Source) -> Bool {
+  Extent { low, high, misalignment } = source.extent
+  row == [
+    source.name,
+    "source",
+    "{source.position}",
+    "",
+    "",
+    "{low - misalignment}",
+    "{high + misalignment}",
+  ]
+}
+
+pub spec fn is_span_row(row: [Text], beamline: Beamline, index: Int) -> Bool {
+  component = beamline.components.get(index) else return false
+  [name, kind, position, from, to, ..] = row else return false
+  name == component.name
+    and position == "{component.position}"
+    and is_span(from, to, beamline, index, component.position)
+    and match component.kind {
+      :slit(_) => kind == "slit"
+        and row.size == 7
+        and is_span(row[5], row[6], beamline, index + 1, component.position)
+      :stop(_) => kind == "stop" and row.size == 5
+      :screen => kind == "screen" and row.size == 5
+    }
+}
+
+// The two cells say what's lit at this position, behind the first `count` components.
+pub spec fn is_span(from: Str, to: Str, beamline: Beamline, count: Int, position: Int) -> Bool {
+  if has_no_slit(beamline, count) { return from == "unbounded" and to == "unbounded" }
+  if is_dark(beamline, count) { return from == "dark" and to == "dark" }
+  is_span_end(from, :low, beamline, count, position)
+    and is_span_end(to, :high, beamline, count, position)
+}
+
+pub spec fn is_span_end(
+  cell: Str,
+  side: Side,
+  beamline: Beamline,
+  count: Int,
+  position: Int,
+) -> Bool {
+  any line: Line {
+    is_extreme(line, side, beamline, count, position) and is_height(cell, line, position)
+  }
+}
+
+pub spec fn is_height(cell: Str, line: Line, position: Int) -> Bool {
+  spells(cell, line.above(position, 0), line.run)
 }
 
 pub spec fn is_slits_section(text: Str, beamline: Beamline) -> Bool {

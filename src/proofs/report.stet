@@ -1,6 +1,17 @@
 // Why the cells that are made from exact stations are true.
 part of report
 
+proof fn span_is_true(light: Light, beamline: Beamline, count: Int, position: Micrometers) {
+  require light.is_exact(beamline, count, position)
+  claim span_cells(light, position) is [from, to] and is_span(from, to, beamline, count, position)
+
+  unbounded_without_slits(light, beamline, count, position)
+  if light is :between(span) {
+    prove is_extreme(span.lowest.line(), :low, beamline, count, position)
+    prove is_extreme(span.highest.line(), :high, beamline, count, position)
+  }
+}
+
 proof fn reason_is_true(beamline: Beamline, index: Size, stop: Stop, light: Light, reason: Str) {
   require index < beamline.components.size
 
