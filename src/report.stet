@@ -3,12 +3,12 @@ import unicode { Align }
 import ./beamline { Beamline, Component, Extent, Kind, Micrometers, Stop }
 import ./envelope { Light, Station, are_exact, trace_beam, unbounded_without_slits }
 import ./fraction { Fraction }
-import ./passing { is_extreme, is_real_edge, is_safe_stop, stops_are_safe }
-import ./rays { Edge, Ray, outermost_edge }
+import ./passing { is_extreme, is_limited, is_real_edge, is_real_ray, is_safe_stop, stops_are_safe }
+import ./rays { Edge, Ray, Side, outermost_edge }
 import ./true_report {
-  Row, are_slit_rows, are_span_rows, are_stop_rows, is_reason, is_section, is_slit_row,
-  is_slits_section, is_span, is_span_row, is_spans_section, is_stop_row, is_stops_section,
-  is_true_report, tells_amount, tells_spare,
+  Row, are_ray_rows, are_slit_rows, are_span_rows, are_stop_rows, is_ray_row, is_rays_section,
+  is_reason, is_section, is_slit_row, is_slits_section, is_span, is_span_row, is_spans_section,
+  is_stop_row, is_stops_section, is_true_report, tells_amount, tells_spare,
 }
 import ./verdicts {
   Cover, Cut, a_side_is_cut_just_if_it_stops_a_ray, cover, cut, stop_passes_just_if_safe,
@@ -97,12 +97,21 @@ fn span_cells(light: Light, position: Micrometers) -> Row {
 
 fn rays_section(beamline: Beamline, stations: [Station]) -> Text {
   proved require are_exact(stations, beamline)
+  claim is_rays_section(result, beamline)
 
   var rows = List<Row>()
-  for index, component in beamline.components {
-    :between(span) = stations[index].arriving else continue
-    rows.push(ray_row(beamline, component, "lowest", span.lowest))
-    rows.push(ray_row(beamline, component, "highest", span.highest))
+  for index, station in stations {
+    invariant are_ray_rows(rows, beamline, index)
+
+    proof unbounded_without_slits(
+      station.arriving,
+      beamline,
+      index,
+      beamline.components[index].position,
+    )
+    :between(span) = station.arriving else continue
+    rows.push(ray_row(beamline, index, :low, span.lowest))
+    rows.push(ray_row(beamline, index, :high, span.highest))
   }
 
   section(
@@ -113,13 +122,15 @@ fn rays_section(beamline: Beamline, stations: [Station]) -> Text {
   )
 }
 
-fn ray_row(beamline: Beamline, component: Component, label: Str, ray: Ray) -> Row {
-  proved require is_real_edge(ray.from, beamline, beamline.components.size)
-  proved require is_real_edge(ray.to, beamline, beamline.components.size)
+fn ray_row(beamline: Beamline, index: Size, side: Side, ray: Ray) -> Row {
+  proved require index < beamline.components.size and is_real_ray(ray, beamline, index)
+  proved require is_limited(ray, side, beamline.components[index].position)
+  claim is_ray_row(result, side, beamline, index)
 
+  component = beamline.components[index]
   [
     component.name,
-    label,
+    if side == :low { "lowest" } else { "highest" },
     ray.height_at(component.position).mixed(),
     ray.height_at(beamline.source.position).mixed(),
     ray.slope().mixed(),

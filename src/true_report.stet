@@ -3,8 +3,10 @@
 import unicode { Align }
 import ./beamline { Beamline, Extent, Source, Stop }
 import ./fraction { spells }
-import ./passing { has_no_slit, is_dark, is_extreme, is_safe_stop, stops_a_ray }
-import ./rays { Line, Side }
+import ./passing {
+  has_no_slit, is_dark, is_extreme, is_limited, is_real_ray, is_safe_stop, stops_a_ray,
+}
+import ./rays { Edge, Line, Ray, Side }
 
 pub type Row = List<Text>
 
@@ -13,6 +15,7 @@ pub spec fn is_true_report(text: Str, beamline: Beamline) -> Bool {
     sections.size == 4
       and text == sections.join("\n")
       and is_spans_section(sections[0], beamline)
+      and is_rays_section(sections[1], beamline)
       and is_slits_section(sections[2], beamline)
       and is_stops_section(sections[3], beamline)
   }
@@ -97,6 +100,53 @@ pub spec fn is_span_end(
 
 pub spec fn is_height(cell: Str, line: Line, position: Int) -> Bool {
   spells(cell, line.above(position, 0), line.run)
+}
+
+pub spec fn is_rays_section(text: Str, beamline: Beamline) -> Bool {
+  heading: [Text] = ["name", "ray", "lands at", "offset", "slope", "limited by"]
+  any rows: List<Row> {
+    is_section(text, "Extreme rays (um, slopes in um/m)", heading, rows)
+      and are_ray_rows(rows, beamline, beamline.components.size)
+  }
+}
+
+// Of the first `count` components, each one that a bounded beam reaches has two rows, in order.
+pub spec fn are_ray_rows(rows: [Row], beamline: Beamline, count: Int) -> Bool {
+  lit = range_list(0, count).filter(index => is_bounded(beamline, index))
+  rows.size == 2 * lit.size and every at, row in rows {
+    is_ray_row(row, if at % 2 == 0 { :low } else { :high }, beamline, lit[at / 2])
+  }
+}
+
+pub spec fn is_bounded(beamline: Beamline, count: Int) -> Bool {
+  not has_no_slit(beamline, count) and not is_dark(beamline, count)
+}
+
+// The cells all describe one ray, which passes every earlier opening and lands farthest out.
+pub spec fn is_ray_row(row: [Text], side: Side, beamline: Beamline, index: Int) -> Bool {
+  component = beamline.components.get(index) else return false
+  [name, label, lands_at, offset, slope, limited_by] = row else return false
+  true_label = if side == :low { "lowest" } else { "highest" }
+  name == component.name and label == true_label and any ray: Ray {
+    is_real_ray(ray, beamline, index)
+      and is_extreme(ray.line(), side, beamline, index, component.position)
+      and is_limited(ray, side, component.position)
+      and is_height(lands_at, ray.line(), component.position)
+      and is_height(offset, ray.line(), beamline.source.position)
+      and spells(slope, ray.line().rise_per_meter(), ray.line().run)
+      and limited_by == true_edge_name(ray.from, beamline) + ", " + true_edge_name(ray.to, beamline)
+  }
+}
+
+pub spec fn true_edge_name(edge: Edge, beamline: Beamline) -> [u8] {
+  require if edge.owner is :component(index) { index < beamline.components.size }
+
+  owner = match edge.owner {
+    :source => beamline.source.name
+    :component(index) => beamline.components[index].name
+  }
+
+  if edge.side == :low { "{owner} low" } else { "{owner} high" }
 }
 
 pub spec fn is_slits_section(text: Str, beamline: Beamline) -> Bool {
