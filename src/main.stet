@@ -6,7 +6,9 @@ import io
 import system
 import ./beamline { Beamline }
 import ./layout
+import ./passing { stops_are_safe }
 import ./report
+import ./true_report { is_true_report }
 
 // Finds where straight rays can land behind a row of slits, in one plane of a beamline.
 //
@@ -40,6 +42,23 @@ fn read_beamline(file: cli.FileOrDash?) -> Beamline {
 }
 
 fn main() -> u8 {
+  // Once a layout has been read, and unless the output is lost, all that's printed is a true report
+  // of it, and the exit code is the stops' verdict.
+  claim every layout.parse(_) returned beamline {
+    if io.with_stdout failed _ {
+      result == 3
+    } else {
+      result == (if stops_are_safe(beamline, beamline.components.size) { 0 } else { 1 })
+        and any text: Text {
+          io.printed() == text.bytes and is_true_report(text, beamline)
+        }
+    }
+  }
+
+  claim if read_beamline failed _ or layout.parse failed _ {
+    result == 2 and io.with_stdout never called
+  }
+
   options = cli.read<Options>("envelope") catch e { return cli.report(e) }
   beamline = read_beamline(options.file) catch e {
     return io.report(2, "envelope: {system.unquoted_line(e.message)}")

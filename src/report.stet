@@ -19,6 +19,7 @@ part proofs/report
 pub data Report { text: Text, stops_pass: Bool }
 
 pub fn report(beamline: Beamline) -> Report {
+  claim terminates
   claim is_true_report(result.text, beamline)
   claim result.stops_pass == stops_are_safe(beamline, beamline.components.size)
 
