@@ -1,6 +1,12 @@
 // Reads a layout file, which has a line such as `slit mask at=12_000_000 low=-900 high=900` for
 // each part. Whatever might be a typing mistake is refused, since it could change a stop's verdict.
 import ./beamline { Allowance, Beamline, Component, Extent, Kind, Micrometers, Source, Stop }
+import ./true_layout {
+  Key, Part, are_parts_of, component_part, describes, gives, has_words, is_layout_of, source_part,
+  words_of,
+}
+
+part proofs/layout
 
 const byte_order_mark = "\u{feff}"
 
@@ -12,7 +18,6 @@ pub type LayoutError = no_source | bad_line(number: Int, reason: Text)
 type BadLine { reason: Text }
 
 type Keyword = source | slit | stop | screen
-type Key = at | low | high | misalignment | margin
 
 table takes(keyword: Keyword, key: Key) -> Bool {
   _                | :at                            => true
@@ -24,8 +29,15 @@ table takes(keyword: Keyword, key: Key) -> Bool {
 type Entry { keyword: Keyword, name: Text, values: Map<Key, Micrometers> }
 
 pub fn parse(text: Str) -> Beamline {
+  claim if succeeds {
+    is_layout_of(text.trim_prefix(byte_order_mark).lines(), result)
+  }
+
+  lines = text.trim_prefix(byte_order_mark).lines()
   var beamline: Beamline? = none, names = Set<Text>()
-  for index, line in text.trim_prefix(byte_order_mark).lines() {
+  for index, line in lines {
+    invariant is_read_so_far(lines[..index].filter(each => has_words(each)), beamline)
+
     if may_hide_a_line(line) {
       fail LayoutError.bad_line(index + 1, "lines have to end with LF or CR LF")
     }
@@ -33,9 +45,13 @@ pub fn parse(text: Str) -> Beamline {
     (content, _) = line.cut('#')
     words = content.words().list()
     if words.is_empty() { continue }
+    spec before = beamline
     add_entry(edit beamline, edit names, parse_entry(words)) catch e {
       fail LayoutError.bad_line(index + 1, e.reason)
     }
+
+    spec done = lines[..index].filter(each => has_words(each))
+    proof one_more_line(done, line, parse_entry(words), before, beamline)
   }
 
   beamline else fail LayoutError.no_source
@@ -49,6 +65,10 @@ fn may_hide_a_line(line: Str) -> Bool {
 }
 
 fn add_entry(edit beamline: Beamline?, edit names: Set<Text>, entry: Entry) {
+  claim if succeeds {
+    beamline is some(grown) and has_one_more(grown, old beamline) and entry.makes(last_part(grown))
+  }
+
   name = entry.name
   if names.has(name) { fail BadLine { reason: "the name {name} is already used" } }
   names.add(name)
@@ -78,6 +98,7 @@ fn add_entry(edit beamline: Beamline?, edit names: Set<Text>, entry: Entry) {
 
 fn parse_entry(words: [Str]) -> Entry {
   require not words.is_empty()
+  claim if succeeds { result.is_read_from(words) }
 
   keyword = Keyword.from_name(words[0])
     else fail BadLine { reason: "expected source, slit, stop or screen, but found {words[0]}" }
@@ -92,8 +113,11 @@ fn parse_entry(words: [Str]) -> Entry {
   }
 
   var values = Map<Key, Micrometers>()
-  for word in words[2..] {
-    (key, value) = parse_field(keyword, word)
+  for at in 2..words.size {
+    invariant are_values_of(values, words, at)
+    invariant every given, _ in values { takes(keyword, given) }
+
+    (key, value) = parse_field(keyword, words[at])
     if values.has(key) { fail BadLine { reason: "{key.name}= is given twice" } }
     values[key] = value
   }
@@ -102,6 +126,8 @@ fn parse_entry(words: [Str]) -> Entry {
 }
 
 fn parse_field(keyword: Keyword, word: Str) -> (Key, Micrometers) {
+  claim if succeeds { takes(keyword, result.0) and gives(word, result.0, result.1) }
+
   (label, some(digits)) = word.cut('=')
     else fail BadLine { reason: "expected KEY=NUMBER, but found {word}" }
 

@@ -1,0 +1,88 @@
+// What it means for a beamline to be just what a layout's lines say. This calls none of the parser.
+import ./beamline { Beamline, Component, Extent, Source }
+
+// Each line that has any words describes one part, in order, and there's no other part.
+pub spec fn is_layout_of(lines: [Str], beamline: Beamline) -> Bool {
+  are_parts_of(lines.filter(line => has_words(line)), beamline)
+}
+
+pub spec fn are_parts_of(lines: [Str], beamline: Beamline) -> Bool {
+  lines.size == 1 + beamline.components.size
+    and describes(words_of(lines[0]), source_part(beamline.source))
+    and every index, component in beamline.components {
+      describes(words_of(lines[index + 1]), component_part(component))
+    }
+}
+
+pub spec fn words_of(line: [u8]) -> List<List<u8>> { line.cut('#').0.word_list() }
+
+pub spec fn has_words(line: [u8]) -> Bool { words_of(line).size > 0 }
+
+// A source or a component, as its line has to give it.
+pub spec data Part { keyword: Text, name: Text, at: Int, extent: Extent?, margin: Int? }
+
+pub spec fn source_part(source: Source) -> Part {
+  Part {
+    keyword: "source",
+    name: source.name,
+    at: source.position,
+    extent: source.extent,
+    margin: none,
+  }
+}
+
+pub spec fn component_part(component: Component) -> Part {
+  screen = Part {
+    keyword: "screen",
+    name: component.name,
+    at: component.position,
+    extent: none,
+    margin: none,
+  }
+
+  match component.kind {
+    :slit(extent) => Part { ..screen, keyword: "slit", extent }
+    :stop(stop) => Part { ..screen, keyword: "stop", extent: stop.extent, margin: stop.margin }
+    :screen => screen
+  }
+}
+
+pub type Key = at | low | high | misalignment | margin
+
+pub spec fn Part.number(self, key: Key) -> Int? {
+  match key {
+    :at => @at
+    :low => (try @extent).low
+    :high => (try @extent).high
+    :misalignment => (try @extent).misalignment
+    :margin => @margin
+  }
+}
+
+// No word is ignored, and no number is made up, apart from a misalignment of 0.
+pub spec fn describes(words: [List<u8>], part: Part) -> Bool {
+  opaque
+
+  words.size >= 2
+    and words[0] == part.keyword.bytes
+    and words[1] == part.name.bytes
+    and (every at in 2..words.size {
+      any key: Key {
+        part.number(key) is some(number) and gives(words[at], key, number)
+      }
+    })
+    and every key: Key {
+      if part.number(key) is some(number) and (key != :misalignment or number != 0) {
+        any at in 2..words.size { gives(words[at], key, number) }
+      }
+    }
+}
+
+// The word is KEY=NUMBER, where the number is in decimal and may have underscores.
+pub spec fn gives(word: [u8], key: Key, number: Int) -> Bool {
+  opaque
+
+  word.cut('=') is (label, some(digits))
+    and label == key.name.bytes
+    and parsed_int(digits.replace("_", "")) == number
+}
