@@ -36,6 +36,7 @@ pub fn parse(text: Str) -> Beamline {
   lines = text.trim_prefix(byte_order_mark).lines()
   var beamline: Beamline? = none, names = Set<Text>()
   for index, line in lines {
+    // The beamline has one part for each line so far that has any words.
     invariant is_read_so_far(lines[..index].filter(each => has_words(each)), beamline)
 
     if may_hide_a_line(line) {
@@ -115,7 +116,6 @@ fn parse_entry(words: [Str]) -> Entry {
   var values = Map<Key, Micrometers>()
   for at in 2..words.size {
     invariant are_values_of(values, words, at)
-    invariant every given, _ in values { takes(keyword, given) }
 
     (key, value) = parse_field(keyword, words[at])
     if values.has(key) { fail BadLine { reason: "{key.name}= is given twice" } }

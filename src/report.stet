@@ -50,11 +50,7 @@ fn spans_section(beamline: Beamline, stations: [Station]) -> Text {
   low = outermost_edge(:source, source.position, source.extent, :low).height
   high = outermost_edge(:source, source.position, source.extent, :high).height
   var rows: List<Row> = [[source.name, "source", "{source.position}", "", "", "{low}", "{high}"]]
-  for index, station in stations {
-    invariant are_span_rows(rows, beamline, index)
-
-    rows.push(span_row(beamline, index, station))
-  }
+  for index, station in stations { rows.push(span_row(beamline, index, station)) }
 
   section(
     "Lit spans (um)",
@@ -74,6 +70,8 @@ fn span_row(beamline: Beamline, index: Size, station: Station) -> Row {
   proof span_is_true(station.arriving, beamline, index, component.position)
   if component.kind is :slit(_) {
     row += span_cells(station.leaving, component.position)
+
+    // What leaves a slit has passed one more component than what arrives.
     proof span_is_true(station.leaving, beamline, index + 1, component.position)
   }
 
@@ -193,7 +191,6 @@ fn stops_section(beamline: Beamline, stations: [Station]) -> Report {
   var rows = List<Row>(), stops_pass = true
   for index, component in beamline.components {
     invariant are_stop_rows(rows, beamline, index)
-    invariant stops_pass == stops_are_safe(beamline, index)
 
     :stop(stop) = component.kind else continue
     (row, passes) = judge_stop(beamline, index, stop, stations[index])

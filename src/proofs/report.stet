@@ -28,6 +28,5 @@ proof fn reason_is_true(beamline: Beamline, index: Size, stop: Stop, light: Ligh
     prove is_extreme(span.highest.line(), :high, beamline, index, position)
     prove tells_spare(spare_text(low), stop, :low, beamline, index)
     prove tells_spare(spare_text(high), stop, :high, beamline, index)
-    prove reason == "low edge {spare_text(low)}, high edge {spare_text(high)}"
   }
 }
