@@ -60,12 +60,20 @@ dump  PASS     low edge has 66 2/3 to spare, high edge has 122 2/9 to spare
 Nothing is rounded: `-2437 1/2` is -2437.5. A ray's offset is its height at the source, and a slope of 1 um/m is about 1 microradian. A slit restricts nothing if every ray that reaches it can pass it. Stops are checked but cast no shadow, and one that no ray reaches passes. Reflection, scattering and diffraction aren't modeled. NOTES.md has the finer rules.
 
 ## What's proved, and what's tested
-These are proved for every beamline, and every ray with a rational offset and slope. src/passing.stet defines the terms.
-- No ray that passes the earlier openings lands outside a component's span, and none gets to where it's dark. A span is unbounded only if no slit comes before it.
-- Each extreme ray passes every earlier opening within its allowance, and grazes the two edges that are said to limit it.
-- A stop passes if, and only if, every ray that reaches it hits it with the margin to spare, however the stop is misaligned.
-- A slit is found to restrict nothing if, and only if, every ray that reaches it passes it.
-- Narrowing the source or any slits never widens a span.
-- No layout makes a number overflow or the command panic.
+These are proved for every beamline, and every ray with a rational offset and slope. They're about the printed text, down to each cell. src/passing.stet, src/true_report.stet and src/true_layout.stet define the terms.
+- **The layout.** If it's accepted, each line that isn't blank or a comment becomes one part, in order, with the kind, name and numbers that it gives. No word is ignored, and the only number that's filled in is a misalignment of 0.
+- **The rows.** Each table has just the rows that it should, in beam order and under the right names. No printed number is rounded.
+- **Spans.** No ray that passes the earlier openings lands outside a span, and some ray lands at each end of it. It says dark just if no ray gets there, and unbounded just if no slit comes before.
+- **Extreme rays.** The printed offset and slope make a ray that passes every earlier opening within its allowance, and lands where its row says, at the end of the span. It grazes the two edges in "limited by", and those two alone stop every ray that would land farther out.
+- **Slits.** One is said to restrict nothing just if every ray that reaches it passes it, and to close the beam just if some rays reach it and none pass. Otherwise the sides that it's said to cut are just those whose edge stops a ray.
+- **Stops.** One passes just if every ray that reaches it hits it with the margin to spare, however the stop is misaligned. What each edge has to spare, or is short by, is exact for the outermost ray and the worst misalignment.
+- **Narrowing** the source or any slits never widens a span.
+- **The command.** Once it has accepted a layout, it prints that report and nothing else, and exits with 0 if every stop passes and 1 if not. If the write fails it exits with 3. A layout that's refused or can't be read gets 2 and no report. No layout makes a number overflow or the command panic, and working out the report always ends.
 
-These are only tested: reading the layout; turning the results into the report's words, fractions and exit code; the source's own row; the slopes; which side a slit cuts; and how much a stop has to spare. The spans are also compared with a separate model, and the built command is run on 100,000 slits.
+The proofs start at the text that the parser is given, and end at the cells that a library function lines up in columns. They assume that this function returns, and that there's enough memory. These are only tested:
+- Reading the file or standard input.
+- That a good layout is accepted. Drawn layouts are written out in many styles, and have to read back the same.
+- That each kind of bad line is refused, with the right number and message. This includes a repeated name or key, and a comment that could hide a line.
+- That lining up the columns keeps every cell. The reports of drawn layouts, with numbers of up to 18 digits, are read back and each cell is compared with a separate model.
+- That fractions are in lowest terms.
+- That a large layout can be handled. The built command is run on 100,000 slits.
