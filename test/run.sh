@@ -33,10 +33,18 @@ expect_text err 'no such file or folder'
 expect_exit 0 "$PROGRAM" --help
 expect_text out 'screen NAME at=Z'
 
-if [ -w /dev/full ]; then
-  expect_exit 3 sh -c '"$PROGRAM" in > /dev/full'
+# This leaves descriptor 4 as a pipe whose reader has gone, as it has after `| head`.
+mkfifo pipe
+exec 3<> pipe 4> pipe 3<&-
+
+for argument in in --help; do
+  expect_exit 3 sh -c '"$PROGRAM" "$1" >&4' sh "$argument"
   expect_text err 'the output is incomplete'
-fi
+  if [ -w /dev/full ]; then
+    expect_exit 3 sh -c '"$PROGRAM" "$1" > /dev/full' sh "$argument"
+    expect_text err 'the output is incomplete'
+  fi
+done
 
 # A flared horn is the worst case, since every edge stays a side of the polygon. The pinhole at its
 # end then cuts off nearly all of the corners at once.
