@@ -42,6 +42,10 @@ fn read_beamline(file: cli.FileOrDash?) -> Beamline {
 }
 
 fn main() -> u8 {
+  // Any other way to print picks its own exit code when output is lost.
+  claim never uses Stdout except [io.write_stdout, cli.read]
+  claim before cli.read(prints_help: prints) { not prints }
+
   // Once a layout has been read, and unless the output is lost, all that's printed is a true report
   // of it, and the exit code is the stops' verdict.
   claim every layout.parse(_) returned beamline {
