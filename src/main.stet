@@ -41,6 +41,15 @@ fn read_beamline(file: cli.FileOrDash?) -> Beamline {
   }
 }
 
+// Prints the output and returns the exit code, which is 3 instead if any of the output was lost.
+fn finish(output: Str, exit_code: u8) -> u8 {
+  io.write_stdout(output) catch e {
+    return io.report(3, "envelope: the output is incomplete: {e}")
+  }
+
+  exit_code
+}
+
 fn main() -> u8 {
   // Any other way to print picks its own exit code when output is lost.
   claim never uses Stdout except [io.write_stdout, cli.read]
@@ -49,7 +58,7 @@ fn main() -> u8 {
   // Once a layout has been read, and unless the output is lost, all that's printed is a true report
   // of it, and the exit code is the stops' verdict.
   claim every layout.parse(_) returned beamline {
-    if io.with_stdout failed _ {
+    if io.write_stdout failed _ {
       result == 3
     } else {
       result == (if stops_are_safe(beamline, beamline.components.size) { 0 } else { 1 })
@@ -60,18 +69,18 @@ fn main() -> u8 {
   }
 
   claim if read_beamline failed _ or layout.parse failed _ {
-    result == 2 and io.with_stdout never called
+    result == 2 and io.write_stdout never called
   }
 
-  options = cli.read<Options>("envelope") catch e { return cli.report(e) }
+  options = cli.read<Options>("envelope", prints_help: false) catch e {
+    if e.reason is not :help { return io.report(2, "envelope: {e} (see --help)") }
+    return finish(e.help.map(line => "{line}\n").join(""), 0)
+  }
+
   beamline = read_beamline(options.file) catch e {
     return io.report(2, "envelope: {system.unquoted_line(e.message)}")
   }
 
   found = report.report(beamline)
-  io.with_stdout(add => add(found.text)) catch e {
-    return io.report(3, "envelope: the output is incomplete: {e}")
-  }
-
-  if found.stops_pass { 0 } else { 1 }
+  finish(found.text, if found.stops_pass { 0 } else { 1 })
 }
