@@ -68,10 +68,10 @@ These are proved for every beamline, and every ray with a rational offset and sl
 - **Slits.** One is said to restrict nothing just if every ray that reaches it passes it, and to close the beam just if some rays reach it and none pass. Otherwise the sides that it's said to cut are just those whose edge stops a ray.
 - **Stops.** One passes just if every ray that reaches it hits it with the margin to spare, however the stop is misaligned. What each edge has to spare, or is short by, is exact for the outermost ray and the worst misalignment.
 - **Narrowing** the source or any slits never widens a span.
-- **The command.** Once it has accepted a layout, it prints that report and nothing else, and exits with 0 if every stop passes and 1 if not. If the write fails it exits with 3. A layout that's refused or can't be read gets 2 and no report. No layout makes a number overflow or the command panic, and working out the report always ends.
+- **The command.** Unless it's asked for help or its arguments are wrong, it opens the input that they name, and gives the parser all that's read. Once it has accepted a layout, it prints that report and nothing else, and exits with 0 if every stop passes and 1 if not. It exits with 3 just if a write fails, and with 2 for wrong arguments. A layout that's refused or can't be read gets 2 and no report. No layout makes a number overflow or the command panic, and working out the report always ends.
 
-The proofs start at the text that the parser is given, and end at the cells that a library function lines up in columns. They assume that this function returns, and that there's enough memory. These are only tested:
-- Reading the file or standard input.
+The proofs start at the bytes that the library reads, and end at the cells that a library function lines up in columns. They assume that this function returns, and that there's enough memory. These are only tested:
+- The library's part in reading the arguments and the input, and in noticing a full disk or a closed pipe.
 - That a good layout is accepted. Drawn layouts are written out in many styles, and have to read back the same.
 - That each kind of bad line is refused, with the right number and message. This includes a repeated name or key, and a comment that could hide a line.
 - That lining up the columns keeps every cell. The reports of drawn layouts, with numbers of up to 18 digits, are read back and each cell is compared with a separate model.

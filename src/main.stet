@@ -29,6 +29,15 @@ Options is cli.Cli { file as "FILE" }
 type BadInput { message: Text }
 
 fn read_beamline(file: cli.FileOrDash?) -> Beamline {
+  // The file that's named is read from its start, and the parser is given all of it.
+  claim before io.reader_or_stdin(path) { identical(path, file?.path()) }
+  claim before io.Reader.read_all(reader, _) {
+    any io.reader_or_stdin(_) returned opened { identical(reader, opened) }
+  }
+
+  claim before layout.parse(parsed) { last io.Reader.read_all returned all and parsed.bytes == all }
+  claim if succeeds { layout.parse returned _ }
+
   input = io.reader_or_stdin(file?.path()).read_all() catch e { fail BadInput { message: "{e}" } }
   text = input.utf8() else fail BadInput { message: "the layout isn't UTF-8" }
   layout.parse(text) catch e {
@@ -54,6 +63,15 @@ fn main() -> u8 {
   // Any other way to print picks its own exit code when output is lost.
   claim never uses Stdout except [io.write_stdout, cli.read]
   claim before cli.read(prints_help: prints) { not prints }
+  claim (result == 3) == (io.write_stdout failed _)
+
+  // The layout that's judged is the one on the command line. Only --help gets 0 without one.
+  claim before read_beamline(file) {
+    last cli.read<Options> returned given and identical(file, given.file)
+  }
+
+  claim after cli.read(_, _, _, _, _) returned _ { read_beamline called }
+  claim every cli.read failed e { result == 2 or e.reason is :help }
 
   // Once a layout has been read, and unless the output is lost, all that's printed is a true report
   // of it, and the exit code is the stops' verdict.
