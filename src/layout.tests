@@ -100,6 +100,13 @@ test "a comment can't hide a stop behind any other kind of line break" {
   expect refusal("screen b at=20{hidden}") is not none
 }
 
+// A terminal shows each of these as a stop on a line of its own, with no # before it.
+test "a comment can't pass for a stop by moving the cursor" {
+  start = each("#\u{8}", "# note\u{1b}E", "#\u{1b}[G")
+  expect refusal("{start}stop a at=20 low=0 high=0 margin=0")
+    == "the comment has a control character"
+}
+
 test "a form feed can still start a new page" { expect refusal("\u{c}# second hutch") is none }
 
 // One part as a person would write it down. This shares nothing with the parser.
