@@ -107,6 +107,28 @@ test "a comment can't pass for a stop by moving the cursor" {
     == "the comment has a control character"
 }
 
+fn is_control_or_break(code: Int) -> Bool { code is 0..=0x1f | 0x7f..=0x9f | 0x2028 | 0x2029 }
+
+fn char_of(code: Int) -> Char { Char.of(u32(code)) else panic("the code is a character's") }
+
+test "a comment takes tabs and any text, but no other control character" {
+  for code in 0..0x3100 {
+    if code == '\n' { continue }
+    is_refused = refusal("screen a at=20 # one{char_of(code)}two") is not none
+    expect (code, is_refused) == (code, is_control_or_break(code) and code != '\t')
+  }
+}
+
+test "a control character that isn't white space is refused anywhere in a line" {
+  line = each("stop a at=20 low=-1 high=1 margin=0 # note", " # note", "")
+  for code in 0..0x3100 {
+    if not is_control_or_break(code) or char_of(code) is '\t' | '\n' | '\u{c}' { continue }
+    for at in 0..=line.size {
+      expect refusal("{line[..at]}{char_of(code)}{line[at..]}") is not none
+    }
+  }
+}
+
 test "a form feed can still start a new page" { expect refusal("\u{c}# second hutch") is none }
 
 // One part as a person would write it down. This shares nothing with the parser.
