@@ -21,5 +21,5 @@
 - Components may share a position, though not the source's. The beam meets them in the order that they're listed.
 - Components that are out of order are refused and not sorted, since a dropped digit is the likely cause.
 - An extreme ray that grazes more than two edges is reported with just two of them, which are enough to limit it.
-- The first bad line ends the run with its number and no report. An unknown or repeated key is a bad line, and so is a bare CR, or a comment with any other character that an editor may show as a line break (VT, FF, U+0085, U+2028 or U+2029).
+- The first bad line ends the run with its number and no report. An unknown or repeated key is a bad line, and so is a bare CR, or a comment with U+2028, U+2029 or any control character but a tab, since an editor or a terminal may show part of it as a line of its own.
 - `#` starts a comment anywhere in a line. A name is one word, with no `=` or control character.

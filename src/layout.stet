@@ -1,5 +1,6 @@
 // Reads a layout file, which has a line such as `slit mask at=12_000_000 low=-900 high=900` for
 // each part. Whatever might be a typing mistake is refused, since it could change a stop's verdict.
+import unicode
 import ./beamline { Allowance, Beamline, Component, Extent, Kind, Micrometers, Source, Stop }
 import ./true_layout {
   Key, Part, are_parts_of, component_part, describes, gives, has_words, is_layout_of, source_part,
@@ -43,7 +44,11 @@ pub fn parse(text: Str) -> Beamline {
       fail LayoutError.bad_line(index + 1, "lines have to end with LF or CR LF")
     }
 
-    (content, _) = line.cut('#')
+    (content, comment) = line.cut('#')
+    if has_control_code(comment else "") {
+      fail LayoutError.bad_line(index + 1, "the comment has a control character")
+    }
+
     words = content.words().list()
     if words.is_empty() { continue }
     spec before = beamline
@@ -63,6 +68,11 @@ fn may_hide_a_line(line: Str) -> Bool {
   if line.has('\r') { return true }
   (_, some(comment)) = line.cut('#') else return false
   unusual_line_breaks.any(line_break => comment.contains(line_break))
+}
+
+// A terminal obeys a backspace or an escape, and can then show a comment as if it were a part.
+fn has_control_code(comment: Str) -> Bool {
+  comment.chars.any(c => c != '\t' and unicode.category(c) is :control)
 }
 
 fn add_entry(edit beamline: Beamline?, edit names: Set<Text>, entry: Entry) {
