@@ -11,7 +11,7 @@
 2. Each extreme ray really passes every earlier opening within its stated allowance, so the span is no wider than it has to be.
 3. A beam stop passes only if it covers the whole exact span plus the required margin, however it's misaligned.
 4. Narrowing an opening never widens the beam downstream.
-5. A slit is said to restrict nothing only if it stops no ray that reaches it.
+5. A slit is said to restrict nothing only if every ray that reaches it can pass within its allowance.
 6. No number is rounded, and no line of my file is skipped or guessed at.
 
 ## Other rules that a user would notice

@@ -1,5 +1,5 @@
 // Reads a layout file, which has a line such as `slit mask at=12_000_000 low=-900 high=900` for
-// each part. Whatever might be a typing mistake is refused, since it could change a stop's verdict.
+// each part. A malformed line is refused, since a guess could change a stop's verdict.
 import unicode
 import ./beamline { Allowance, Beamline, Component, Extent, Kind, Micrometers, Source, Stop }
 import ./true_layout {
