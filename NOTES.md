@@ -4,7 +4,11 @@
 - **Does a beam stop cast a shadow?** Here it doesn't. A stop is only checked, and what lies behind it is worked out as if it were withdrawn, as a shutter can be. That can overstate the beam, but never understates it.
 - **Does a stop pass if no ray reaches it?** Here it does, since there's no span to cover. The report says so, and names the slit that closed the beam, in case that was a typing mistake.
 - **When does a slit "restrict nothing"?** Here, when every ray that can reach it also passes it, within its allowance. A slit that cuts rays still counts as restricting if a later one would have cut them too.
+- **Should a slit that may be hit get a label of its own?** In a beam of ±1575, a slit at ±1500 with a misalignment of 100 "restricts nothing", since no span changes without it. Yet it cuts some rays wherever it really sits. A second label could mark the slits that are never hit.
 - **Can misalignments depend on each other,** as on a shared girder? Here each part moves across the beam on its own, which is the worst case, and none moves along it.
+- **Should a layout have to mark its end?** Here it needn't, even with a newline. So a file that was cut short can lose a stop, or end in `margin=300` for `margin=3000`, and pass. A required `end` line would catch both, but would refuse today's files.
+- **Should a comment need a space before its `#`?** Here it doesn't, so `margin=2#00`, typed for `margin=2300`, is a margin of 2. Requiring the space would catch that, but would refuse `margin=2# note`.
+- **Should names be more limited?** Here they have any length and are compared byte for byte. So two can look the same, and one of 80,000 letters among 2,000 slits takes 900 MB. Allowing only short ASCII names would rule out both.
 
 ## Rules that must always hold
 1. No straight ray that passes the earlier openings lands outside the lit span, or where I'm told it's dark.
