@@ -1,14 +1,10 @@
 # Notes
 
 ## Open questions about the spec
-- **Does a beam stop cast a shadow?** Here it doesn't. A stop is only checked, and what lies behind it is worked out as if it were withdrawn, as a shutter can be. That can overstate the beam, but never understates it.
 - **Does a stop pass if no ray reaches it?** Here it does, since there's no span to cover. The report says so, and names the slit that closed the beam, in case that was a typing mistake.
-- **When does a slit "restrict nothing"?** Here, when every ray that can reach it also passes it, within its allowance. A slit that cuts rays still counts as restricting if a later one would have cut them too.
 - **Should a slit that may be hit get a label of its own?** In a beam of ±1575, a slit at ±1500 with a misalignment of 100 "restricts nothing", since no span changes without it. Yet it cuts some rays wherever it really sits. A second label could mark the slits that are never hit.
-- **Can misalignments depend on each other,** as on a shared girder? Here each part moves across the beam on its own, which is the worst case, and none moves along it.
 - **Should a layout have to mark its end?** Here it needn't, even with a newline. So a file that was cut short can lose a stop, or end in `margin=300` for `margin=3000`, and pass. A required `end` line would catch both, but would refuse today's files.
 - **Should a comment need a space before its `#`?** Here it doesn't, so `margin=2#00`, typed for `margin=2300`, is a margin of 2. Requiring the space would catch that, but would refuse `margin=2# note`.
-- **Should names be more limited?** Here they have any length and are compared byte for byte. So two can look the same, and one of 80,000 letters among 2,000 slits takes 900 MB. Allowing only short ASCII names would rule out both.
 
 ## Rules that must always hold
 1. No straight ray that passes the earlier openings lands outside the lit span, or where I'm told it's dark.
@@ -19,6 +15,9 @@
 6. No number is rounded, and no line of my file is skipped or guessed at.
 
 ## Other rules that a user would notice
+- A stop casts no shadow. It's only checked, and what lies behind it is worked out as if it were withdrawn, as a shutter can be.
+- A slit is judged only against the beam that arrives at it, so it still counts as cutting if a later one would have cut the same rays.
+- Each part is misaligned independently of the others, and only across the beam.
 - The source shines in every direction, so the beam is unbounded as far as the first slit, and a stop before that slit fails.
 - A ray that just grazes an edge passes, so a slit with `low` equal to `high` is a pinhole and not a shutter.
 - A stop that has exactly its margin, with nothing to spare, passes.
@@ -26,4 +25,5 @@
 - Components that are out of order are refused and not sorted, since a dropped digit is the likely cause.
 - An extreme ray that grazes more than two edges is reported with just two of them, which are enough to limit it.
 - The first bad line ends the run with its number and no report. An unknown or repeated key is a bad line, and so is a bare CR, or a comment with U+2028, U+2029 or any control character but a tab, since an editor or a terminal may show part of it as a line of its own.
-- `#` starts a comment anywhere in a line. A name is one word, with no `=` or control character.
+- `#` starts a comment anywhere in a line.
+- A name is one word of any length, with no `=` or control character. Names are compared byte for byte, so two can look the same.
