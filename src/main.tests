@@ -55,3 +55,89 @@ test "README.md shows the example, and just what it prints" with scenarios {
     expect readme.contains(example) and readme.contains("```\n{ran.stdout}```")
   })
 }
+
+// Runs the command on the example, with one piece of it retyped.
+fn run_example(typed: Str, in_place_of: Str) -> CommandResult {
+  run_command("", input: example.utf8_lossy().replace(in_place_of, typed))
+}
+
+test "a stop behind jaws that close the beam fails" with scenarios {
+  printed = """
+    Lit spans (um)
+    name       kind    position   lit from     lit to  leaves from  leaves to
+    undulator  source         0                               -150        150
+    mask       slit    12000000  unbounded  unbounded        -1000       1000
+    pipe       slit    18000000      -1575       1575        -1575       1575
+    jaws       slit    27000000  -2437 1/2   2437 1/2         dark       dark
+    sample     screen  35000000       dark       dark
+    dump       stop    40000000       dark       dark
+
+    Extreme rays (um, slopes in um/m)
+    name  ray       lands at  offset    slope  limited by
+    pipe  lowest       -1575     150  -95 5/6  undulator high, mask low
+    pipe  highest       1575    -150   95 5/6  undulator low, mask high
+    jaws  lowest   -2437 1/2     150  -95 5/6  undulator high, mask low
+    jaws  highest   2437 1/2    -150   95 5/6  undulator low, mask high
+
+    Slits
+    name  effect
+    mask  cuts both sides
+    pipe  restricts nothing
+    jaws  closes the beam
+
+    Beam stops (um)
+    name  verdict  reason
+    dump  FAIL     no ray reaches it
+
+    """
+
+  with_tool(() => {
+    expect run_example("low=3000 high=4000", in_place_of: "low=-3000 high=1000")
+      == CommandResult { exit_code: 1, stdout: printed }
+  })
+}
+
+test "a closed beam with no stop behind it is no failure" with scenarios {
+  input = """
+    source s at=0 low=-100 high=100
+    slit mask at=10_000_000 low=-500 high=500
+    stop shutter at=20_000_000 low=-2000 high=2000 margin=900
+    slit jaws at=20_000_000 low=1101 high=2000
+    slit pipe at=25_000_000 low=-10 high=10 misalignment=50
+    screen sample at=30_000_000
+
+    """
+
+  printed = """
+    Lit spans (um)
+    name     kind    position   lit from     lit to  leaves from  leaves to
+    s        source         0                               -100        100
+    mask     slit    10000000  unbounded  unbounded         -500        500
+    shutter  stop    20000000      -1100       1100
+    jaws     slit    20000000      -1100       1100         dark       dark
+    pipe     slit    25000000       dark       dark         dark       dark
+    sample   screen  30000000       dark       dark
+
+    Extreme rays (um, slopes in um/m)
+    name     ray      lands at  offset  slope  limited by
+    shutter  lowest      -1100     100    -60  s high, mask low
+    shutter  highest      1100    -100     60  s low, mask high
+    jaws     lowest      -1100     100    -60  s high, mask low
+    jaws     highest      1100    -100     60  s low, mask high
+
+    Slits
+    name  effect
+    mask  cuts both sides
+    jaws  closes the beam
+    pipe  restricts nothing: no ray reaches it
+
+    Beam stops (um)
+    name     verdict  reason
+    shutter  PASS     low edge has 0 to spare, high edge has 0 to spare
+
+    """
+
+  with_tool(() => {
+    expect run_command("", input: input) == CommandResult { stdout: printed }
+  })
+}
