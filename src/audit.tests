@@ -167,7 +167,7 @@ fn audit_stops(beamline: Beamline, take rows: List<Row>) -> Bool {
     expect row.size == 3 and row[0] == component.name
     match lit_at(beamline, index) {
       :everything => expect row[1] == "FAIL" and row[2] == "no slit bounds the beam before it"
-      :nothing => expect row[1] == "PASS" and row[2] == "no ray reaches it"
+      :nothing => expect row[1] == "FAIL" and row[2] == "no ray reaches it"
       :from_to(low, high) => {
         inset = stop.extent.misalignment + stop.margin
         below = low.minus(whole(stop.extent.low + inset))

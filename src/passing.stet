@@ -111,11 +111,11 @@ pub spec fn is_caught(line: Line, position: Int, stop: Stop, shift: Int) -> Bool
     and line.above(position, stop.extent.high + shift - stop.margin) <= 0
 }
 
-// The stop catches every ray that reaches this component, however it's misaligned.
+// Some ray reaches this component, and the stop catches every one, however it's misaligned.
 pub spec fn is_safe_stop(stop: Stop, beamline: Beamline, index: Int) -> Bool {
   require 0 <= index < beamline.components.size
 
-  every line: Line {
+  not is_dark(beamline, index) and every line: Line {
     every shift in -stop.extent.misalignment..=stop.extent.misalignment {
       if gets_past(line, beamline, index) {
         is_caught(line, beamline.components[index].position, stop, shift)

@@ -2,7 +2,7 @@
 import ./beamline { Beamline, Extent, Micrometers, Stop }
 import ./envelope { Light, ray_toward }
 import ./fraction { Fraction }
-import ./passing { gets_past, is_caught, is_safe_stop, passes_opening, stops_a_ray }
+import ./passing { gets_past, is_caught, is_dark, is_safe_stop, passes_opening, stops_a_ray }
 import ./proofs/lines { stays_above }
 import ./rays { Line }
 

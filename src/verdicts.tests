@@ -46,8 +46,7 @@ test "a stop's verdict matches the model" (parts: [Part; 5], gap: Small, margin:
   beamline = row(parts[0], parts[1..4], gap, :stop(stop))
   position = beamline.components[3].position
   expected = match lit_behind(beamline, 3, position) {
-    :everything => false
-    :nothing => true
+    :everything | :nothing => false
     :from_to(low, high) => [-stop.extent.misalignment, stop.extent.misalignment].all(shift => {
       whole(stop.extent.low + shift + margin).is_at_most(low)
         and high.is_at_most(whole(stop.extent.high + shift - margin))

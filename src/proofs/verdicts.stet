@@ -63,5 +63,7 @@ proof fn worst_shifts_decide(beamline: Beamline, index: Size, stop: Stop) {
   spec low = stop.extent.low + most + stop.margin
   spec high = stop.extent.high - most - stop.margin
   claim is_safe_stop(stop, beamline, index)
-    == (none_land_below(beamline, index, low) and none_land_above(beamline, index, high))
+    == (not is_dark(beamline, index)
+      and none_land_below(beamline, index, low)
+      and none_land_above(beamline, index, high))
 }
