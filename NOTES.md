@@ -1,7 +1,6 @@
 # Notes
 
 ## Open questions about the spec
-- **Does a stop pass if no ray reaches it?** Here it does, since there's no span to cover. The report says so, and names the slit that closed the beam, in case that was a typing mistake.
 - **Should a slit that may be hit get a label of its own?** In a beam of ±1575, a slit at ±1500 with a misalignment of 100 "restricts nothing", since no span changes without it. Yet it cuts some rays wherever it really sits. A second label could mark the slits that are never hit.
 - **Should a layout have to mark its end?** Here it needn't, even with a newline. So a file that was cut short can lose a stop, or end in `margin=300` for `margin=3000`, and pass. A required `end` line would catch both, but would refuse today's files.
 - **Should a comment need a space before its `#`?** Here it doesn't, so `margin=2#00`, typed for `margin=2300`, is a margin of 2. Requiring the space would catch that, but would refuse `margin=2# note`.
@@ -9,7 +8,7 @@
 ## Rules that must always hold
 1. No straight ray that passes the earlier openings lands outside the lit span, or where I'm told it's dark.
 2. Each extreme ray really passes every earlier opening within its stated allowance, so the span is no wider than it has to be.
-3. A beam stop passes only if it covers the whole exact span plus the required margin, however it's misaligned.
+3. A beam stop passes only if some ray reaches it, and it covers the whole exact span plus the required margin, however it's misaligned.
 4. Narrowing an opening never widens the beam downstream.
 5. A slit is said to restrict nothing only if every ray that reaches it can pass within its allowance.
 6. No number is rounded, and no line of my file is skipped or guessed at.
@@ -20,6 +19,7 @@
 - Each part is misaligned independently of the others, and only across the beam.
 - The source shines in every direction, so the beam is unbounded as far as the first slit, and a stop before that slit fails.
 - A ray that just grazes an edge passes, so a slit with `low` equal to `high` is a pinhole and not a shutter.
+- A closed beam with no stop behind it is no failure.
 - A stop that has exactly its margin, with nothing to spare, passes.
 - Components may share a position, though not the source's. The beam meets them in the order that they're listed.
 - Components that are out of order are refused and not sorted, since a dropped digit is the likely cause.

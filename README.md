@@ -57,7 +57,7 @@ name  verdict  reason
 dump  PASS     low edge has 66 2/3 to spare, high edge has 122 2/9 to spare
 ```
 
-Nothing is rounded: `-2437 1/2` is -2437.5. A ray's offset is its height at the source, and a slope of 1 um/m is about 1 microradian. A slit restricts nothing if every ray that reaches it can pass within its allowance, so a misaligned one may still be hit. Stops are checked but cast no shadow, and one that no ray reaches passes. Reflection, scattering and diffraction aren't modeled. NOTES.md has the finer rules.
+Nothing is rounded: `-2437 1/2` is -2437.5. A ray's offset is its height at the source, and a slope of 1 um/m is about 1 microradian. A slit restricts nothing if every ray that reaches it can pass within its allowance, so a misaligned one may still be hit. Stops are checked but cast no shadow, and one that no ray reaches fails. Reflection, scattering and diffraction aren't modeled. NOTES.md has the finer rules.
 
 ## What's proved, and what's tested
 These are proved for every beamline, and every ray with a rational offset and slope. They're about the printed text, down to each cell. src/passing.stet, src/true_report.stet and src/true_layout.stet define the terms.
@@ -66,7 +66,7 @@ These are proved for every beamline, and every ray with a rational offset and sl
 - **Spans.** No ray that passes the earlier openings lands outside a span, and some ray lands at each end of it. It says dark just if no ray gets there, and unbounded just if no slit comes before.
 - **Extreme rays.** The printed offset and slope make a ray that passes every earlier opening within its allowance, and lands where its row says, at the end of the span. It grazes the two edges in "limited by", and those two alone stop every ray that would land farther out.
 - **Slits.** Each edge counts as being as far out as its misalignment allows. A slit is said to restrict nothing just if every ray that reaches it passes it, and to close the beam just if some rays reach it and none pass. Otherwise the sides that it's said to cut are just those whose edge stops a ray.
-- **Stops.** One passes just if every ray that reaches it hits it with the margin to spare, however the stop is misaligned. What each edge has to spare, or is short by, is exact for the outermost ray and the worst misalignment.
+- **Stops.** One passes just if some ray reaches it, and every ray that does hits it with the margin to spare, however the stop is misaligned. What each edge has to spare, or is short by, is exact for the outermost ray and the worst misalignment.
 - **Narrowing** the source or any slits never widens a span.
 - **The command.** Unless it's asked for help or its arguments are wrong, it opens the input that they name, and gives the parser all that's read. Once it has accepted a layout, it prints that report and nothing else, and exits with 0 if every stop passes and 1 if not. It exits with 3 just if a write fails, and with 2 for wrong arguments. A layout that's refused or can't be read gets 2 and no report. No layout makes a number overflow or the command panic, and working out the report always ends.
 

@@ -60,10 +60,10 @@ test "names the slit that closes the beam" {
     "slit c at=13 low=0 high=0",
     "stop d at=14 low=0 high=0 margin=9",
   ])
-  expect found.stops_pass
+  expect not found.stops_pass
   expect found.text.contains("b     closes the beam\nc     restricts nothing: no ray reaches it\n")
   expect found.text.contains("d     stop          14       dark       dark\n")
-  expect found.text.ends_with("d     PASS     no ray reaches it\n")
+  expect found.text.ends_with("d     FAIL     no ray reaches it\n")
 }
 
 test "a stop casts no shadow, and one that fails isn't made good by the next" {

@@ -25,10 +25,10 @@ pub fn cover(stop: Stop, position: Micrometers, arriving: Light) -> Cover {
   }
 }
 
+// A stop that no ray reaches hasn't been checked, and a mistyped slit may be the cause.
 pub fn Cover.passes(self) -> Bool {
   match self {
-    :unbounded_beam => false
-    :no_beam => true
+    :unbounded_beam | :no_beam => false
     :spare(low, high) => not low.is_negative() and not high.is_negative()
   }
 }

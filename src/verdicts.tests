@@ -27,8 +27,8 @@ test "a stop's margin and misalignment both count against it" {
   expect not stop_passes(6, -8, 8, misalignment: 100)
 }
 
-test "no stop covers an unbounded beam, and any covers a dark one" (stop: Stop) {
-  expect not cover(stop, 1, :unbounded).passes() and cover(stop, 1, :dark).passes()
+test "no stop covers an unbounded beam or a dark one" (stop: Stop) {
+  expect not cover(stop, 1, :unbounded).passes() and not cover(stop, 1, :dark).passes()
 }
 
 test "a slit that the beam only grazes restricts nothing" {
