@@ -141,3 +141,99 @@ test "a closed beam with no stop behind it is no failure" with scenarios {
     expect run_command("", input: input) == CommandResult { stdout: printed }
   })
 }
+
+test "a pipe that's in the beam may be hit, though it changes no span" with scenarios {
+  printed = """
+    Lit spans (um)
+    name       kind    position   lit from     lit to  leaves from  leaves to
+    undulator  source         0                               -150        150
+    mask       slit    12000000  unbounded  unbounded        -1000       1000
+    pipe       slit    18000000      -1575       1575        -1575       1575
+    jaws       slit    27000000  -2437 1/2   2437 1/2    -2437 1/2       1050
+    sample     screen  35000000  -3204 1/6   1405 5/9
+    dump       stop    40000000  -3683 1/3   1627 7/9
+
+    Extreme rays (um, slopes in um/m)
+    name    ray       lands at  offset    slope  limited by
+    pipe    lowest       -1575     150  -95 5/6  undulator high, mask low
+    pipe    highest       1575    -150   95 5/6  undulator low, mask high
+    jaws    lowest   -2437 1/2     150  -95 5/6  undulator high, mask low
+    jaws    highest   2437 1/2    -150   95 5/6  undulator low, mask high
+    sample  lowest   -3204 1/6     150  -95 5/6  undulator high, mask low
+    sample  highest   1405 5/9    -150   44 4/9  undulator low, jaws high
+    dump    lowest   -3683 1/3     150  -95 5/6  undulator high, mask low
+    dump    highest   1627 7/9    -150   44 4/9  undulator low, jaws high
+
+    Slits
+    name  effect
+    mask  cuts both sides
+    pipe  restricts nothing, but may be hit
+    jaws  cuts the high side
+
+    Beam stops (um)
+    name  verdict  reason
+    dump  PASS     low edge has 66 2/3 to spare, high edge has 122 2/9 to spare
+
+    """
+
+  with_tool(() => {
+    expect run_example(
+      "low=-1500 high=1500 misalignment=100",
+      in_place_of: "low=-4000 high=4000 misalignment=500",
+    ) == CommandResult { stdout: printed }
+  })
+}
+
+test "a slit may be hit by a micrometer on either side, but not by a grazing ray" with scenarios {
+  input = """
+    source s at=0 low=-100 high=100
+    slit mask at=10_000_000 low=-500 high=500
+    slit grazed at=20_000_000 low=-1200 high=1200 misalignment=100
+    slit near_low at=30_000_000 low=-1799 high=5000 misalignment=100
+    slit near_high at=40_000_000 low=-5000 high=2399 misalignment=100
+    slit loose at=50_000_000 low=-10 high=10 misalignment=3000
+    slit jaw at=60_000_000 low=-3500 high=3000 misalignment=100
+
+    """
+
+  printed = """
+    Lit spans (um)
+    name       kind    position   lit from     lit to  leaves from  leaves to
+    s          source         0                               -100        100
+    mask       slit    10000000  unbounded  unbounded         -500        500
+    grazed     slit    20000000      -1100       1100        -1100       1100
+    near_low   slit    30000000      -1700       1700        -1700       1700
+    near_high  slit    40000000      -2300       2300        -2300       2300
+    loose      slit    50000000      -2900       2900        -2900       2900
+    jaw        slit    60000000      -3500       3500        -3500       3100
+
+    Extreme rays (um, slopes in um/m)
+    name       ray      lands at  offset  slope  limited by
+    grazed     lowest      -1100     100    -60  s high, mask low
+    grazed     highest      1100    -100     60  s low, mask high
+    near_low   lowest      -1700     100    -60  s high, mask low
+    near_low   highest      1700    -100     60  s low, mask high
+    near_high  lowest      -2300     100    -60  s high, mask low
+    near_high  highest      2300    -100     60  s low, mask high
+    loose      lowest      -2900     100    -60  s high, mask low
+    loose      highest      2900    -100     60  s low, mask high
+    jaw        lowest      -3500     100    -60  s high, mask low
+    jaw        highest      3500    -100     60  s low, mask high
+
+    Slits
+    name       effect
+    mask       cuts both sides
+    grazed     restricts nothing
+    near_low   restricts nothing, but may be hit
+    near_high  restricts nothing, but may be hit
+    loose      restricts nothing, but may be hit
+    jaw        cuts the high side
+
+    Beam stops (um): none
+
+    """
+
+  with_tool(() => {
+    expect run_command("", input: input) == CommandResult { stdout: printed }
+  })
+}
