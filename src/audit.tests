@@ -137,22 +137,26 @@ fn audit_slits(beamline: Beamline, take rows: List<Row>) {
   for index, component in beamline.components {
     :slit(opening) = component.kind else continue
     row = rows.remove(0)
-    expect row
-      == [component.name, effect_of(gate(component.position, opening), lit_at(beamline, index))]
+    expect row == [component.name, effect_of(opening, component.position, lit_at(beamline, index))]
   }
 
   expect rows.is_empty()
 }
 
-fn effect_of(opening: Gate, lit: Lit) -> Text {
+fn effect_of(slit: Extent, position: Int, lit: Lit) -> Text {
+  opening = gate(position, slit)
   if lit is :nothing { return "restricts nothing: no ray reaches it" }
   :from_to(low, high) = lit else return "cuts both sides"
   if not low.is_at_most(whole(opening.high)) or not whole(opening.low).is_at_most(high) {
     return "closes the beam"
   }
 
+  is_clear = [-slit.misalignment, slit.misalignment].all(shift => {
+    whole(slit.low + shift).is_at_most(low) and high.is_at_most(whole(slit.high + shift))
+  })
+
   match (whole(opening.low).is_at_most(low), high.is_at_most(whole(opening.high))) {
-    (true, true) => "restricts nothing"
+    (true, true) => if is_clear { "restricts nothing" } else { "restricts nothing, but may be hit" }
     (false, true) => "cuts the low side"
     (true, false) => "cuts the high side"
     (false, false) => "cuts both sides"

@@ -105,6 +105,22 @@ pub spec fn stops_a_ray(opening: Extent, side: Side, beamline: Beamline, index: 
   }
 }
 
+// Every ray that reaches this component passes the opening, wherever that really sits.
+pub spec fn is_never_hit(opening: Extent, beamline: Beamline, index: Int) -> Bool {
+  require 0 <= index < beamline.components.size
+
+  position = beamline.components[index].position
+  every line: Line {
+    every shift in -opening.misalignment..=opening.misalignment {
+      if gets_past(line, beamline, index) { passes_shifted(line, position, opening, shift) }
+    }
+  }
+}
+
+pub spec fn passes_shifted(line: Line, position: Int, opening: Extent, shift: Int) -> Bool {
+  line.above(position, opening.low + shift) >= 0 and line.above(position, opening.high + shift) <= 0
+}
+
 // The line hits the shifted stop, with at least the margin between it and each edge.
 pub spec fn is_caught(line: Line, position: Int, stop: Stop, shift: Int) -> Bool {
   line.above(position, stop.extent.low + shift + stop.margin) >= 0

@@ -4,7 +4,8 @@ import unicode { Align }
 import ./beamline { Beamline, Extent, Source, Stop }
 import ./fraction { spells }
 import ./passing {
-  has_no_slit, is_dark, is_extreme, is_limited, is_real_ray, is_safe_stop, stops_a_ray,
+  has_no_slit, is_dark, is_extreme, is_limited, is_never_hit, is_real_ray, is_safe_stop,
+  stops_a_ray,
 }
 import ./rays { Edge, Line, Ray, Side }
 
@@ -178,7 +179,8 @@ pub spec fn true_effect(opening: Extent, beamline: Beamline, index: Int) -> Str 
     stops_a_ray(opening, :low, beamline, index),
     stops_a_ray(opening, :high, beamline, index),
   ) {
-    (false, false) => "restricts nothing"
+    (false, false) if is_never_hit(opening, beamline, index) => "restricts nothing"
+    (false, false) => "restricts nothing, but may be hit"
     (true, false) => "cuts the low side"
     (false, true) => "cuts the high side"
     (true, true) => "cuts both sides"
