@@ -1,7 +1,6 @@
 # Notes
 
 ## Open questions about the spec
-- **Should a slit that may be hit get a label of its own?** In a beam of ±1575, a slit at ±1500 with a misalignment of 100 "restricts nothing", since no span changes without it. Yet it cuts some rays wherever it really sits. A second label could mark the slits that are never hit.
 - **Should a layout have to mark its end?** Here it needn't, even with a newline. So a file that was cut short can lose a stop, or end in `margin=300` for `margin=3000`, and pass. A required `end` line would catch both, but would refuse today's files.
 - **Should a comment need a space before its `#`?** Here it doesn't, so `margin=2#00`, typed for `margin=2300`, is a margin of 2. Requiring the space would catch that, but would refuse `margin=2# note`.
 
@@ -10,7 +9,7 @@
 2. Each extreme ray really passes every earlier opening within its stated allowance, so the span is no wider than it has to be.
 3. A beam stop passes only if some ray reaches it, and it covers the whole exact span plus the required margin, however it's misaligned.
 4. Narrowing an opening never widens the beam downstream.
-5. A slit is said to restrict nothing only if every ray that reaches it can pass within its allowance.
+5. A slit is said to restrict nothing only if every ray that reaches it can pass within its allowance. It's plainly said to, with no "but may be hit", only if every such ray passes it wherever it sits within its misalignment.
 6. No number is rounded, and no line of my file is skipped or guessed at.
 
 ## Other rules that a user would notice

@@ -57,7 +57,11 @@ name  verdict  reason
 dump  PASS     low edge has 66 2/3 to spare, high edge has 122 2/9 to spare
 ```
 
-Nothing is rounded: `-2437 1/2` is -2437.5. A ray's offset is its height at the source, and a slope of 1 um/m is about 1 microradian. A slit restricts nothing if every ray that reaches it can pass within its allowance, so a misaligned one may still be hit. Stops are checked but cast no shadow, and one that no ray reaches fails. Reflection, scattering and diffraction aren't modeled. NOTES.md has the finer rules.
+Nothing is rounded: `-2437 1/2` is -2437.5. A ray's offset is its height at the source, and a slope of 1 um/m is about 1 microradian.
+
+A slit gets a plain `restricts nothing` if the span that arrives lies within `low + misalignment` to `high - misalignment`, so that it's clear of the beam wherever it sits. A ray that just grazes an edge is no hit. If the span only lies within `low - misalignment` to `high + misalignment`, the slit gets `restricts nothing, but may be hit`.
+
+Stops are checked but cast no shadow, and one that no ray reaches fails. Reflection, scattering and diffraction aren't modeled. NOTES.md has the finer rules.
 
 ## What's proved, and what's tested
 These are proved for every beamline, and every ray with a rational offset and slope. They're about the printed text, down to each cell. src/passing.stet, src/true_report.stet and src/true_layout.stet define the terms.
@@ -65,7 +69,7 @@ These are proved for every beamline, and every ray with a rational offset and sl
 - **The rows.** Each table has just the rows that it should, in beam order and under the right names. No printed number is rounded.
 - **Spans.** No ray that passes the earlier openings lands outside a span, and some ray lands at each end of it. It says dark just if no ray gets there, and unbounded just if no slit comes before.
 - **Extreme rays.** The printed offset and slope make a ray that passes every earlier opening within its allowance, and lands where its row says, at the end of the span. It grazes the two edges in "limited by", and those two alone stop every ray that would land farther out.
-- **Slits.** Each edge counts as being as far out as its misalignment allows. A slit is said to restrict nothing just if every ray that reaches it passes it, and to close the beam just if some rays reach it and none pass. Otherwise the sides that it's said to cut are just those whose edge stops a ray.
+- **Slits.** One gets a plain `restricts nothing` just if some ray reaches it, and every ray that does passes it wherever it sits within its misalignment. For the other labels, each edge counts as being as far out as its misalignment allows. A slit that rays reach `restricts nothing, but may be hit` just if they all pass it then, but not wherever it sits. It's said to close the beam just if some rays reach it and none pass. Otherwise the sides that it's said to cut are just those whose edge stops a ray.
 - **Stops.** One passes just if some ray reaches it, and every ray that does hits it with the margin to spare, however the stop is misaligned. What each edge has to spare, or is short by, is exact for the outermost ray and the worst misalignment.
 - **Narrowing** the source or any slits never widens a span.
 - **The command.** Unless it's asked for help or its arguments are wrong, it opens the input that they name, and gives the parser all that's read. Once it has accepted a layout, it prints that report and nothing else, and exits with 0 if every stop passes and 1 if not. It exits with 3 just if a write fails, and with 2 for wrong arguments. A layout that's refused or can't be read gets 2 and no report. No layout makes a number overflow or the command panic, and working out the report always ends.

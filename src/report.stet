@@ -11,7 +11,8 @@ import ./true_report {
   is_stop_row, is_stops_section, is_true_report, tells_amount, tells_spare,
 }
 import ./verdicts {
-  Cover, Cut, a_side_is_cut_just_if_it_stops_a_ray, cover, cut, stop_passes_just_if_safe,
+  Cover, Cut, a_side_is_cut_just_if_it_stops_a_ray, cover, cut, may_be_hit,
+  may_be_hit_just_if_a_shift_stops_a_ray, stop_passes_just_if_safe,
 }
 
 part proofs/report
@@ -169,18 +170,21 @@ fn slit_row(beamline: Beamline, index: Size, opening: Extent, station: Station) 
   claim is_slit_row(result, beamline, index)
 
   proof a_side_is_cut_just_if_it_stops_a_ray(beamline, index, opening, station.arriving)
+  proof may_be_hit_just_if_a_shift_stops_a_ray(beamline, index, opening, station.arriving)
   component = beamline.components[index]
   sides = cut(opening, component.position, station.arriving)
-  [component.name, slit_effect(sides, station.leaving is :dark)]
+  can_be_hit = may_be_hit(opening, component.position, station.arriving)
+  [component.name, slit_effect(sides, station.leaving is :dark, can_be_hit)]
 }
 
-table slit_effect(sides: Cut, is_dark_behind: Bool) -> Str {
-  :nothing    | false => "restricts nothing"
-  :nothing    | true  => "restricts nothing: no ray reaches it"
-  _           | true  => "closes the beam"
-  :low_side   | false => "cuts the low side"
-  :high_side  | false => "cuts the high side"
-  :both_sides | false => "cuts both sides"
+table slit_effect(sides: Cut, is_dark_behind: Bool, can_be_hit: Bool) -> Str {
+  :nothing    | false | false => "restricts nothing"
+  :nothing    | false | true  => "restricts nothing, but may be hit"
+  :nothing    | true  | _     => "restricts nothing: no ray reaches it"
+  _           | true  | _     => "closes the beam"
+  :low_side   | false | _     => "cuts the low side"
+  :high_side  | false | _     => "cuts the high side"
+  :both_sides | false | _     => "cuts both sides"
 }
 
 fn stops_section(beamline: Beamline, stations: [Station]) -> Report {

@@ -2,7 +2,10 @@
 import ./beamline { Beamline, Extent, Micrometers, Stop }
 import ./envelope { Light, ray_toward }
 import ./fraction { Fraction }
-import ./passing { gets_past, is_caught, is_dark, is_safe_stop, passes_opening, stops_a_ray }
+import ./passing {
+  gets_past, is_caught, is_dark, is_never_hit, passes_shifted, is_safe_stop, passes_opening,
+  stops_a_ray,
+}
 import ./proofs/lines { stays_above }
 import ./rays { Line }
 
@@ -110,4 +113,36 @@ pub proof fn a_side_is_cut_just_if_it_stops_a_ray(
 
   low = opening.low - opening.misalignment
   extremes_decide(beamline, index, arriving, low, opening.high + opening.misalignment)
+}
+
+// Whether some ray hits a slit when its misalignment shifts an edge as far in as it can.
+pub fn may_be_hit(opening: Extent, position: Micrometers, arriving: Light) -> Bool {
+  match arriving {
+    :unbounded => true
+    :dark => false
+    :between(span) => {
+      low = span.lowest.height_at(position).minus(opening.low + opening.misalignment)
+      high = span.highest.height_at(position).minus(opening.high - opening.misalignment).negated()
+      low.is_negative() or high.is_negative()
+    }
+  }
+}
+
+pub proof fn may_be_hit_just_if_a_shift_stops_a_ray(
+  beamline: Beamline,
+  index: Size,
+  opening: Extent,
+  arriving: Light,
+) {
+  require index < beamline.components.size
+
+  spec position = beamline.components[index].position
+
+  require arriving.is_exact(beamline, index, position)
+
+  claim may_be_hit(opening, position, arriving) == not is_never_hit(opening, beamline, index)
+
+  low = opening.low + opening.misalignment
+  extremes_decide(beamline, index, arriving, low, opening.high - opening.misalignment)
+  innermost_edges_decide(beamline, index, opening)
 }

@@ -41,6 +41,13 @@ test "a slit that the beam only grazes restricts nothing" {
   expect cut(Extent { low: 0, high: 0 }, 4, :dark) == :nothing
 }
 
+test "a slit may be hit by two thirds of a micrometer, or if its misalignment leaves no sure gap" {
+  expect not may_be_hit(Extent { low: -3, high: 3, misalignment: 1 }, 4, sample_light())
+  expect may_be_hit(Extent { low: -2, high: 3, misalignment: 1 }, 4, sample_light())
+  expect may_be_hit(Extent { low: -3, high: 2, misalignment: 1 }, 4, sample_light())
+  expect may_be_hit(Extent { low: -3, high: 3, misalignment: 100 }, 4, sample_light())
+}
+
 test "a stop's verdict matches the model" (parts: [Part; 5], gap: Small, margin: Small) {
   stop = Stop { extent: parts[4].extent(), margin }
   beamline = row(parts[0], parts[1..4], gap, :stop(stop))

@@ -67,3 +67,12 @@ proof fn worst_shifts_decide(beamline: Beamline, index: Size, stop: Stop) {
       and none_land_below(beamline, index, low)
       and none_land_above(beamline, index, high))
 }
+
+proof fn innermost_edges_decide(beamline: Beamline, index: Size, opening: Extent) {
+  require index < beamline.components.size
+
+  spec low = opening.low + opening.misalignment
+  spec high = opening.high - opening.misalignment
+  claim is_never_hit(opening, beamline, index)
+    == (none_land_below(beamline, index, low) and none_land_above(beamline, index, high))
+}
