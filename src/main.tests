@@ -237,3 +237,12 @@ test "a slit may be hit by a micrometer on either side, but not by a grazing ray
     expect run_command("", input: input) == CommandResult { stdout: printed }
   })
 }
+
+test "a # that touches a number is refused" with scenarios {
+  with_tool(() => {
+    for typed in ["margin=2#00", "margin=2000# note"] {
+      expect run_example(typed, in_place_of: "margin=2000")
+        == refused("line 7: a comment needs a space before its #")
+    }
+  })
+}
