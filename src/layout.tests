@@ -250,6 +250,26 @@ test "a slip on any line is refused, with that line's number" (
   }
 }
 
+test "a # in or just after any word of a part is refused" (
+  source: Source,
+  components: List<Component>,
+  seed: u64,
+) {
+  var rng = random.new(seed)
+  (lines, indexes) = written_lines(edit rng, drafts_of(lined_up(source, components)))
+  index = indexes[rng.below(indexes.size)]
+  line = lines[index]
+  for at in 1..=line.cut('#').0.size {
+    if line[at - 1] is ' ' | '\t' or not line.is_boundary(at) { continue }
+    var mistyped = copy lines
+    mistyped[index] = "{line[..at]}#{line[at..]}"
+    expect parse(written_file(edit rng, mistyped)) fails :bad_line(
+      index + 1,
+      "a comment needs a space before its #",
+    )
+  }
+}
+
 fn blamed_line(text: Str) -> Int? {
   _ = parse(text) catch e {
     :bad_line(number, _) = e else return none

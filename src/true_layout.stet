@@ -4,6 +4,7 @@ import ./beamline { Beamline, Component, Extent, Source }
 // Each line that has any words describes one part, in order, and there's no other part.
 pub spec fn is_layout_of(lines: [Str], beamline: Beamline) -> Bool {
   are_parts_of(lines.filter(line => has_words(line)), beamline)
+    and every line in lines { has_whole_words(line) }
 }
 
 pub spec fn are_parts_of(lines: [Str], beamline: Beamline) -> Bool {
@@ -17,6 +18,9 @@ pub spec fn are_parts_of(lines: [Str], beamline: Beamline) -> Bool {
 pub spec fn words_of(line: [u8]) -> List<List<u8>> { line.cut('#').0.word_list() }
 
 pub spec fn has_words(line: [u8]) -> Bool { words_of(line).size > 0 }
+
+// Each word that's read is a whole word of the line, and not the start of one that a # cut off.
+pub spec fn has_whole_words(line: [u8]) -> Bool { words_of(line).is_prefix_of(line.word_list()) }
 
 // A source or a component, as its line has to give it.
 pub spec data Part { keyword: Text, name: Text, at: Int, extent: Extent?, margin: Int? }
