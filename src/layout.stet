@@ -3,8 +3,8 @@
 import unicode
 import ./beamline { Allowance, Beamline, Component, Extent, Kind, Micrometers, Source, Stop }
 import ./true_layout {
-  Key, Part, are_parts_of, component_part, describes, gives, has_words, is_layout_of, source_part,
-  words_of,
+  Key, Part, are_parts_of, component_part, describes, gives, has_whole_words, has_words,
+  is_layout_of, source_part, words_of,
 }
 
 part proofs/layout
@@ -39,6 +39,7 @@ pub fn parse(text: Str) -> Beamline {
   for index, line in lines {
     // The beamline has one part for each line so far that has any words.
     invariant is_read_so_far(lines[..index].filter(each => has_words(each)), beamline)
+    invariant every each in lines[..index] { has_whole_words(each) }
 
     if may_hide_a_line(line) {
       fail LayoutError.bad_line(index + 1, "lines have to end with LF or CR LF")
@@ -49,6 +50,11 @@ pub fn parse(text: Str) -> Beamline {
       fail LayoutError.bad_line(index + 1, "the comment has a control character")
     }
 
+    if comment is not none and ends_in_a_word(content) {
+      fail LayoutError.bad_line(index + 1, "a comment needs a space before its #")
+    }
+
+    proof if comment is not none { words_stay_whole(content, line.bytes[content.size..]) }
     words = content.words().list()
     if words.is_empty() { continue }
     spec before = beamline
@@ -74,6 +80,8 @@ fn may_hide_a_line(line: Str) -> Bool {
 fn has_control_code(comment: Str) -> Bool {
   comment.chars.any(c => c != '\t' and unicode.category(c) is :control)
 }
+
+fn ends_in_a_word(text: Str) -> Bool { text.bytes.last() is some(byte) and not byte.is_space() }
 
 fn add_entry(edit beamline: Beamline?, edit names: Set<Text>, entry: Entry) {
   claim if succeeds {

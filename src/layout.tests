@@ -184,7 +184,7 @@ fn written_line(edit rng: random.Rng, draft: Draft) -> Text {
     line += "{key}={written_number(edit rng, number)}"
   }
 
-  line + one_of(edit rng, ["", " ", "#7", " # misalignment=7 # again"])
+  line + one_of(edit rng, ["", " ", " #7", "\t#7#", " # misalignment=7 # again"])
 }
 
 // Returns the lines, and the index of each part's line among the blank ones and the comments.
@@ -263,10 +263,8 @@ test "a # in or just after any word of a part is refused" (
     if line[at - 1] is ' ' | '\t' or not line.is_boundary(at) { continue }
     var mistyped = copy lines
     mistyped[index] = "{line[..at]}#{line[at..]}"
-    expect parse(written_file(edit rng, mistyped)) fails :bad_line(
-      index + 1,
-      "a comment needs a space before its #",
-    )
+    text = written_file(edit rng, mistyped)
+    expect parse(text) fails :bad_line(index + 1, "a comment needs a space before its #")
   }
 }
 

@@ -67,3 +67,19 @@ proof fn one_more_line(lines: [Str], line: Str, entry: Entry, before: Beamline?,
 
   if after is some(grown) { entry_is_described(words_of(line), entry, last_part(grown)) }
 }
+
+// Nothing that comes after white space can lengthen a word before it.
+proof fn words_stay_whole(text: [u8], rest: [u8]) {
+  require if text.last() is some(byte) { byte.is_space() }
+  decreases text.size
+  claim text.word_list().is_prefix_of((text + rest).word_list())
+
+  start = text.word_start(0)
+  if start < text.size {
+    end = text.word_end(start + 1)
+    prove (text + rest).word_start(0) == start
+    prove (text + rest).word_end(start + 1) == end
+    prove (text + rest)[end..] == text[end..] + rest
+    words_stay_whole(text[end..], rest)
+  }
+}
