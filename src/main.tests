@@ -246,3 +246,52 @@ test "a # that touches a number is refused" with scenarios {
     }
   })
 }
+
+const cut_short = "the file may be cut short: this line needs a line break (LF or CR LF)"
+
+test "a part's line needs a line break, even if it's the last or has a comment" with scenarios {
+  commented = """
+    source s at=0 low=-100 high=100
+    slit mask at=10_000_000 low=-500 high=500
+    stop dump at=20_000_000 low=-2000 high=2000 margin=900 # checked
+    """
+
+  with_tool(() => {
+    expect run_example("margin=300", in_place_of: "margin=2000\n") == refused("line 7: {cut_short}")
+    expect run_command("", input: commented) == refused("line 3: {cut_short}")
+  })
+}
+
+test "a last line that's only a comment needs no line break" with scenarios {
+  input = "#plane#2\r\n"
+    + "source s at=0 low=-100 high=100 #see#3\r\n"
+    + "slit mask at=10_000_000 low=-500 high=500\t# cooled\r\n"
+    + "stop dump at=20_000_000 low=-2000 high=2000 margin=900\r\n"
+    + "# no line break here"
+
+  printed = """
+    Lit spans (um)
+    name  kind    position   lit from     lit to  leaves from  leaves to
+    s     source         0                               -100        100
+    mask  slit    10000000  unbounded  unbounded         -500        500
+    dump  stop    20000000      -1100       1100
+
+    Extreme rays (um, slopes in um/m)
+    name  ray      lands at  offset  slope  limited by
+    dump  lowest      -1100     100    -60  s high, mask low
+    dump  highest      1100    -100     60  s low, mask high
+
+    Slits
+    name  effect
+    mask  cuts both sides
+
+    Beam stops (um)
+    name  verdict  reason
+    dump  PASS     low edge has 0 to spare, high edge has 0 to spare
+
+    """
+
+  with_tool(() => {
+    expect run_command("", input: input) == CommandResult { stdout: printed }
+  })
+}
