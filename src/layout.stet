@@ -3,8 +3,8 @@
 import unicode
 import ./beamline { Allowance, Beamline, Component, Extent, Kind, Micrometers, Source, Stop }
 import ./true_layout {
-  Key, Part, are_parts_of, component_part, describes, gives, has_whole_words, has_words,
-  is_layout_of, source_part, words_of,
+  Key, Part, are_parts_of, component_part, describes, gives, has_whole_lines, has_whole_words,
+  has_words, is_layout_of, source_part, words_of,
 }
 
 part proofs/layout
@@ -33,6 +33,8 @@ pub fn parse(text: Str) -> Beamline {
   claim if succeeds {
     is_layout_of(text.trim_prefix(byte_order_mark).lines(), result)
   }
+
+  claim if succeeds { has_whole_lines(text.trim_prefix(byte_order_mark)) }
 
   lines = text.trim_prefix(byte_order_mark).lines()
   var beamline: Beamline? = none, names = Set<Text>()

@@ -268,6 +268,31 @@ test "a # in or just after any word of a part is refused" (
   }
 }
 
+const cut_short = "the file may be cut short: this line needs a line break (LF or CR LF)"
+
+test "a file that's cut in a part's line is refused, and one that's cut after it keeps that part" (
+  source: Source,
+  components: List<Component>,
+  seed: u64,
+) {
+  var rng = random.new(seed)
+  beamline = lined_up(source, components)
+  (lines, indexes) = written_lines(edit rng, drafts_of(beamline))
+  which = rng.below(indexes.size)
+  index = indexes[which]
+  before = lines[..index].map(line => line + one_of(edit rng, ["\n", "\r\n"])).join("")
+  last = lines[index] + one_of(edit rng, ["\n", "\r\n"])
+  for at in 0..last.size {
+    kept = last.first_bytes(at)
+    if not kept.is_blank() {
+      expect parse(before + kept) fails :bad_line(index + 1, cut_short)
+    }
+  }
+
+  found = parse(before + last)
+  expect found.source == beamline.source and found.components == beamline.components[..which]
+}
+
 fn blamed_line(text: Str) -> Int? {
   _ = parse(text) catch e {
     :bad_line(number, _) = e else return none

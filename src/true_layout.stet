@@ -7,6 +7,15 @@ pub spec fn is_layout_of(lines: [Str], beamline: Beamline) -> Bool {
     and every line in lines { has_whole_words(line) }
 }
 
+// Every line but the last ends with a line break, and so does the last if it describes a part.
+pub spec fn has_whole_lines(text: Str) -> Bool {
+  if text.lines().last() is some(line) and has_words(line) {
+    text.bytes.last() == '\n'
+  } else {
+    true
+  }
+}
+
 pub spec fn are_parts_of(lines: [Str], beamline: Beamline) -> Bool {
   lines.size == 1 + beamline.components.size
     and describes(words_of(lines[0]), source_part(beamline.source))
