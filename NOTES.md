@@ -1,7 +1,7 @@
 # Notes
 
 ## Open questions about the spec
-- **Should a layout have to mark its end?** Here it needn't, even with a newline. So a file that was cut short can lose a stop, or end in `margin=300` for `margin=3000`, and pass. A required `end` line would catch both, but would refuse today's files.
+None.
 
 ## Rules that must always hold
 1. No straight ray that passes the earlier openings lands outside the lit span, or where I'm told it's dark.
@@ -10,7 +10,7 @@
 4. Narrowing an opening never widens the beam downstream.
 5. A slit is said to restrict nothing only if every ray that reaches it can pass within its allowance. It's plainly said to, with no "but may be hit", only if every such ray passes it wherever it sits within its misalignment.
 6. No number is rounded, and no line of my file is skipped or guessed at.
-7. No layout is accepted in which a part's number runs straight into a `#`.
+7. No layout is accepted in which a part's number runs straight into a `#` or the end of the file.
 
 ## Other rules that a user would notice
 - A stop casts no shadow. It's only checked, and what lies behind it is worked out as if it were withdrawn, as a shutter can be.
@@ -24,5 +24,6 @@
 - Components that are out of order are refused and not sorted, since a dropped digit is the likely cause.
 - An extreme ray that grazes more than two edges is reported with just two of them, which are enough to limit it.
 - The first bad line ends the run with its number and no report. An unknown or repeated key is a bad line, and so is a bare CR, or a comment with U+2028, U+2029 or any control character but a tab, since an editor or a terminal may show part of it as a line of its own.
+- A part's line with no line break is said to be cut short, whatever else is wrong with it. But a file that's cut inside a character is refused as not UTF-8, with no line number.
 - A form feed divides words as a space does, so a comment may follow one.
 - A name is one word of any length, with no `=` or control character. Names are compared byte for byte, so two can look the same.

@@ -24,6 +24,7 @@ stop   dump      at=40_000_000 low=-6000 high=4000 misalignment=250 margin=2000
 - `misalignment` is how far the part may be shifted either way, and is 0 if it's left out. The worst case is assumed, so it widens a source or a slit, and shrinks a stop.
 - `margin` is how far a stop has to reach past the beam on each side. Every stop needs one.
 - A `#` at the start of a line, or after a space or a tab, starts a comment, in which further `#`s mean nothing. A line whose first `#` touches the word before it is refused, as in `margin=2#00` or `margin=2000# note`.
+- A line that describes a part has to end with LF or CR LF, even if it's the last or has a comment. Otherwise it's refused, since the file may be cut short. A last line that's blank or only a comment needs none. **A file that's cut between two lines can't be noticed,** and nor can one that's cut where its last line is still blank or only a comment. The parts after the cut, stops included, are then left out.
 
 ## The report
 ```
@@ -66,7 +67,7 @@ Stops are checked but cast no shadow, and one that no ray reaches fails. Reflect
 
 ## What's proved, and what's tested
 These are proved for every beamline, and every ray with a rational offset and slope. They're about the printed text, down to each cell. src/passing.stet, src/true_report.stet and src/true_layout.stet define the terms.
-- **The layout.** If it's accepted, each line that isn't blank or a comment becomes one part, in order, with the kind, name and numbers that it gives. No word is ignored or cut short by a `#`, and the only number that's filled in is a misalignment of 0.
+- **The layout.** If it's accepted, each line that isn't blank or a comment becomes one part, in order, with the kind, name and numbers that it gives. No word is ignored or cut short by a `#`, and the only number that's filled in is a misalignment of 0. Each of those lines ends with a line break.
 - **The rows.** Each table has just the rows that it should, in beam order and under the right names. No printed number is rounded.
 - **Spans.** No ray that passes the earlier openings lands outside a span, and some ray lands at each end of it. It says dark just if no ray gets there, and unbounded just if no slit comes before.
 - **Extreme rays.** The printed offset and slope make a ray that passes every earlier opening within its allowance, and lands where its row says, at the end of the span. It grazes the two edges in "limited by", and those two alone stop every ray that would land farther out.

@@ -36,18 +36,28 @@ pub fn parse(text: Str) -> Beamline {
 
   claim if succeeds { has_whole_lines(text.trim_prefix(byte_order_mark)) }
 
-  lines = text.trim_prefix(byte_order_mark).lines()
+  body = text.trim_prefix(byte_order_mark)
+  lines = body.lines()
   var beamline: Beamline? = none, names = Set<Text>()
   for index, line in lines {
     // The beamline has one part for each line so far that has any words.
     invariant is_read_so_far(lines[..index].filter(each => has_words(each)), beamline)
     invariant every each in lines[..index] { has_whole_words(each) }
+    invariant if index == lines.size { has_whole_lines(body) }
+
+    (content, comment) = line.cut('#')
+    words = content.words().list()
+
+    // This comes first, since the cut may be the cause of anything else that's wrong with the line.
+    if index == lines.size - 1 and not words.is_empty() and not body.ends_with("\n") {
+      reason = "the file may be cut short: this line needs a line break (LF or CR LF)"
+      fail LayoutError.bad_line(index + 1, reason)
+    }
 
     if may_hide_a_line(line) {
       fail LayoutError.bad_line(index + 1, "lines have to end with LF or CR LF")
     }
 
-    (content, comment) = line.cut('#')
     if has_control_code(comment else "") {
       fail LayoutError.bad_line(index + 1, "the comment has a control character")
     }
@@ -57,7 +67,6 @@ pub fn parse(text: Str) -> Beamline {
     }
 
     proof if comment is not none { words_stay_whole(content, line.bytes[content.size..]) }
-    words = content.words().list()
     if words.is_empty() { continue }
     spec before = beamline
     add_entry(edit beamline, edit names, parse_entry(words)) catch e {

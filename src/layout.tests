@@ -7,7 +7,7 @@ test "reads each kind of line, around comments and blank lines" {
   beamline = parse(
     "# plane: vertical\n\nsource s at=-5 low=-1 high=+2 misalignment=3\r\n"
       + "  slit\tä high=5 low=5 at=1_000  # closed to a point\n"
-      + "stop b at=1000 low=-7 high=8 misalignment=9 margin=10\nscreen c at=2000"
+      + "stop b at=1000 low=-7 high=8 misalignment=9 margin=10\nscreen c at=2000\n"
   )
   stop = Stop { extent: Extent { low: -7, high: 8, misalignment: 9 }, margin: 10 }
   expect beamline.source
@@ -19,9 +19,10 @@ test "reads each kind of line, around comments and blank lines" {
   ]
 }
 
-// Returns why a line is refused, when it follows a source and a screen.
+// Returns why a line is refused, when it follows a source and a screen. It ends with CR LF, so that
+// a CR at its own end is still a bare one.
 fn refusal(line: Str) -> Text? {
-  _ = parse("{source_line}\nscreen first at=10\n\n{line}") catch e {
+  _ = parse("{source_line}\nscreen first at=10\n\n{line}\r\n") catch e {
     :bad_line(4, reason) = e else panic("the wrong line was blamed")
     return reason
   }
@@ -77,7 +78,7 @@ test "every number in range reads back" (number: Micrometers) {
 
 test "one source comes first, and the rest follow in order, under their own names" {
   expect parse(each("", "# nothing\n")) fails :no_source
-  expect parse("screen a at=1") fails :bad_line(1, "the source has to come first")
+  expect parse("screen a at=1\n") fails :bad_line(1, "the source has to come first")
   expect refusal("source t at=20 low=0 high=0") == "there can be only one source"
   expect refusal("screen a at=0") == "a has to be downstream of the source"
   expect refusal("screen a at=9") == "a is upstream of the component that's listed before it"
@@ -85,7 +86,7 @@ test "one source comes first, and the rest follow in order, under their own name
   expect refusal("screen a at=10") is none
 }
 
-test "a byte-order mark is ignored" { expect parse("\u{feff}{source_line}").source.name == "s" }
+test "a byte-order mark is ignored" { expect parse("\u{feff}{source_line}\n").source.name == "s" }
 
 test "a comment can't hide a stop behind a bare CR" {
   expect refusal("# note\rstop a at=20 low=0 high=0 margin=0")
@@ -205,7 +206,7 @@ fn written_lines(edit rng: random.Rng, drafts: [Draft]) -> (List<Text>, List<Int
 fn written_file(edit rng: random.Rng, lines: [Text]) -> Text {
   var text = one_of(edit rng, ["", "\u{feff}"]) + lines[0]
   for line in lines[1..] { text += one_of(edit rng, ["\n", "\r\n"]) + line }
-  text + one_of(edit rng, ["", "\n", "\r\n", "\n\n# end"])
+  text + one_of(edit rng, ["\n", "\r\n", "\n \t", "\n\n# end"])
 }
 
 test "a layout reads back the same, however it's written" (
@@ -291,6 +292,15 @@ test "a file that's cut in a part's line is refused, and one that's cut after it
 
   found = parse(before + last)
   expect found.source == beamline.source and found.components == beamline.components[..which]
+}
+
+test "an earlier bad line is blamed before a missing line break" {
+  expect parse("{source_line}\nscreen a\nscreen b at=1") fails :bad_line(2, "a needs at=")
+}
+
+test "a last line that needs no line break still can't have a bare CR" {
+  last = each("\r", "# note\r", "# note\rstop a at=20 low=0 high=0 margin=0")
+  expect parse("{source_line}\n{last}") fails :bad_line(2, "lines have to end with LF or CR LF")
 }
 
 fn blamed_line(text: Str) -> Int? {

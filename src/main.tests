@@ -30,7 +30,7 @@ test "bad input exits with 2, and prints no report" with scenarios {
     expect run_command("binary") == refused("the layout isn't UTF-8")
     expect run_command("x") == refused("\"x\": no such file or folder")
     expect run_command("", input: "") == refused("the layout has no source")
-    expect run_command("", input: covered + "screen d") == refused("line 5: d needs at=")
+    expect run_command("", input: covered + "screen d\n") == refused("line 5: d needs at=")
     expect run_command("--wrong") == refused("unknown option --wrong (see --help)")
   })
 }

@@ -4,7 +4,7 @@ import ./layout
 import ./model { Part, Step, lined_up, mixed_row }
 
 fn report_on(lines: [Str]) -> Report {
-  report(layout.parse("source s at=10 low=-1 high=1\n" + lines.join("\n")))
+  report(layout.parse("source s at=10 low=-1 high=1\n" + lines.join("\n") + "\n"))
 }
 
 // These numbers were worked out by hand.
@@ -95,7 +95,8 @@ test "the largest numbers give exact answers" {
 
   // The beam reaches 8 * most * most - 2 * most, and the stop is only sure to reach -most.
   shortfall = 8 * i128(most) * most - most
-  expect report(layout.parse(lines.join("\n"))).text.contains("high edge is {shortfall} short")
+  found = report(layout.parse(lines.join("\n") + "\n"))
+  expect found.text.contains("high edge is {shortfall} short")
 }
 
 fn check_report(beamline: Beamline) {
