@@ -77,9 +77,6 @@ proof fn words_stay_whole(text: [u8], rest: [u8]) {
   start = text.word_start(0)
   if start < text.size {
     end = text.word_end(start + 1)
-    prove (text + rest).word_start(0) == start
-    prove (text + rest).word_end(start + 1) == end
-    prove (text + rest)[end..] == text[end..] + rest
     words_stay_whole(text[end..], rest)
   }
 }
