@@ -71,7 +71,7 @@ These are proved for every beamline, and every ray with a rational offset and sl
 - **The rows.** Each table has just the rows that it should, in beam order and under the right names. No printed number is rounded.
 - **Spans.** No ray that passes the earlier openings lands outside a span, and some ray lands at each end of it. It says dark just if no ray gets there, and unbounded just if no slit comes before.
 - **Extreme rays.** The printed offset and slope make a ray that passes every earlier opening within its allowance, and lands where its row says, at the end of the span. It grazes the two edges in "limited by", and those two alone stop every ray that would land farther out.
-- **Slits.** One gets a plain `restricts nothing` just if some ray reaches it, and every ray that does passes it wherever it sits within its misalignment. For the other labels, each edge counts as being as far out as its misalignment allows. A slit that rays reach `restricts nothing, but may be hit` just if they all pass it then, but not wherever it sits. It's said to close the beam just if some rays reach it and none pass. Otherwise the sides that it's said to cut are just those whose edge stops a ray.
+- **Slits.** One gets a plain `restricts nothing` just if some ray reaches it, and every ray that does passes it wherever it sits within its misalignment. For the other labels, each edge counts as being as far out as its misalignment allows. A slit gets `restricts nothing, but may be hit` just if every ray that reaches it passes those edges, but some shift would put it in a ray's way. It's said to close the beam just if some rays reach it and none pass, and `no ray reaches it` is printed just if none does. Otherwise the sides that it's said to cut are just those whose edge stops a ray.
 - **Stops.** One passes just if some ray reaches it, and every ray that does hits it with the margin to spare, however the stop is misaligned. What each edge has to spare, or is short by, is exact for the outermost ray and the worst misalignment.
 - **Narrowing** the source or any slits never widens a span.
 - **The command.** Unless it's asked for help or its arguments are wrong, it opens the input that they name, and gives the parser all that's read. Once it has accepted a layout, it prints that report and nothing else, and exits with 0 if every stop passes and 1 if not. It exits with 3 just if a write fails, and with 2 for wrong arguments. A layout that's refused or can't be read gets 2 and no report. No layout makes a number overflow or the command panic, and working out the report always ends.
