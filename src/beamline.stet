@@ -5,6 +5,7 @@ pub const max_micrometers = 999_999_999_999_999_999
 
 pub type Micrometers = Int where -max_micrometers <= it <= max_micrometers
 pub type Allowance = Int where 0 <= it <= max_micrometers
+pub type Slope = Micrometers  // per meter along the beam
 
 // A part's two edges as drawn. It may really be shifted either way, by up to its misalignment.
 pub data Extent { low: Micrometers, high: Micrometers, misalignment: Allowance = 0 }

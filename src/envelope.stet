@@ -1,11 +1,11 @@
 // Follows the beam down a beamline, and finds what's lit at each component.
 import ./beamline { Beamline }
 import ./passing {
-  gets_past, has_no_slit, is_beyond, is_dark, is_limited, is_real_edge, is_real_ray,
+  gets_past, has_no_slit, is_beyond, is_dark, is_limited, is_real_limit, is_real_ray,
 }
 import ./polygon { Polygon }
 import ./proofs/lines { diagonal_bounds }
-import ./rays { Edge, Line, Ray, outermost_edge }
+import ./rays { Limit, Line, Ray, outermost_edge }
 
 part proofs/envelope
 
@@ -84,7 +84,7 @@ fn Beam.behind(take self, beamline: Beamline, index: Size) -> Beam {
       source = beamline.source
       source_low = outermost_edge(:source, source.position, source.extent, :low)
       source_high = outermost_edge(:source, source.position, source.extent, :high)
-      :bounded(Polygon(source_low, source_high, low, high))
+      :bounded(Polygon(:edge(source_low), :edge(source_high), low, high))
     }
     :bounded(polygon) => {
       above_low = polygon.clipped(low) else return :dark

@@ -1,7 +1,7 @@
 // What it means for a ray to pass the openings. The claims are stated in these terms, which are
 // written from the spec and call none of the code that they judge.
 import ./beamline { Beamline, Component, Extent, Stop }
-import ./rays { Edge, Line, Ray, Side }
+import ./rays { Edge, Limit, Line, Ray, Side }
 
 pub spec fn passes_opening(line: Line, position: Int, opening: Extent) -> Bool {
   line.above(position, opening.low - opening.misalignment) >= 0
@@ -36,7 +36,7 @@ pub spec fn has_no_slit(beamline: Beamline, count: Int) -> Bool {
 // The ray passes the first `count` components, and grazes the openings that it names.
 pub spec fn is_real_ray(ray: Ray, beamline: Beamline, count: Int) -> Bool {
   gets_past(ray.line(), beamline, count)
-    and is_real_edge(ray.from, beamline, count)
+    and is_real_limit(ray.from, beamline, count)
     and is_real_edge(ray.to, beamline, count)
 }
 
@@ -61,14 +61,18 @@ pub spec fn is_extreme(
   }
 }
 
-// The ray's two edges are enough to limit it. Even with every other edge taken away, no line that
+// The ray's two limits are enough to limit it. Even with every other one taken away, no line that
 // clears these two lands beyond it.
 pub spec fn is_limited(ray: Ray, side: Side, position: Int) -> Bool {
   every line: Line {
-    if line.clears(ray.from) and line.clears(ray.to) {
+    if line.clears(ray.from) and line.clears(:edge(ray.to)) {
       not is_beyond(line, ray.line(), side, position)
     }
   }
+}
+
+pub spec fn is_real_limit(limit: Limit, beamline: Beamline, count: Int) -> Bool {
+  limit is :edge(edge) and is_real_edge(edge, beamline, count)
 }
 
 // The edge really belongs to its owner, which is the source or one of the first `count` components.

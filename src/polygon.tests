@@ -9,7 +9,7 @@ fn edge(is_low: Bool, position: Int, height: Int) -> Edge {
 const first_edges = [edge(true, 0, -3), edge(false, 0, 3), edge(true, 2, -2), edge(false, 2, 2)]
 
 fn parallelogram() -> Polygon {
-  Polygon(first_edges[0], first_edges[1], first_edges[2], first_edges[3])
+  Polygon(:edge(first_edges[0]), :edge(first_edges[1]), first_edges[2], first_edges[3])
 }
 
 fn span(polygon: Polygon, position: Int) -> Text {
@@ -23,16 +23,24 @@ test "a polygon can shrink to a single ray, and then to nothing" {
   expect single.clipped(edge(false, 5, 9)) is none
 }
 
-// Tries the ray through every pair of edges against all of the edges.
-fn all_corners(edges: [Edge]) -> List<Ray> {
+fn obeys(ray: Ray, limit: Limit) -> Bool {
+  match limit {
+    :edge(each) => ray.clears(each)
+    :slope_low(slope) => ray.slope().numerator >= i128(slope) * ray.slope().denominator
+    :slope_high(slope) => ray.slope().numerator <= i128(slope) * ray.slope().denominator
+  }
+}
+
+// Tries the ray through every pair of limits against all of the limits.
+fn all_corners(limits: [Limit]) -> List<Ray> {
   var corners = List<Ray>()
-  for from in edges {
-    for to in edges {
-      if from.position < to.position { corners.push(Ray { from, to }) }
+  for from in limits {
+    for later in limits {
+      if from.rank() < later.rank() { corners.push(ray_through(from, later)) }
     }
   }
 
-  corners.filter(ray => edges.all(each => ray.clears(each)))
+  corners.filter(ray => limits.all(each => obeys(ray, each)))
 }
 
 fn is_at_or_below(ray: Ray, other: Ray, position: Int) -> Bool {
@@ -40,21 +48,35 @@ fn is_at_or_below(ray: Ray, other: Ray, position: Int) -> Bool {
   a.numerator * b.denominator <= b.numerator * a.denominator
 }
 
-test "clipping finds the same extremes as trying every pair of edges" (steps: [Step; 8]) {
-  var polygon = parallelogram(), edges = copy first_edges[..], position = 2
+fn check_clipping(first_low: Limit, first_high: Limit, steps: [Step]) {
+  var polygon = Polygon(first_low, first_high, first_edges[2], first_edges[3]), position = 2
+  var limits: List<Limit> = [first_low, first_high, :edge(first_edges[2]), :edge(first_edges[3])]
   for step in steps {
     position += step.gap
     next = edge(step.is_low, position, step.height)
-    corners = all_corners(edges + [next])
+    corners = all_corners(limits + [Limit.edge(next)])
     clipped = polygon.clipped(next)
     expect (clipped is none) == corners.is_empty()
 
     polygon = clipped else continue
-    edges.push(next)
+    limits.push(:edge(next))
     expect corners.has(polygon.lowest()) and corners.has(polygon.highest())
     for at in [position, position + 100] {
       expect corners.all(ray => is_at_or_below(polygon.lowest(), ray, at))
       expect corners.all(ray => is_at_or_below(ray, polygon.highest(), at))
     }
   }
+}
+
+test "clipping finds the same extremes as trying every pair of edges" (steps: [Step; 8]) {
+  check_clipping(:edge(first_edges[0]), :edge(first_edges[1]), steps)
+}
+
+// Slopes in halves often tie with those of the rays through two edges.
+test "clipping finds the same extremes within a fan" (
+  halves: Small,
+  spread: Gap,
+  steps: [Step; 8],
+) {
+  check_clipping(:slope_high((halves + spread) * 500_000), :slope_low(halves * 500_000), steps)
 }

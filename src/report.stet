@@ -3,8 +3,10 @@ import unicode { Align }
 import ./beamline { Beamline, Component, Extent, Kind, Micrometers, Stop }
 import ./envelope { Light, Station, are_exact, trace_beam, unbounded_without_slits }
 import ./fraction { Fraction }
-import ./passing { is_extreme, is_limited, is_real_edge, is_real_ray, is_safe_stop, stops_are_safe }
-import ./rays { Edge, Ray, Side, outermost_edge }
+import ./passing {
+  is_extreme, is_limited, is_real_edge, is_real_limit, is_real_ray, is_safe_stop, stops_are_safe,
+}
+import ./rays { Edge, Limit, Ray, Side, outermost_edge }
 import ./true_report {
   Row, are_ray_rows, are_slit_rows, are_span_rows, are_stop_rows, is_ray_row, is_rays_section,
   is_reason, is_section, is_slit_row, is_slits_section, is_span, is_span_row, is_spans_section,
@@ -134,8 +136,18 @@ fn ray_row(beamline: Beamline, index: Size, side: Side, ray: Ray) -> Row {
     ray.height_at(component.position).mixed(),
     ray.height_at(beamline.source.position).mixed(),
     ray.slope().mixed(),
-    "{edge_name(beamline, ray.from)}, {edge_name(beamline, ray.to)}",
+    "{limit_name(beamline, ray.from)}, {edge_name(beamline, ray.to)}",
   ]
+}
+
+fn limit_name(beamline: Beamline, limit: Limit) -> Text {
+  proved require is_real_limit(limit, beamline, beamline.components.size)
+
+  match limit {
+    :edge(edge) => edge_name(beamline, edge)
+    :slope_low(_) => "{beamline.source.name} slope_low"
+    :slope_high(_) => "{beamline.source.name} slope_high"
+  }
 }
 
 fn edge_name(beamline: Beamline, edge: Edge) -> Text {

@@ -7,7 +7,7 @@ import ./passing {
   has_no_slit, is_dark, is_extreme, is_limited, is_never_hit, is_real_ray, is_safe_stop,
   stops_a_ray,
 }
-import ./rays { Edge, Line, Ray, Side }
+import ./rays { Edge, Limit, Line, Ray, Side }
 
 pub type Row = List<Text>
 
@@ -135,7 +135,20 @@ pub spec fn is_ray_row(row: [Text], side: Side, beamline: Beamline, index: Int) 
       and is_height(lands_at, ray.line(), component.position)
       and is_height(offset, ray.line(), beamline.source.position)
       and spells(slope, ray.line().rise_per_meter(), ray.line().run)
-      and limited_by == true_edge_name(ray.from, beamline) + ", " + true_edge_name(ray.to, beamline)
+      and limited_by
+        == true_limit_name(ray.from, beamline) + ", " + true_edge_name(ray.to, beamline)
+  }
+}
+
+pub spec fn true_limit_name(limit: Limit, beamline: Beamline) -> [u8] {
+  require if limit is :edge(edge) and edge.owner is :component(index) {
+    index < beamline.components.size
+  }
+
+  match limit {
+    :edge(edge) => true_edge_name(edge, beamline)
+    :slope_low(_) => "{beamline.source.name} slope_low"
+    :slope_high(_) => "{beamline.source.name} slope_high"
   }
 }
 

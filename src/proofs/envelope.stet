@@ -9,18 +9,18 @@ spec fn Beam.is_exact(self, beamline: Beamline, count: Int) -> Bool {
     :bounded(polygon) => (every line: Line {
       polygon.contains(line) == gets_past(line, beamline, count)
     })
-      and every side: Edge {
-        if polygon.has_side(side) { is_real_edge(side, beamline, count) }
+      and every side: Limit {
+        if polygon.has_side(side) { is_real_limit(side, beamline, count) }
       }
   }
 }
 
 proof fn diagonal_is_limited(ray: Ray, position: Int) {
-  require ray.from.side != ray.to.side, ray.to.position <= position
+  require ray.from.side() != ray.to.side, ray.to.position <= position
   claim is_limited(ray, ray.to.side, position)
 
   prove every line: Line {
-    if line.clears(ray.from) and line.clears(ray.to) {
+    if line.clears(ray.from) and line.clears(:edge(ray.to)) {
       not is_beyond(line, ray.line(), ray.to.side, position)
     }
   } by {

@@ -1,9 +1,9 @@
 // Why clipping the ends of two chains gives exactly the clipped polygon.
 part of polygon
 
-spec fn is_chain(chain: [Edge], side: Side) -> Bool {
-  chain.size >= 1 and (every edge in chain { edge.side == side }) and every i in 0..chain.size {
-    every j in i + 1..chain.size { chain[i].position < chain[j].position }
+spec fn is_chain(chain: [Limit], side: Side) -> Bool {
+  chain.size >= 1 and (every edge in chain { edge.side() == side }) and every i in 0..chain.size {
+    every j in i + 1..chain.size { chain[i].rank() < chain[j].rank() }
   }
 }
 
@@ -11,43 +11,43 @@ spec fn opposite(side: Side) -> Side {
   if side == :low { :high } else { :low }
 }
 
-spec fn corner_line(chain: [Edge], at: Int) -> Line {
-  require 0 <= at < chain.size - 1, chain[at].position < chain[at + 1].position
+spec fn corner_line(chain: [Limit], at: Int) -> Line {
+  require 0 <= at < chain.size - 1, chain[at].rank() < chain[at + 1].rank()
 
-  Ray { from: chain[at], to: chain[at + 1] }.line()
+  ray_through(chain[at], chain[at + 1]).line()
 }
 
-spec fn tip_line(near: [Edge], far: [Edge]) -> Line {
-  require near.size >= 1, far.size >= 1, far[0].position < near[near.size - 1].position
+spec fn tip_line(near: [Limit], far: [Limit]) -> Line {
+  require near.size >= 1, far.size >= 1, far[0].rank() < near[near.size - 1].rank()
 
-  Ray { from: far[0], to: near[near.size - 1] }.line()
+  ray_through(far[0], near[near.size - 1]).line()
 }
 
-spec fn is_inside(line: Line, near: [Edge], far: [Edge]) -> Bool {
+spec fn is_inside(line: Line, near: [Limit], far: [Limit]) -> Bool {
   (every edge in near { line.clears(edge) }) and every edge in far { line.clears(edge) }
 }
 
 // Every corner clears every side. That the chains are convex follows from this.
-spec fn is_polygon(near: [Edge], far: [Edge], side: Side) -> Bool {
+spec fn is_polygon(near: [Limit], far: [Limit], side: Side) -> Bool {
   is_chain(near, side)
     and is_chain(far, opposite(side))
-    and far[0].position < near[near.size - 1].position
-    and near[0].position < far[far.size - 1].position
+    and far[0].rank() < near[near.size - 1].rank()
+    and near[0].rank() < far[far.size - 1].rank()
     and is_inside(tip_line(near, far), near, far)
     and is_inside(tip_line(far, near), near, far)
     and (every at in 0..near.size - 1 { is_inside(corner_line(near, at), near, far) })
     and every at in 0..far.size - 1 { is_inside(corner_line(far, at), near, far) }
 }
 
-spec fn can_clip(near: [Edge], far: [Edge], edge: Edge) -> Bool {
-  is_polygon(near, far, edge.side)
-    and near[near.size - 1].position <= edge.position
-    and far[far.size - 1].position <= edge.position
+spec fn can_clip(near: [Limit], far: [Limit], edge: Limit) -> Bool {
+  is_polygon(near, far, edge.side())
+    and near[near.size - 1].rank() <= edge.rank()
+    and far[far.size - 1].rank() <= edge.rank()
 }
 
 // The edge cuts off the tip, the corners of `far` before `first`, and those of `near` from `last`
 // on.
-spec fn is_cut(near: [Edge], far: [Edge], edge: Edge, first: Int, last: Int) -> Bool {
+spec fn is_cut(near: [Limit], far: [Limit], edge: Limit, first: Int, last: Int) -> Bool {
   can_clip(near, far, edge)
     and 0 <= first < far.size
     and 0 <= last < near.size
@@ -60,7 +60,7 @@ spec fn is_cut(near: [Edge], far: [Edge], edge: Edge, first: Int, last: Int) -> 
 }
 
 // The two tips say whether an edge stops none of the polygon's rays, or all of them.
-proof fn tips_decide(near: [Edge], far: [Edge], edge: Edge, line: Line) {
+proof fn tips_decide(near: [Limit], far: [Limit], edge: Limit, line: Line) {
   require can_clip(near, far, edge), is_inside(line, near, far)
   claim if tip_line(near, far).clears(edge) { line.clears(edge) }
   claim if line.clears(edge) { tip_line(far, near).clears(edge) }
@@ -71,9 +71,9 @@ proof fn tips_decide(near: [Edge], far: [Edge], edge: Edge, line: Line) {
 
 // A dropped side stops no ray that clears both the new edge and the nearest side that's kept.
 proof fn dropped_far_side(
-  near: [Edge],
-  far: [Edge],
-  edge: Edge,
+  near: [Limit],
+  far: [Limit],
+  edge: Limit,
   first: Int,
   last: Int,
   line: Line,
@@ -91,9 +91,9 @@ proof fn dropped_far_side(
 }
 
 proof fn dropped_near_side(
-  near: [Edge],
-  far: [Edge],
-  edge: Edge,
+  near: [Limit],
+  far: [Limit],
+  edge: Limit,
   first: Int,
   last: Int,
   line: Line,
@@ -111,7 +111,7 @@ proof fn dropped_near_side(
 }
 
 // Once one corner of a chain clears the edge, so do those that are farther from the tip.
-proof fn kept_far_corner(near: [Edge], far: [Edge], edge: Edge, first: Int, last: Int, at: Int) {
+proof fn kept_far_corner(near: [Limit], far: [Limit], edge: Limit, first: Int, last: Int, at: Int) {
   require is_cut(near, far, edge, first, last), first <= at < far.size - 1
   claim corner_line(far, at).clears(edge)
 
@@ -120,7 +120,14 @@ proof fn kept_far_corner(near: [Edge], far: [Edge], edge: Edge, first: Int, last
   cross_once(corner_line(far, at), corner_line(far, first), far[first], far[at + 1], edge)
 }
 
-proof fn kept_near_corner(near: [Edge], far: [Edge], edge: Edge, first: Int, last: Int, at: Int) {
+proof fn kept_near_corner(
+  near: [Limit],
+  far: [Limit],
+  edge: Limit,
+  first: Int,
+  last: Int,
+  at: Int,
+) {
   require is_cut(near, far, edge, first, last), 0 <= at < last
   claim corner_line(near, at).clears(edge)
 
@@ -131,16 +138,16 @@ proof fn kept_near_corner(near: [Edge], far: [Edge], edge: Edge, first: Int, las
 
 // Where the edge crosses a side, between a corner that's lost and one that's kept, it makes a
 // corner that's inside the old polygon.
-proof fn new_corner(near: [Edge], far: [Edge], edge: Edge, side: Edge, lost: Line, kept: Line) {
-  require is_inside(lost, near, far), is_inside(kept, near, far), side.position <= edge.position
-  require grazes(lost, side), grazes(kept, side), not lost.clears(edge), kept.clears(edge)
-  claim side.position < edge.position and is_inside(Ray { from: side, to: edge }.line(), near, far)
+proof fn new_corner(near: [Limit], far: [Limit], edge: Limit, side: Limit, lost: Line, kept: Line) {
+  require is_inside(lost, near, far), is_inside(kept, near, far), side.rank() <= edge.rank()
+  require lost.grazes(side), kept.grazes(side), not lost.clears(edge), kept.clears(edge)
+  claim side.rank() < edge.rank() and is_inside(ray_through(side, edge).line(), near, far)
 
-  line = Ray { from: side, to: edge }.line()
-  prove every other: Edge {
+  line = ray_through(side, edge).line()
+  prove every other: Limit {
     if lost.clears(other) and kept.clears(other) { line.clears(other) }
   } by {
-    if edge.side == :high {
+    if edge.side() == :high {
       between_clears(lost, line, kept, side, edge, other)
     } else {
       between_clears(kept, line, lost, side, edge, other)
@@ -148,9 +155,9 @@ proof fn new_corner(near: [Edge], far: [Edge], edge: Edge, side: Edge, lost: Lin
   }
 }
 
-proof fn cut_leaves_polygon(near: [Edge], far: [Edge], edge: Edge, first: Int, last: Int) {
+proof fn cut_leaves_polygon(near: [Limit], far: [Limit], edge: Limit, first: Int, last: Int) {
   require is_cut(near, far, edge, first, last)
-  claim is_polygon(near[..last + 1] + [edge], far[first..], edge.side)
+  claim is_polygon(near[..last + 1] + [edge], far[first..], edge.side())
 
   far_lost = if first == 0 { tip_line(near, far) } else { corner_line(far, first - 1) }
   far_kept = if first == far.size - 1 { tip_line(far, near) } else { corner_line(far, first) }
@@ -162,8 +169,8 @@ proof fn cut_leaves_polygon(near: [Edge], far: [Edge], edge: Edge, first: Int, l
 
   new_near = near[..last + 1] + [edge]
   new_far = far[first..]
-  prove is_chain(new_near, edge.side)
-  prove is_chain(new_far, opposite(edge.side))
+  prove is_chain(new_near, edge.side())
+  prove is_chain(new_far, opposite(edge.side()))
   prove every line: Line {
     if is_inside(line, near, far) and line.clears(edge) { is_inside(line, new_near, new_far) }
   }
@@ -182,7 +189,7 @@ proof fn cut_leaves_polygon(near: [Edge], far: [Edge], edge: Edge, first: Int, l
   }
 }
 
-proof fn cut_is_exact(near: [Edge], far: [Edge], edge: Edge, first: Int, last: Int, line: Line) {
+proof fn cut_is_exact(near: [Limit], far: [Limit], edge: Limit, first: Int, last: Int, line: Line) {
   require is_cut(near, far, edge, first, last)
   claim is_inside(line, near[..last + 1] + [edge], far[first..])
     == (is_inside(line, near, far) and line.clears(edge))
