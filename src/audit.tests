@@ -1,6 +1,6 @@
 // Reads a printed report as an engineer would, and checks every cell against the model. It sees
 // only the layout and the text, and calls none of the code that made the report.
-import ./beamline { Beamline, Extent, Stop }
+import ./beamline { Beamline, Extent, Source, Stop }
 import ./model { Gate, Lit, Ratio, gate, lit_behind, ratio, whole }
 
 type Row = List<Text>
@@ -117,20 +117,41 @@ fn audit_rays(beamline: Beamline, take rows: List<Row>) {
         expect whole(opening.low).is_at_most(height) and height.is_at_most(whole(opening.high))
       }
 
-      // To land any lower, a ray would have to pass over the first edge or under the second.
-      (first, some(second)) = row[5].cut_text(if is_lowest { " high, " } else { " low, " })
-        else panic("the first edge is on the wrong side")
-      (name, side) = second.cut(' ')
-      expect side == if is_lowest { "low" } else { "high" }
-      from = gates.get(first) else panic("the first edge isn't an earlier opening's")
-      to = gates.get(name) else panic("the second edge isn't an earlier opening's")
-      expect from.at < to.at
-      expect ray.height(from.at).equals(whole(if is_lowest { from.high } else { from.low }))
-      expect ray.height(to.at).equals(whole(if is_lowest { to.low } else { to.high }))
+      if beamline.source.fan is some(fan) {
+        expect whole(fan.low).is_at_most(ray.slope) and ray.slope.is_at_most(whole(fan.high))
+      }
+
+      audit_limits(row[5], ray, is_lowest, beamline.source, gates)
     }
   }
 
   expect rows.is_empty()
+}
+
+// To land any lower, a ray would have to pass under the second limit, or else over the first if
+// that's an edge, or fall faster than it if it's a slope.
+fn audit_limits(
+  cell: Str,
+  ray: PrintedRay,
+  is_lowest: Bool,
+  source: Source,
+  gates: Map<Text, Gate>,
+) {
+  [first, limit, second, side] = cell.words().list() else panic("two limits are named")
+  expect side == if is_lowest { "low" } else { "high" }
+  to = gates.get(second) else panic("the second edge isn't an earlier opening's")
+  expect ray.height(to.at).equals(whole(if is_lowest { to.low } else { to.high }))
+  if limit == if is_lowest { "slope_low," } else { "slope_high," } {
+    fan = source.fan else panic("a slope is named, but there's no fan")
+    expect first == source.name
+    expect ray.slope.equals(whole(if is_lowest { fan.low } else { fan.high }))
+    return
+  }
+
+  expect limit == if is_lowest { "high," } else { "low," }
+  from = gates.get(first) else panic("the first edge isn't an earlier opening's")
+  expect from.at < to.at
+  expect ray.height(from.at).equals(whole(if is_lowest { from.high } else { from.low }))
 }
 
 fn audit_slits(beamline: Beamline, take rows: List<Row>) {

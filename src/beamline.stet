@@ -14,7 +14,10 @@ pub data Extent { low: Micrometers, high: Micrometers, misalignment: Allowance =
 pub data Stop { extent: Extent, margin: Allowance }
 pub type Kind = slit(Extent) | stop(Stop) | screen
 
-pub data Source { name: Text, position: Micrometers, extent: Extent }
+// Every point of the source shines at just these slopes, both included, however it's misaligned.
+pub data Fan { low: Slope, high: Slope } where low <= high
+
+pub data Source { name: Text, position: Micrometers, extent: Extent, fan: Fan? = none }
 pub data Component { name: Text, position: Micrometers, kind: Kind }
 
 pub type Beamline { pub readonly source: Source, pub readonly components: List<Component> }

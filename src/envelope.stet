@@ -1,17 +1,17 @@
 // Follows the beam down a beamline, and finds what's lit at each component.
-import ./beamline { Beamline }
+import ./beamline { Beamline, Source }
 import ./passing {
-  gets_past, has_no_slit, is_beyond, is_dark, is_limited, is_real_limit, is_real_ray,
+  gets_past, is_unbounded, is_beyond, is_dark, is_limited, is_real_limit, is_real_ray,
 }
 import ./polygon { Polygon }
 import ./proofs/lines { diagonal_bounds }
-import ./rays { Limit, Line, Ray, outermost_edge }
+import ./rays { Edge, Limit, Line, Ray, outermost_edge }
 
 part proofs/envelope
 
 pub data Span { lowest: Ray, highest: Ray }
 
-// The source shines in every direction, so everything is lit as far as the first slit.
+// A source with no fan shines in every direction, so everything is lit as far as the first slit.
 pub type Light = unbounded | between(Span) | dark
 
 // The light just before a component, and just behind it.
@@ -26,7 +26,7 @@ pub spec fn Span.holds(self, line: Line, position: Int) -> Bool {
 // At this position, the light is just where the rays that pass the first `count` components land.
 pub spec fn Light.is_exact(self, beamline: Beamline, count: Int, position: Int) -> Bool {
   match self {
-    :unbounded => has_no_slit(beamline, count)
+    :unbounded => is_unbounded(beamline, count)
     :dark => is_dark(beamline, count)
     :between(span) => is_real_ray(span.lowest, beamline, count)
       and is_real_ray(span.highest, beamline, count)
@@ -54,7 +54,7 @@ pub spec fn are_exact(stations: [Station], beamline: Beamline) -> Bool {
 pub fn trace_beam(beamline: Beamline) -> List<Station> {
   claim are_exact(result, beamline)
 
-  var beam = Beam.unbounded, stations = List<Station>()
+  var beam = source_beam(beamline), stations = List<Station>()
   for index in 0..beamline.components.size {
     invariant stations.size == index and beam.is_exact(beamline, index)
     invariant every done, station in stations { station.is_exact(beamline, done) }
@@ -70,6 +70,21 @@ pub fn trace_beam(beamline: Beamline) -> List<Station> {
   stations
 }
 
+fn source_beam(beamline: Beamline) -> Beam {
+  claim result.is_exact(beamline, 0)
+
+  fan = beamline.source.fan else return :unbounded
+  (low, high) = source_edges(beamline.source)
+  :bounded(Polygon(:slope_high(fan.high), :slope_low(fan.low), low, high))
+}
+
+fn source_edges(source: Source) -> (Edge, Edge) {
+  (
+    outermost_edge(:source, source.position, source.extent, :low),
+    outermost_edge(:source, source.position, source.extent, :high),
+  )
+}
+
 // Returns what's left behind a component. Only slits cut the beam: see NOTES.md about stops.
 fn Beam.behind(take self, beamline: Beamline, index: Size) -> Beam {
   proved require index < beamline.components.size and @is_exact(beamline, index)
@@ -81,9 +96,7 @@ fn Beam.behind(take self, beamline: Beamline, index: Size) -> Beam {
   high = outermost_edge(:component(index), position, opening, :high)
   match take self {
     :unbounded => {
-      source = beamline.source
-      source_low = outermost_edge(:source, source.position, source.extent, :low)
-      source_high = outermost_edge(:source, source.position, source.extent, :high)
+      (source_low, source_high) = source_edges(beamline.source)
       :bounded(Polygon(:edge(source_low), :edge(source_high), low, high))
     }
     :bounded(polygon) => {
@@ -104,7 +117,7 @@ fn Beam.light(self) -> Light {
 
 // Where the light is unbounded, some ray really does land at any height.
 pub spec fn ray_toward(beamline: Beamline, index: Int, height: Int) -> Line {
-  require 0 <= index < beamline.components.size, has_no_slit(beamline, index)
+  require 0 <= index < beamline.components.size, is_unbounded(beamline, index)
   claim gets_past(result, beamline, index)
   claim result.above(beamline.components[index].position, height) == 0
 
@@ -114,10 +127,10 @@ pub spec fn ray_toward(beamline: Beamline, index: Int, height: Int) -> Line {
   Line { offset: source.extent.low * run - rise * source.position, rise, run }
 }
 
-pub proof fn unbounded_without_slits(light: Light, beamline: Beamline, count: Int, position: Int) {
+pub proof fn unbounded_without_limits(light: Light, beamline: Beamline, count: Int, position: Int) {
   require light.is_exact(beamline, count, position)
-  claim if has_no_slit(beamline, count) { light is :unbounded }
+  claim if is_unbounded(beamline, count) { light is :unbounded }
 
   level = Line { offset: beamline.source.extent.low, rise: 0, run: 1 }
-  prove if has_no_slit(beamline, count) { gets_past(level, beamline, count) }
+  prove if is_unbounded(beamline, count) { gets_past(level, beamline, count) }
 }

@@ -1,6 +1,6 @@
 import random
-import ./beamline { Component, Extent, Source }
-import ./model { Lit, Part, Ratio, Small, lit_behind, ratio, row, whole }
+import ./beamline { Component, Extent, Fan }
+import ./model { Lit, Part, Ratio, Small, Spread, lit_behind, ratio, row, whole }
 
 fn height(ray: Ray, at: Int) -> Ratio {
   fraction = ray.height_at(at)
@@ -83,4 +83,23 @@ test "closing a slit's jaws never widens the beam" (parts: [Part; 5], which: Sma
   :between(before) = trace_beam(wide)[4].arriving else panic("narrowing lit a dark screen")
   expect height(before.lowest, at).is_at_most(height(after.lowest, at))
   expect height(after.highest, at).is_at_most(height(before.highest, at))
+}
+
+test "narrowing the fan never widens the beam" (
+  parts: [Part; 5],
+  spread: Spread,
+  steps: [Small; 2],
+) {
+  wide = spread.fan()
+  low = min(wide.low + steps[0] * 250_000, wide.high)
+  narrow = Fan { low, high: max(wide.high - steps[1] * 250_000, low) }
+  beamline = row(parts[0], parts[1..], 3, :screen, wide)
+  wide_stations = trace_beam(beamline)
+  for index, station in trace_beam(row(parts[0], parts[1..], 3, :screen, narrow)) {
+    at = beamline.components[index].position
+    :between(after) = station.arriving else continue
+    :between(before) = wide_stations[index].arriving else panic("narrowing lit a dark part")
+    expect height(before.lowest, at).is_at_most(height(after.lowest, at))
+    expect height(after.highest, at).is_at_most(height(before.highest, at))
+  }
 }

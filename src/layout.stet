@@ -1,7 +1,7 @@
 // Reads a layout file, which has a line such as `slit mask at=12_000_000 low=-900 high=900` for
 // each part. A malformed line is refused, since a guess could change a stop's verdict.
 import unicode
-import ./beamline { Allowance, Beamline, Component, Extent, Kind, Micrometers, Source, Stop }
+import ./beamline { Allowance, Beamline, Component, Extent, Fan, Kind, Micrometers, Source, Stop }
 import ./true_layout {
   Key, Part, are_parts_of, component_part, describes, gives, has_whole_lines, has_whole_words,
   has_words, is_layout_of, source_part, words_of,
@@ -21,10 +21,11 @@ type BadLine { reason: Text }
 type Keyword = source | slit | stop | screen
 
 table takes(keyword: Keyword, key: Key) -> Bool {
-  _                | :at                            => true
-  :source or :slit | :low or :high or :misalignment => true
-  :stop            | _                              => true
-  _                | _                              => false
+  _                         | :at                            => true
+  :source or :slit or :stop | :low or :high or :misalignment => true
+  :source                   | :slope_low or :slope_high      => true
+  :stop                     | :margin                        => true
+  _                         | _                              => false
 }
 
 type Entry { keyword: Keyword, name: Text, values: Map<Key, Micrometers> }
@@ -107,7 +108,7 @@ fn add_entry(edit beamline: Beamline?, edit names: Set<Text>, entry: Entry) {
   kind: Kind = match entry.keyword {
     :source => {
       if beamline is not none { fail BadLine { reason: "there can be only one source" } }
-      beamline = Beamline(Source { name, position, extent: entry.extent() })
+      beamline = Beamline(Source { name, position, extent: entry.extent(), fan: entry.fan() })
       return
     }
     :slit => :slit(entry.extent())
@@ -163,8 +164,9 @@ fn parse_field(keyword: Keyword, word: Str) -> (Key, Micrometers) {
   key = Key.all.first_where(each => each.name == label and takes(keyword, each))
     else fail BadLine { reason: "a {keyword.name} doesn't take {label}=" }
 
+  unit = if key is :slope_low | :slope_high { "um/m" } else { "micrometers" }
   value = parse_micrometers(digits)
-    else fail BadLine { reason: "{word} isn't a whole number of micrometers, of up to 18 digits" }
+    else fail BadLine { reason: "{word} isn't a whole number of {unit}, of up to 18 digits" }
 
   (key, value)
 }
@@ -189,4 +191,12 @@ fn Entry.extent(self) -> Extent {
   if low > high { fail BadLine { reason: "low= is above high=" } }
   misalignment = if @values.has(:misalignment) { @allowance(:misalignment) } else { 0 }
   Extent { low, high, misalignment }
+}
+
+fn Entry.fan(self) -> Fan? {
+  if not @values.has(:slope_low) and not @values.has(:slope_high) { return none }
+  low = @required(:slope_low)
+  high = @required(:slope_high)
+  if low > high { fail BadLine { reason: "slope_low= is above slope_high=" } }
+  Fan { low, high }
 }

@@ -50,6 +50,25 @@ test "a missing or impossible value is refused" {
   expect refusal("stop a at=20 low=0 high=1 margin=-1") == "margin= can't be negative"
 }
 
+test "a fan needs both slopes, in order, and only a source has one" {
+  expect parse("{source_line} slope_high=+1_000 slope_low=1000\n").source.fan
+    == Fan { low: 1000, high: 1000 }
+  expect parse("{source_line} slope_low=1\n") fails :bad_line(1, "s needs slope_high=")
+  expect parse("{source_line} slope_high=1\n") fails :bad_line(1, "s needs slope_low=")
+  expect parse("{source_line} slope_low=2 slope_high=1\n") fails :bad_line(
+    1,
+    "slope_low= is above slope_high=",
+  )
+  expect parse("{source_line} slope_low=0.5 slope_high=1\n") fails :bad_line(
+    1,
+    "slope_low=0.5 isn't a whole number of um/m, of up to 18 digits",
+  )
+
+  keyword = each("slit", "stop", "screen")
+  key = each("slope_low", "slope_high")
+  expect refusal("{keyword} a at=20 {key}=1") == "a {keyword} doesn't take {key}="
+}
+
 test "a number has to be whole, and in range" {
   digits = each(
     "",
@@ -143,6 +162,10 @@ fn drafts_of(beamline: Beamline) -> List<Draft> {
   source = beamline.source
   var first = Draft { keyword: "source", name: source.name, fields: extent_fields(source.extent) }
   first.fields.push(("at", source.position))
+  if source.fan is some(fan) {
+    first.fields += [("slope_low", fan.low), ("slope_high", fan.high)]
+  }
+
   [first] + beamline.components.map(component => {
     var draft = Draft {
       keyword: "screen",
@@ -233,7 +256,8 @@ test "a slip on any line is refused, with that line's number" (
     which = rng.below(drafts.size)
     edit draft = drafts[which]
 
-    // The only key that's optional goes, so that every key that's left has to be written.
+    // The only key that can be left out by itself goes, so that every key that's left has to be
+    // written.
     draft.fields.retain(((key, _)) => key != "misalignment")
     at = rng.below(draft.fields.size)
     match slip {

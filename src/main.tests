@@ -295,3 +295,62 @@ test "a last line that's only a comment needs no line break" with scenarios {
     expect run_command("", input: input) == CommandResult { stdout: printed }
   })
 }
+
+test "a fan bounds the beam from the source on" with scenarios {
+  input = """
+    source undulator at=0 low=-50 high=50 misalignment=100 slope_low=-40 slope_high=120
+    stop shutter at=5_000_000 low=-2000 high=2000 misalignment=250 margin=1000
+    slit exit at=10_000_000 low=-3000 high=3000 misalignment=500
+    slit mask at=12_000_000 low=-900 high=900 misalignment=100
+    screen sample at=35_000_000
+
+    """
+
+  printed = """
+    Lit spans (um)
+    name       kind    position  lit from    lit to  leaves from  leaves to
+    undulator  source         0                             -150        150
+    shutter    stop     5000000      -350       750
+    exit       slit    10000000      -550      1350         -550       1350
+    mask       slit    12000000      -630      1590         -630       1000
+    sample     screen  35000000     -1550  3204 1/6
+
+    Extreme rays (um, slopes in um/m)
+    name     ray      lands at  offset   slope  limited by
+    shutter  lowest       -350    -150     -40  undulator slope_low, undulator low
+    shutter  highest       750     150     120  undulator slope_high, undulator high
+    exit     lowest       -550    -150     -40  undulator slope_low, undulator low
+    exit     highest      1350     150     120  undulator slope_high, undulator high
+    mask     lowest       -630    -150     -40  undulator slope_low, undulator low
+    mask     highest      1590     150     120  undulator slope_high, undulator high
+    sample   lowest      -1550    -150     -40  undulator slope_low, undulator low
+    sample   highest  3204 1/6    -150  95 5/6  undulator low, mask high
+
+    Slits
+    name  effect
+    exit  restricts nothing
+    mask  cuts the high side
+
+    Beam stops (um)
+    name     verdict  reason
+    shutter  PASS     low edge has 400 to spare, high edge has 0 to spare
+
+    """
+
+  with_tool(() => {
+    expect run_command("", input: input) == CommandResult { stdout: printed }
+  })
+}
+
+test "a source with only one slope is refused" with scenarios {
+  input = """
+    # The vertical plane.
+    source undulator at=0 low=-50 high=50 misalignment=100 slope_high=300
+    slit mask at=12_000_000 low=-900 high=900
+
+    """
+
+  with_tool(() => {
+    expect run_command("", input: input) == refused("line 2: undulator needs slope_low=")
+  })
+}

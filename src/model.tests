@@ -1,7 +1,7 @@
 // A slow model of the lit span, which has no polygon and shares no arithmetic with the program, and
 // the beamlines that tests generate for it.
 import big { Integer }
-import ./beamline { Beamline, Component, Extent, Kind, Source, Stop }
+import ./beamline { Beamline, Component, Extent, Fan, Kind, Source, Stop }
 
 // `below` is positive. Both parts can have any size, so the model can follow the largest layouts.
 pub data Ratio { above: Integer, below: Integer }
@@ -49,19 +49,33 @@ fn interpolate(first: Int, first_height: Int, second: Int, second_height: Int, a
   ratio(i128(first_height) * (second - at) + i128(second_height) * (at - first), second - first)
 }
 
-// Each pair of gates bounds the beam by its two diagonals, and the tightest bounds hold.
-fn bounds(gates: [Gate], at: Int) -> (Ratio, Ratio)? {
-  var tightest: (Ratio, Ratio)? = none
+fn follow(height: Int, slope: Int, distance: Int) -> Ratio {
+  whole(height).plus(whole(slope).times(ratio(distance, 1_000_000)))
+}
+
+// Each pair of gates bounds the beam by its two diagonals, and each gate by the fan's two slopes
+// from its edges. The tightest bounds hold.
+fn bounds(fan: Fan?, gates: [Gate], at: Int) -> (Ratio, Ratio)? {
+  var found = List<(Ratio, Ratio)>()
   for a in gates {
+    if fan is some(slopes) {
+      found.push((follow(a.low, slopes.low, at - a.at), follow(a.high, slopes.high, at - a.at)))
+    }
+
     for b in gates.filter(each => each.at > a.at) {
       low = interpolate(a.at, a.high, b.at, b.low, at)
       high = interpolate(a.at, a.low, b.at, b.high, at)
-      (old_low, old_high) = tightest else (low, high)
-      tightest = (
-        if low.is_at_most(old_low) { old_low } else { low },
-        if high.is_at_most(old_high) { high } else { old_high },
-      )
+      found.push((low, high))
     }
+  }
+
+  var tightest: (Ratio, Ratio)? = none
+  for (low, high) in found {
+    (old_low, old_high) = tightest else (low, high)
+    tightest = (
+      if low.is_at_most(old_low) { old_low } else { low },
+      if high.is_at_most(old_high) { high } else { old_high },
+    )
   }
 
   tightest
@@ -69,11 +83,12 @@ fn bounds(gates: [Gate], at: Int) -> (Ratio, Ratio)? {
 
 // Returns what's lit at a position behind the first `count` components.
 pub fn lit_behind(beamline: Beamline, count: Int, at: Int) -> Lit {
+  fan = beamline.source.fan
   var gates: List<Gate> = [gate(beamline.source.position, beamline.source.extent)]
   for component in beamline.components[..count] {
     :slit(extent) = component.kind else continue
     next = gate(component.position, extent)
-    if bounds(gates, next.at) is some((low, high)) {
+    if bounds(fan, gates, next.at) is some((low, high)) {
       if not low.is_at_most(whole(next.high)) or not whole(next.low).is_at_most(high) {
         return :nothing
       }
@@ -82,7 +97,7 @@ pub fn lit_behind(beamline: Beamline, count: Int, at: Int) -> Lit {
     gates.push(next)
   }
 
-  if bounds(gates, at) is some((low, high)) { :from_to(low, high) } else { :everything }
+  if bounds(fan, gates, at) is some((low, high)) { :from_to(low, high) } else { :everything }
 }
 
 // Small numbers make ties, grazing rays and closed slits common.
@@ -94,9 +109,16 @@ pub fn Part.extent(self) -> Extent {
   Extent { low: min(-@down, @up), high: max(-@down, @up), misalignment: @misalignment }
 }
 
+// The parts are only micrometers apart, so slopes in halves often tie with those between two edges.
+pub data Spread { down: Reach, up: Reach }
+
+pub fn Spread.fan(self) -> Fan {
+  Fan { low: min(-@down, @up) * 500_000, high: max(-@down, @up) * 500_000 }
+}
+
 // Builds a source, a row of slits, and one last component.
-pub fn row(source: Part, slits: [Part], last_gap: Small, last: Kind) -> Beamline {
-  var beamline = Beamline(Source { name: "source", position: -2, extent: source.extent() })
+pub fn row(source: Part, slits: [Part], last_gap: Small, last: Kind, fan: Fan? = none) -> Beamline {
+  var beamline = Beamline(Source { name: "source", position: -2, extent: source.extent(), fan })
   var position = -1
   for index, slit in slits {
     position += slit.gap
@@ -111,7 +133,7 @@ pub fn row(source: Part, slits: [Part], last_gap: Small, last: Kind) -> Beamline
 pub data Step { part: Part, choice: Small, margin: Small }
 
 // Builds a source, and then slits, stops and screens in any order.
-pub fn mixed_row(source: Part, steps: [Step]) -> Beamline {
+pub fn mixed_row(source: Part, steps: [Step], fan: Fan? = none) -> Beamline {
   var components = List<Component>(), position = -1
   for step in steps {
     position += step.part.gap
@@ -124,7 +146,7 @@ pub fn mixed_row(source: Part, steps: [Step]) -> Beamline {
     components.push(Component { name: "", position, kind })
   }
 
-  lined_up(Source { name: "", position: -2, extent: source.extent() }, components)
+  lined_up(Source { name: "", position: -2, extent: source.extent(), fan }, components)
 }
 
 // Builds a beamline from parts of any size. Each gets a name of its own, which may be an odd one.

@@ -1,7 +1,7 @@
-// Narrowing an opening never widens the beam. This holds of any exact stations, and so of those
-// that `trace_beam` returns.
-import ./beamline { Beamline, Component, Extent }
-import ./envelope { Light, Station, unbounded_without_slits }
+// Narrowing an opening or the fan never widens the beam. This holds of any exact stations, and so
+// of those that `trace_beam` returns.
+import ./beamline { Beamline, Component, Extent, Fan }
+import ./envelope { Light, Station, unbounded_without_limits }
 import ./passing { gets_past }
 import ./rays { Line }
 
@@ -19,14 +19,16 @@ pub proof fn narrowing_never_widens(
 
   no_new_ray_passes(wide, narrow, index)
   no_new_ray_passes(wide, narrow, index + 1)
-  unbounded_without_slits(before.arriving, wide, index, wide.components[index].position)
-  unbounded_without_slits(before.leaving, wide, index + 1, wide.components[index].position)
+  unbounded_without_limits(before.arriving, wide, index, wide.components[index].position)
+  unbounded_without_limits(before.leaving, wide, index + 1, wide.components[index].position)
 }
 
 // Nothing has moved along the beam, and no opening reaches farther than it did, even if misaligned.
+// The fan has no slope that it didn't have.
 pub spec fn is_narrowed(narrow: Beamline, wide: Beamline) -> Bool {
   narrow.source.position == wide.source.position
     and fits_in(narrow.source.extent, wide.source.extent)
+    and fan_fits_in(narrow.source.fan, wide.source.fan)
     and narrow.components.size == wide.components.size
     and every index, component in wide.components {
       is_as_tight(narrow.components[index], component)
@@ -42,6 +44,11 @@ spec fn is_as_tight(narrow: Component, wide: Component) -> Bool {
 spec fn fits_in(inner: Extent, outer: Extent) -> Bool {
   inner.low - inner.misalignment >= outer.low - outer.misalignment
     and inner.high + inner.misalignment <= outer.high + outer.misalignment
+}
+
+spec fn fan_fits_in(narrow: Fan?, wide: Fan?) -> Bool {
+  outer = wide else return true
+  narrow is some(inner) and inner.low >= outer.low and inner.high <= outer.high
 }
 
 pub spec fn is_no_wider(after: Light, before: Light, position: Int) -> Bool {

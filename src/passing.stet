@@ -1,6 +1,6 @@
 // What it means for a ray to pass the openings. The claims are stated in these terms, which are
 // written from the spec and call none of the code that they judge.
-import ./beamline { Beamline, Component, Extent, Stop }
+import ./beamline { Beamline, Component, Extent, Source, Stop }
 import ./rays { Edge, Limit, Line, Ray, Side }
 
 pub spec fn passes_opening(line: Line, position: Int, opening: Extent) -> Bool {
@@ -15,9 +15,15 @@ pub spec fn passes_component(line: Line, component: Component) -> Bool {
   }
 }
 
+pub spec fn is_within_fan(line: Line, source: Source) -> Bool {
+  fan = source.fan else return true
+  fan.low * line.run <= line.rise_per_meter() <= fan.high * line.run
+}
+
 // The line leaves the source, and passes the first `count` components.
 pub spec fn gets_past(line: Line, beamline: Beamline, count: Int) -> Bool {
   passes_opening(line, beamline.source.position, beamline.source.extent)
+    and is_within_fan(line, beamline.source)
     and every index, component in beamline.components {
       if index < count { passes_component(line, component) }
     }
@@ -27,13 +33,14 @@ pub spec fn is_dark(beamline: Beamline, count: Int) -> Bool {
   every line: Line { not gets_past(line, beamline, count) }
 }
 
-pub spec fn has_no_slit(beamline: Beamline, count: Int) -> Bool {
-  every index, component in beamline.components {
+// The source has no fan, and there's no slit among the first `count` components.
+pub spec fn is_unbounded(beamline: Beamline, count: Int) -> Bool {
+  beamline.source.fan is none and every index, component in beamline.components {
     if index < count { component.kind is not :slit(_) }
   }
 }
 
-// The ray passes the first `count` components, and grazes the openings that it names.
+// The ray passes the first `count` components, and grazes the limits that it names.
 pub spec fn is_real_ray(ray: Ray, beamline: Beamline, count: Int) -> Bool {
   gets_past(ray.line(), beamline, count)
     and is_real_limit(ray.from, beamline, count)
@@ -72,7 +79,11 @@ pub spec fn is_limited(ray: Ray, side: Side, position: Int) -> Bool {
 }
 
 pub spec fn is_real_limit(limit: Limit, beamline: Beamline, count: Int) -> Bool {
-  limit is :edge(edge) and is_real_edge(edge, beamline, count)
+  match limit {
+    :edge(edge) => is_real_edge(edge, beamline, count)
+    :slope_low(slope) => beamline.source.fan is some(fan) and slope == fan.low
+    :slope_high(slope) => beamline.source.fan is some(fan) and slope == fan.high
+  }
 }
 
 // The edge really belongs to its owner, which is the source or one of the first `count` components.

@@ -1,7 +1,7 @@
 // Puts the spans, the extreme rays and the verdicts into tables.
 import unicode { Align }
 import ./beamline { Beamline, Component, Extent, Kind, Micrometers, Stop }
-import ./envelope { Light, Station, are_exact, trace_beam, unbounded_without_slits }
+import ./envelope { Light, Station, are_exact, trace_beam, unbounded_without_limits }
 import ./fraction { Fraction }
 import ./passing {
   is_extreme, is_limited, is_real_edge, is_real_limit, is_real_ray, is_safe_stop, stops_are_safe,
@@ -105,7 +105,7 @@ fn rays_section(beamline: Beamline, stations: [Station]) -> Text {
   for index, station in stations {
     invariant are_ray_rows(rows, beamline, index)
 
-    proof unbounded_without_slits(
+    proof unbounded_without_limits(
       station.arriving,
       beamline,
       index,

@@ -1,7 +1,7 @@
 import ./audit { audit }
 import ./beamline { Source }
 import ./layout
-import ./model { Part, Step, lined_up, mixed_row }
+import ./model { Part, Spread, Step, lined_up, mixed_row }
 
 fn report_on(lines: [Str]) -> Report {
   report(layout.parse("source s at=10 low=-1 high=1\n" + lines.join("\n") + "\n"))
@@ -99,6 +99,19 @@ test "the largest numbers give exact answers" {
   expect found.text.contains("high edge is {shortfall} short")
 }
 
+test "the steepest fan gives exact answers" {
+  most = 999_999_999_999_999_999
+  wide = "low=-{most} high={most} misalignment={most}"
+  beamline = layout.parse(
+    "source s at=-{most} {wide} slope_low=-{most} slope_high={most}\n"
+      + "stop a at={most} {wide} margin={most}\n"
+  )
+
+  // The beam reaches 2 * most + 2 * most * most / 1_000_000, and the stop only -most.
+  expect report(beamline).text.contains("edge is 2000000000002999995999999999997 1/500000 short")
+  check_report(beamline)
+}
+
 fn check_report(beamline: Beamline) {
   found = report(beamline)
   expect audit(beamline, found.text) == found.stops_pass
@@ -106,6 +119,14 @@ fn check_report(beamline: Beamline) {
 
 test "every printed cell matches the model" (source: Part, steps: [Step; 7]) {
   check_report(mixed_row(source, steps))
+}
+
+test "every printed cell matches the model with a fan" (
+  source: Part,
+  spread: Spread,
+  steps: [Step; 7],
+) {
+  check_report(mixed_row(source, steps, spread.fan()))
 }
 
 test "every printed cell is exact for parts of any size" (

@@ -1,5 +1,5 @@
 // What it means for a beamline to be just what a layout's lines say. This calls none of the parser.
-import ./beamline { Beamline, Component, Extent, Source }
+import ./beamline { Beamline, Component, Extent, Fan, Source }
 
 // Each line that has any words describes one part, in order, and there's no other part.
 pub spec fn is_layout_of(lines: [Str], beamline: Beamline) -> Bool {
@@ -32,7 +32,7 @@ pub spec fn has_words(line: [u8]) -> Bool { words_of(line).size > 0 }
 pub spec fn has_whole_words(line: [u8]) -> Bool { words_of(line).is_prefix_of(line.word_list()) }
 
 // A source or a component, as its line has to give it.
-pub spec data Part { keyword: Text, name: Text, at: Int, extent: Extent?, margin: Int? }
+pub spec data Part { keyword: Text, name: Text, at: Int, extent: Extent?, margin: Int?, fan: Fan? }
 
 pub spec fn source_part(source: Source) -> Part {
   Part {
@@ -41,6 +41,7 @@ pub spec fn source_part(source: Source) -> Part {
     at: source.position,
     extent: source.extent,
     margin: none,
+    fan: source.fan,
   }
 }
 
@@ -51,6 +52,7 @@ pub spec fn component_part(component: Component) -> Part {
     at: component.position,
     extent: none,
     margin: none,
+    fan: none,
   }
 
   match component.kind {
@@ -60,7 +62,7 @@ pub spec fn component_part(component: Component) -> Part {
   }
 }
 
-pub type Key = at | low | high | misalignment | margin
+pub type Key = at | low | high | misalignment | margin | slope_low | slope_high
 
 pub spec fn Part.number(self, key: Key) -> Int? {
   match key {
@@ -69,6 +71,8 @@ pub spec fn Part.number(self, key: Key) -> Int? {
     :high => (try @extent).high
     :misalignment => (try @extent).misalignment
     :margin => @margin
+    :slope_low => (try @fan).low
+    :slope_high => (try @fan).high
   }
 }
 

@@ -4,7 +4,7 @@ import unicode { Align }
 import ./beamline { Beamline, Extent, Source, Stop }
 import ./fraction { spells }
 import ./passing {
-  has_no_slit, is_dark, is_extreme, is_limited, is_never_hit, is_real_ray, is_safe_stop,
+  is_unbounded, is_dark, is_extreme, is_limited, is_never_hit, is_real_ray, is_safe_stop,
   stops_a_ray,
 }
 import ./rays { Edge, Limit, Line, Ray, Side }
@@ -81,7 +81,7 @@ pub spec fn is_span_row(row: [Text], beamline: Beamline, index: Int) -> Bool {
 
 // The two cells say what's lit at this position, behind the first `count` components.
 pub spec fn is_span(from: Str, to: Str, beamline: Beamline, count: Int, position: Int) -> Bool {
-  if has_no_slit(beamline, count) { return from == "unbounded" and to == "unbounded" }
+  if is_unbounded(beamline, count) { return from == "unbounded" and to == "unbounded" }
   if is_dark(beamline, count) { return from == "dark" and to == "dark" }
   is_span_end(from, :low, beamline, count, position)
     and is_span_end(to, :high, beamline, count, position)
@@ -120,7 +120,7 @@ pub spec fn are_ray_rows(rows: [Row], beamline: Beamline, count: Int) -> Bool {
 }
 
 pub spec fn is_bounded(beamline: Beamline, count: Int) -> Bool {
-  not has_no_slit(beamline, count) and not is_dark(beamline, count)
+  not is_unbounded(beamline, count) and not is_dark(beamline, count)
 }
 
 // The cells all describe one ray, which passes every earlier opening and lands farthest out.
@@ -227,7 +227,7 @@ pub spec fn is_stop_row(row: [Text], beamline: Beamline, index: Int) -> Bool {
 pub spec fn is_reason(cell: Str, stop: Stop, beamline: Beamline, index: Int) -> Bool {
   require 0 <= index < beamline.components.size
 
-  if has_no_slit(beamline, index) { return cell == "no slit bounds the beam before it" }
+  if is_unbounded(beamline, index) { return cell == "no slit bounds the beam before it" }
   if is_dark(beamline, index) { return cell == "no ray reaches it" }
   any low: Text {
     any high: Text {

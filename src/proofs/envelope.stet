@@ -4,7 +4,7 @@ part of envelope
 // The beam is just the rays that pass the first `count` components.
 spec fn Beam.is_exact(self, beamline: Beamline, count: Int) -> Bool {
   match self {
-    :unbounded => has_no_slit(beamline, count)
+    :unbounded => is_unbounded(beamline, count)
     :dark => is_dark(beamline, count)
     :bounded(polygon) => (every line: Line {
       polygon.contains(line) == gets_past(line, beamline, count)

@@ -29,8 +29,10 @@ spec fn Entry.makes(self, part: Part) -> Bool {
       part.number(key) is none
     } else if @values.get(key) is some(number) {
       part.number(key) == number
+    } else if key == :misalignment {
+      part.number(key) == 0
     } else {
-      key == :misalignment and part.number(key) == 0
+      part.number(key) is none
     }
   }
 }

@@ -5,7 +5,7 @@ proof fn span_is_true(light: Light, beamline: Beamline, count: Int, position: Mi
   require light.is_exact(beamline, count, position)
   claim span_cells(light, position) is [from, to] and is_span(from, to, beamline, count, position)
 
-  unbounded_without_slits(light, beamline, count, position)
+  unbounded_without_limits(light, beamline, count, position)
   if light is :between(span) {
     prove is_extreme(span.lowest.line(), :low, beamline, count, position)
     prove is_extreme(span.highest.line(), :high, beamline, count, position)
@@ -22,7 +22,7 @@ proof fn reason_is_true(beamline: Beamline, index: Size, stop: Stop, light: Ligh
 
   claim is_reason(reason, stop, beamline, index)
 
-  unbounded_without_slits(light, beamline, index, position)
+  unbounded_without_limits(light, beamline, index, position)
   if light is :between(span) and cover(stop, position, light) is :spare(low, high) {
     prove is_extreme(span.lowest.line(), :low, beamline, index, position)
     prove is_extreme(span.highest.line(), :high, beamline, index, position)
