@@ -84,8 +84,8 @@ fn gates_before(beamline: Beamline, index: Int) -> Map<Text, Gate> {
   var gates = Map<Text, Gate>()
   gates[beamline.source.name] = gate(beamline.source.position, beamline.source.extent)
   for component in beamline.components[..index] {
-    if component.kind is :slit(opening) {
-      gates[component.name] = gate(component.position, opening)
+    if component.kind is :slit(slit) {
+      gates[component.name] = gate(component.position, slit.opening)
     }
   }
 
@@ -156,9 +156,10 @@ fn audit_limits(
 
 fn audit_slits(beamline: Beamline, take rows: List<Row>) {
   for index, component in beamline.components {
-    :slit(opening) = component.kind else continue
+    :slit(slit) = component.kind else continue
     row = rows.remove(0)
-    expect row == [component.name, effect_of(opening, component.position, lit_at(beamline, index))]
+    expect row
+      == [component.name, effect_of(slit.opening, component.position, lit_at(beamline, index))]
   }
 
   expect rows.is_empty()

@@ -12,7 +12,15 @@ pub data Extent { low: Micrometers, high: Micrometers, misalignment: Allowance =
   where low <= high
 
 pub data Stop { extent: Extent, margin: Allowance }
-pub type Kind = slit(Extent) | stop(Stop) | screen
+
+// The outer edges of a slit's metal, and how far they have to reach past the beam that arrives.
+pub data Body { low: Micrometers, high: Micrometers, margin: Allowance }
+
+// A slit with no body is an endless wall.
+pub data Slit { opening: Extent, body: Body? = none }
+  where if body is some(metal) { metal.low <= opening.low and opening.high <= metal.high }
+
+pub type Kind = slit(Slit) | stop(Stop) | screen
 
 // Every point of the source shines at just these slopes, both included, however it's misaligned.
 pub data Fan { low: Slope, high: Slope } where low <= high

@@ -1,5 +1,5 @@
 // Follows the beam down a beamline, and finds what's lit at each component.
-import ./beamline { Beamline, Source }
+import ./beamline { Beamline, Slit, Source }
 import ./passing {
   gets_past, is_unbounded, is_beyond, is_dark, is_limited, is_real_limit, is_real_ray,
 }
@@ -90,7 +90,7 @@ fn Beam.behind(take self, beamline: Beamline, index: Size) -> Beam {
   proved require index < beamline.components.size and @is_exact(beamline, index)
   claim result.is_exact(beamline, index + 1)
 
-  :slit(opening) = beamline.components[index].kind else return self
+  :slit(Slit { opening, .. }) = beamline.components[index].kind else return self
   position = beamline.components[index].position
   low = outermost_edge(:component(index), position, opening, :low)
   high = outermost_edge(:component(index), position, opening, :high)

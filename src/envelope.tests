@@ -46,7 +46,7 @@ test "spans match the model when a slit cuts off many corners at once" (seed: u6
       Extent { low: -rng.below(reach), high: rng.below(reach) }
     }
 
-    beamline.add(Component { name: "slit", position, kind: :slit(extent) })
+    beamline.add(Component { name: "slit", position, kind: :slit(Slit { opening: extent }) })
   }
 
   expect matches_model(beamline)

@@ -1,7 +1,9 @@
 // Reads a layout file, which has a line such as `slit mask at=12_000_000 low=-900 high=900` for
 // each part. A malformed line is refused, since a guess could change a stop's verdict.
 import unicode
-import ./beamline { Allowance, Beamline, Component, Extent, Fan, Kind, Micrometers, Source, Stop }
+import ./beamline {
+  Allowance, Beamline, Body, Component, Extent, Fan, Kind, Micrometers, Slit, Source, Stop,
+}
 import ./true_layout {
   Key, Part, are_parts_of, component_part, describes, gives, has_whole_lines, has_whole_words,
   has_words, is_layout_of, source_part, words_of,
@@ -24,7 +26,8 @@ table takes(keyword: Keyword, key: Key) -> Bool {
   _                         | :at                            => true
   :source or :slit or :stop | :low or :high or :misalignment => true
   :source                   | :slope_low or :slope_high      => true
-  :stop                     | :margin                        => true
+  :slit                     | :outer_low or :outer_high      => true
+  :slit or :stop            | :margin                        => true
   _                         | _                              => false
 }
 
@@ -111,7 +114,7 @@ fn add_entry(edit beamline: Beamline?, edit names: Set<Text>, entry: Entry) {
       beamline = Beamline(Source { name, position, extent: entry.extent(), fan: entry.fan() })
       return
     }
-    :slit => :slit(entry.extent())
+    :slit => :slit(entry.slit())
     :stop => :stop(Stop { extent: entry.extent(), margin: entry.allowance(:margin) })
     :screen => :screen
   }
@@ -199,4 +202,20 @@ fn Entry.fan(self) -> Fan? {
   high = @required(:slope_high)
   if low > high { fail BadLine { reason: "slope_low= is above slope_high=" } }
   Fan { low, high }
+}
+
+fn Entry.slit(self) -> Slit {
+  opening = @extent()
+  has_body = @values.has(:outer_low) or @values.has(:outer_high) or @values.has(:margin)
+  if not has_body { return Slit { opening } }
+
+  body = Body {
+    low: @required(:outer_low),
+    high: @required(:outer_high),
+    margin: @allowance(:margin),
+  }
+
+  if body.low > opening.low { fail BadLine { reason: "outer_low= is above low=" } }
+  if body.high < opening.high { fail BadLine { reason: "outer_high= is below high=" } }
+  Slit { opening, body }
 }

@@ -13,7 +13,11 @@ test "reads each kind of line, around comments and blank lines" {
   expect beamline.source
     == Source { name: "s", position: -5, extent: Extent { low: -1, high: 2, misalignment: 3 } }
   expect beamline.components == [
-    Component { name: "ä", position: 1000, kind: :slit(Extent { low: 5, high: 5 }) },
+    Component {
+      name: "ä",
+      position: 1000,
+      kind: :slit(Slit { opening: Extent { low: 5, high: 5 } }),
+    },
     Component { name: "b", position: 1000, kind: :stop(stop) },
     Component { name: "c", position: 2000, kind: :screen },
   ]
@@ -37,7 +41,7 @@ test "a malformed line is refused" {
   expect refusal("screen a 20") == "expected KEY=NUMBER, but found 20"
   expect refusal("screen a at=20 at=20") == "at= is given twice"
   expect refusal("screen a at=20 low=1") == "a screen doesn't take low="
-  expect refusal("slit a at=20 low=0 high=1 margin=1") == "a slit doesn't take margin="
+  expect refusal("screen a at=20 margin=1") == "a screen doesn't take margin="
   expect refusal("slit a at=20 low=0 high=1 misalign=1") == "a slit doesn't take misalign="
 }
 
@@ -67,6 +71,27 @@ test "a fan needs both slopes, in order, and only a source has one" {
   keyword = each("slit", "stop", "screen")
   key = each("slope_low", "slope_high")
   expect refusal("{keyword} a at=20 {key}=1") == "a {keyword} doesn't take {key}="
+}
+
+test "a body needs all three of its keys" {
+  slit = "slit a at=20 low=0 high=1"
+  expect refusal("{slit} {each("margin=1", "outer_high=1", "outer_high=1 margin=1")}")
+    == "a needs outer_low="
+  expect refusal("{slit} {each("outer_low=0", "outer_low=0 margin=1")}") == "a needs outer_high="
+  expect refusal("{slit} outer_low=0 outer_high=1") == "a needs margin="
+}
+
+test "a body has to hold its opening, and only a slit has one" {
+  slit = "slit a at=20 low=0 high=1 misalignment=5"
+  expect refusal("{slit} outer_low=0 outer_high=1 margin=0") is none
+  expect refusal("{slit} outer_low=1 outer_high=1 margin=0") == "outer_low= is above low="
+  expect refusal("{slit} outer_low=0 outer_high=0 margin=0") == "outer_high= is below high="
+  expect refusal("{slit} outer_low=0 outer_high=1 margin=-1") == "margin= can't be negative"
+
+  keyword = each("source", "stop", "screen")
+  key = each("outer_low", "outer_high")
+  expect refusal("{keyword} a at=20 {key}=1") == "a {keyword} doesn't take {key}="
+  expect refusal("source a at=20 margin=1") == "a source doesn't take margin="
 }
 
 test "a number has to be whole, and in range" {
@@ -174,9 +199,16 @@ fn drafts_of(beamline: Beamline) -> List<Draft> {
     }
 
     match component.kind {
-      :slit(extent) => {
+      :slit(slit) => {
         draft.keyword = "slit"
-        draft.fields += extent_fields(extent)
+        draft.fields += extent_fields(slit.opening)
+        if slit.body is some(body) {
+          draft.fields += [
+            ("outer_low", body.low),
+            ("outer_high", body.high),
+            ("margin", body.margin),
+          ]
+        }
       }
       :stop(stop) => {
         draft.keyword = "stop"

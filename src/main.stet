@@ -15,11 +15,12 @@ import ./true_report { is_true_report }
 // The layout lists the source and then the other parts in beam order, in whole micrometers:
 //
 //   source NAME at=Z low=Y high=Y [misalignment=D] [slope_low=S slope_high=S]
-//   slit   NAME at=Z low=Y high=Y [misalignment=D]
+//   slit   NAME at=Z low=Y high=Y [misalignment=D] [outer_low=Y outer_high=Y margin=D]
 //   stop   NAME at=Z low=Y high=Y [misalignment=D] margin=D
 //   screen NAME at=Z
 //
-// The slopes are the limits of the source's fan, in whole um/m.
+// The slopes are the limits of the source's fan, in whole um/m. The outer edges are those of a
+// slit's body, which has to cover the beam that arrives, as a stop does.
 //
 // Exits with 0 if every stop passes, 1 if any fails, 2 for bad input, and 3 if output was lost.
 data Options {

@@ -354,3 +354,16 @@ test "a source with only one slope is refused" with scenarios {
     expect run_command("", input: input) == refused("line 2: undulator needs slope_low=")
   })
 }
+
+test "a body that ends inside its own opening is refused" with scenarios {
+  input = """
+    source undulator at=0 low=-50 high=50 misalignment=100 slope_low=-300 slope_high=300
+    slit mask at=12_000_000 low=-900 high=900 outer_low=-900 outer_high=900 margin=0
+    slit jaws at=27_000_000 low=-3000 high=1000 outer_low=-2999 outer_high=4500 margin=2000
+
+    """
+
+  with_tool(() => {
+    expect run_command("", input: input) == refused("line 3: outer_low= is above low=")
+  })
+}

@@ -1,7 +1,7 @@
 // A slow model of the lit span, which has no polygon and shares no arithmetic with the program, and
 // the beamlines that tests generate for it.
 import big { Integer }
-import ./beamline { Beamline, Component, Extent, Fan, Kind, Source, Stop }
+import ./beamline { Beamline, Component, Extent, Fan, Kind, Slit, Source, Stop }
 
 // `below` is positive. Both parts can have any size, so the model can follow the largest layouts.
 pub data Ratio { above: Integer, below: Integer }
@@ -86,8 +86,8 @@ pub fn lit_behind(beamline: Beamline, count: Int, at: Int) -> Lit {
   fan = beamline.source.fan
   var gates: List<Gate> = [gate(beamline.source.position, beamline.source.extent)]
   for component in beamline.components[..count] {
-    :slit(extent) = component.kind else continue
-    next = gate(component.position, extent)
+    :slit(slit) = component.kind else continue
+    next = gate(component.position, slit.opening)
     if bounds(fan, gates, next.at) is some((low, high)) {
       if not low.is_at_most(whole(next.high)) or not whole(next.low).is_at_most(high) {
         return :nothing
@@ -122,7 +122,11 @@ pub fn row(source: Part, slits: [Part], last_gap: Small, last: Kind, fan: Fan? =
   var position = -1
   for index, slit in slits {
     position += slit.gap
-    beamline.add(Component { name: "slit{index}", position, kind: :slit(slit.extent()) })
+    beamline.add(Component {
+      name: "slit{index}",
+      position,
+      kind: :slit(Slit { opening: slit.extent() }),
+    })
   }
 
   beamline.add(Component { name: "last", position: position + last_gap, kind: last })
@@ -138,7 +142,7 @@ pub fn mixed_row(source: Part, steps: [Step], fan: Fan? = none) -> Beamline {
   for step in steps {
     position += step.part.gap
     kind: Kind = match step.choice {
-      0 | 1 => :slit(step.part.extent())
+      0 | 1 => :slit(Slit { opening: step.part.extent() })
       2 => :screen
       else => :stop(Stop { extent: step.part.extent(), margin: step.margin })
     }

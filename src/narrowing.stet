@@ -38,7 +38,7 @@ pub spec fn is_narrowed(narrow: Beamline, wide: Beamline) -> Bool {
 spec fn is_as_tight(narrow: Component, wide: Component) -> Bool {
   if narrow.position != wide.position { return false }
   :slit(outer) = wide.kind else return true
-  narrow.kind is :slit(inner) and fits_in(inner, outer)
+  narrow.kind is :slit(inner) and fits_in(inner.opening, outer.opening)
 }
 
 spec fn fits_in(inner: Extent, outer: Extent) -> Bool {

@@ -10,7 +10,7 @@ pub spec fn passes_opening(line: Line, position: Int, opening: Extent) -> Bool {
 
 pub spec fn passes_component(line: Line, component: Component) -> Bool {
   match component.kind {
-    :slit(opening) => passes_opening(line, component.position, opening)
+    :slit(slit) => passes_opening(line, component.position, slit.opening)
     :stop(_) | :screen => true
   }
 }
@@ -92,8 +92,8 @@ pub spec fn is_real_edge(edge: Edge, beamline: Beamline, count: Int) -> Bool {
     :source => is_edge_of(edge, beamline.source.position, beamline.source.extent)
     :component(index) => index < count
       and index < beamline.components.size
-      and beamline.components[index].kind is :slit(opening)
-      and is_edge_of(edge, beamline.components[index].position, opening)
+      and beamline.components[index].kind is :slit(slit)
+      and is_edge_of(edge, beamline.components[index].position, slit.opening)
   }
 }
 

@@ -169,8 +169,8 @@ fn slits_section(beamline: Beamline, stations: [Station]) -> Text {
   for index, component in beamline.components {
     invariant are_slit_rows(rows, beamline, index)
 
-    :slit(opening) = component.kind else continue
-    rows.push(slit_row(beamline, index, opening, stations[index]))
+    :slit(slit) = component.kind else continue
+    rows.push(slit_row(beamline, index, slit.opening, stations[index]))
   }
 
   section("Slits", ["name", "effect"], [], rows)
@@ -178,7 +178,7 @@ fn slits_section(beamline: Beamline, stations: [Station]) -> Text {
 
 fn slit_row(beamline: Beamline, index: Size, opening: Extent, station: Station) -> Row {
   proved require index < beamline.components.size and station.is_exact(beamline, index)
-  proved require beamline.components[index].kind == :slit(opening)
+  proved require beamline.components[index].kind is :slit(slit) and slit.opening == opening
   claim is_slit_row(result, beamline, index)
 
   proof a_side_is_cut_just_if_it_stops_a_ray(beamline, index, opening, station.arriving)

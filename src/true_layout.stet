@@ -1,5 +1,5 @@
 // What it means for a beamline to be just what a layout's lines say. This calls none of the parser.
-import ./beamline { Beamline, Component, Extent, Fan, Source }
+import ./beamline { Beamline, Body, Component, Extent, Fan, Source }
 
 // Each line that has any words describes one part, in order, and there's no other part.
 pub spec fn is_layout_of(lines: [Str], beamline: Beamline) -> Bool {
@@ -32,7 +32,15 @@ pub spec fn has_words(line: [u8]) -> Bool { words_of(line).size > 0 }
 pub spec fn has_whole_words(line: [u8]) -> Bool { words_of(line).is_prefix_of(line.word_list()) }
 
 // A source or a component, as its line has to give it.
-pub spec data Part { keyword: Text, name: Text, at: Int, extent: Extent?, margin: Int?, fan: Fan? }
+pub spec data Part {
+  keyword: Text,
+  name: Text,
+  at: Int,
+  extent: Extent?,
+  margin: Int?,
+  fan: Fan?,
+  body: Body?,
+}
 
 pub spec fn source_part(source: Source) -> Part {
   Part {
@@ -42,6 +50,7 @@ pub spec fn source_part(source: Source) -> Part {
     extent: source.extent,
     margin: none,
     fan: source.fan,
+    body: none,
   }
 }
 
@@ -53,16 +62,32 @@ pub spec fn component_part(component: Component) -> Part {
     extent: none,
     margin: none,
     fan: none,
+    body: none,
   }
 
   match component.kind {
-    :slit(extent) => Part { ..screen, keyword: "slit", extent }
+    :slit(slit) => Part {
+      ..screen,
+      keyword: "slit",
+      extent: slit.opening,
+      margin: slit.body?.margin,
+      body: slit.body,
+    }
     :stop(stop) => Part { ..screen, keyword: "stop", extent: stop.extent, margin: stop.margin }
     :screen => screen
   }
 }
 
-pub type Key = at | low | high | misalignment | margin | slope_low | slope_high
+pub type Key =
+  | at
+  | low
+  | high
+  | misalignment
+  | margin
+  | slope_low
+  | slope_high
+  | outer_low
+  | outer_high
 
 pub spec fn Part.number(self, key: Key) -> Int? {
   match key {
@@ -73,6 +98,8 @@ pub spec fn Part.number(self, key: Key) -> Int? {
     :margin => @margin
     :slope_low => (try @fan).low
     :slope_high => (try @fan).high
+    :outer_low => (try @body).low
+    :outer_high => (try @body).high
   }
 }
 

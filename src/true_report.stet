@@ -179,8 +179,10 @@ pub spec fn are_slit_rows(rows: [Row], beamline: Beamline, count: Int) -> Bool {
 
 pub spec fn is_slit_row(row: [Text], beamline: Beamline, index: Int) -> Bool {
   component = beamline.components.get(index) else return false
-  :slit(opening) = component.kind else return false
-  row.size == 2 and row[0] == component.name and row[1] == true_effect(opening, beamline, index)
+  :slit(slit) = component.kind else return false
+  row.size == 2
+    and row[0] == component.name
+    and row[1] == true_effect(slit.opening, beamline, index)
 }
 
 pub spec fn true_effect(opening: Extent, beamline: Beamline, index: Int) -> Str {

@@ -1,4 +1,4 @@
-import ./beamline { Beamline, Component, Source }
+import ./beamline { Beamline, Component, Slit, Source }
 import ./envelope { trace_beam }
 import ./model { Part, Small, lit_behind, row, whole }
 
@@ -6,7 +6,7 @@ import ./model { Part, Small, lit_behind, row, whole }
 fn sample_light() -> Light {
   extent = Extent { low: -1, high: 1 }
   var beamline = Beamline(Source { name: "source", position: 0, extent })
-  beamline.add(Component { name: "slit", position: 3, kind: :slit(extent) })
+  beamline.add(Component { name: "slit", position: 3, kind: :slit(Slit { opening: extent }) })
   trace_beam(beamline)[0].leaving
 }
 

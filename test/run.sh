@@ -33,6 +33,7 @@ expect_text err 'no such file or folder'
 expect_exit 0 "$PROGRAM" --help
 expect_text out 'screen NAME at=Z'
 expect_text out '[slope_low=S slope_high=S]'
+expect_text out '[outer_low=Y outer_high=Y margin=D]'
 
 # This leaves descriptor 4 as a pipe whose reader has gone, as it has after `| head`.
 mkfifo pipe
