@@ -1,22 +1,26 @@
 // Reads a printed report as an engineer would, and checks every cell against the model. It sees
 // only the layout and the text, and calls none of the code that made the report.
-import ./beamline { Beamline, Extent, Source, Stop }
+import ./beamline { Beamline, Extent, Slit, Source, Stop }
 import ./model { Gate, Lit, Ratio, gate, lit_behind, ratio, whole }
 
 type Row = List<Text>
 
-// Returns true if every stop is printed as passing.
+// Returns true if every body and stop is printed as passing.
 pub fn audit(beamline: Beamline, text: Str) -> Bool {
   sections = text.split_text("\n\n")
-  expect sections.size == 4
+  has_bodies = beamline.components.any(each => each.kind is :slit(slit) and slit.body is not none)
+  expect sections.size == if has_bodies { 5 } else { 4 }
   audit_spans(beamline, rows_of(sections[0], "Lit spans (um)", span_heading))
   audit_rays(beamline, rows_of(sections[1], "Extreme rays (um, slopes in um/m)", ray_heading))
   audit_slits(beamline, rows_of(sections[2], "Slits", "name, effect"))
-  audit_stops(beamline, rows_of(sections[3], "Beam stops (um)", "name, verdict, reason"))
+  bodies = if has_bodies { rows_of(sections[3], "Slit bodies (um)", verdict_heading) } else { [] }
+  stops = rows_of(sections[sections.size - 1], "Beam stops (um)", verdict_heading)
+  audit_verdicts(beamline, bodies, stops)
 }
 
 const span_heading = "name, kind, position, lit from, lit to, leaves from, leaves to"
 const ray_heading = "name, ray, lands at, offset, slope, limited by"
+const verdict_heading = "name, verdict, reason"
 
 // Two or more spaces divide the cells, so an empty cell isn't seen.
 fn cells_of(line: Str) -> Row {
@@ -185,29 +189,40 @@ fn effect_of(slit: Extent, position: Int, lit: Lit) -> Text {
   }
 }
 
-fn audit_stops(beamline: Beamline, take rows: List<Row>) -> Bool {
-  all_pass = rows.all(row => row[1] == "PASS")
+fn audit_verdicts(beamline: Beamline, take bodies: List<Row>, take stops: List<Row>) -> Bool {
+  all_pass = (bodies + stops).all(row => row[1] == "PASS")
   for index, component in beamline.components {
-    :stop(stop) = component.kind else continue
-    row = rows.remove(0)
-    expect row.size == 3 and row[0] == component.name
-    match lit_at(beamline, index) {
-      :everything => expect row[1] == "FAIL" and row[2] == "no slit bounds the beam before it"
-      :nothing => expect row[1] == "FAIL" and row[2] == "no ray reaches it"
-      :from_to(low, high) => {
-        inset = stop.extent.misalignment + stop.margin
-        below = low.minus(whole(stop.extent.low + inset))
-        above = whole(stop.extent.high - inset).minus(high)
-        (first, some(second)) = row[2].cut_text(", ") else panic("a reason names both edges")
-        expect tells_spare(first, "low", below) and tells_spare(second, "high", above)
-        is_covered = whole(0).is_at_most(below) and whole(0).is_at_most(above)
-        expect row[1] == if is_covered { "PASS" } else { "FAIL" }
-      }
+    (row, low, high, misalignment, margin) = match component.kind {
+      :stop(Stop { extent, margin }) =>
+        (stops.remove(0), extent.low, extent.high, extent.misalignment, margin)
+      :slit(Slit { opening, body: some(body) }) =>
+        (bodies.remove(0), body.low, body.high, opening.misalignment, body.margin)
+      else => continue
     }
+
+    expect row.size == 3 and row[0] == component.name
+    inset = misalignment + margin
+    audit_verdict(row, low + inset, high - inset, lit_at(beamline, index))
   }
 
-  expect rows.is_empty()
+  expect bodies.is_empty() and stops.is_empty()
   all_pass
+}
+
+// The beam has to stay between these two heights.
+fn audit_verdict(row: Row, floor: Int, ceiling: Int, lit: Lit) {
+  match lit {
+    :everything => expect row[1] == "FAIL" and row[2] == "no slit bounds the beam before it"
+    :nothing => expect row[1] == "FAIL" and row[2] == "no ray reaches it"
+    :from_to(low, high) => {
+      below = low.minus(whole(floor))
+      above = whole(ceiling).minus(high)
+      (first, some(second)) = row[2].cut_text(", ") else panic("a reason names both edges")
+      expect tells_spare(first, "low", below) and tells_spare(second, "high", above)
+      is_covered = whole(0).is_at_most(below) and whole(0).is_at_most(above)
+      expect row[1] == if is_covered { "PASS" } else { "FAIL" }
+    }
+  }
 }
 
 fn tells_spare(phrase: Str, side: Str, spare: Ratio) -> Bool {

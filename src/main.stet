@@ -1,4 +1,5 @@
-// The command: reads a layout, prints its report, and exits with the stops' verdict.
+// The command: reads a layout, prints its report, and exits with the verdict on its bodies and
+// stops.
 must not panic
 
 import cli
@@ -6,7 +7,7 @@ import io
 import system
 import ./beamline { Beamline }
 import ./layout
-import ./passing { stops_are_safe }
+import ./passing { all_are_safe }
 import ./report
 import ./true_report { is_true_report }
 
@@ -22,7 +23,8 @@ import ./true_report { is_true_report }
 // The slopes are the limits of the source's fan, in whole um/m. The outer edges are those of a
 // slit's body, which has to cover the beam that arrives, as a stop does.
 //
-// Exits with 0 if every stop passes, 1 if any fails, 2 for bad input, and 3 if output was lost.
+// Exits with 0 if every body and stop passes, 1 if any fails, 2 for bad input, and 3 if output was
+// lost.
 data Options {
   file: cli.FileOrDash?,  // the layout, which is standard input if it's - or left out
 }
@@ -77,12 +79,12 @@ fn main() -> u8 {
   claim every cli.read failed e { result == 2 or e.reason is :help }
 
   // Once a layout has been read, and unless the output is lost, all that's printed is a true report
-  // of it, and the exit code is the stops' verdict.
+  // of it, and the exit code is the verdict on its bodies and stops.
   claim every layout.parse(_) returned beamline {
     if io.write_stdout failed _ {
       result == 3
     } else {
-      result == (if stops_are_safe(beamline, beamline.components.size) { 0 } else { 1 })
+      result == (if all_are_safe(beamline, beamline.components.size) { 0 } else { 1 })
         and any text: Text {
           io.printed() == text.bytes and is_true_report(text, beamline)
         }
@@ -103,5 +105,5 @@ fn main() -> u8 {
   }
 
   found = report.report(beamline)
-  finish(found.text, if found.stops_pass { 0 } else { 1 })
+  finish(found.text, if found.all_pass { 0 } else { 1 })
 }

@@ -41,7 +41,7 @@ test "a damaged layout is refused, or gets a true report" (position: u16, new_by
   if new_byte is some(byte) { input[index] = byte } else { input.truncate(index) }
   beamline = layout.parse(input.utf8_lossy()) catch _ { return }
   found = report.report(beamline)
-  expect audit(beamline, found.text) == found.stops_pass
+  expect audit(beamline, found.text) == found.all_pass
 }
 
 const readme: [u8] = embed "../README.md"
@@ -365,5 +365,153 @@ test "a body that ends inside its own opening is refused" with scenarios {
 
   with_tool(() => {
     expect run_command("", input: input) == refused("line 3: outer_low= is above low=")
+  })
+}
+
+test "bodies that contain the beam pass, in a table of their own" with scenarios {
+  input = """
+    source undulator at=0 low=-50 high=50 misalignment=100 slope_low=-300 slope_high=300
+    slit mask at=12_000_000 low=-900 high=900 misalignment=100 outer_low=-6000 outer_high=6000 margin=2000
+    slit pipe at=18_000_000 low=-4000 high=4000 misalignment=500
+    slit jaws at=27_000_000 low=-3000 high=1000 misalignment=50 outer_low=-5000 outer_high=4500 margin=2000
+    stop dump at=40_000_000 low=-6000 high=4000 misalignment=250 margin=2000
+
+    """
+
+  printed = """
+    Lit spans (um)
+    name       kind    position   lit from    lit to  leaves from  leaves to
+    undulator  source         0                              -150        150
+    mask       slit    12000000      -3750      3750        -1000       1000
+    pipe       slit    18000000      -1575      1575        -1575       1575
+    jaws       slit    27000000  -2437 1/2  2437 1/2    -2437 1/2       1050
+    dump       stop    40000000  -3683 1/3  1627 7/9
+
+    Extreme rays (um, slopes in um/m)
+    name  ray       lands at  offset    slope  limited by
+    mask  lowest       -3750    -150     -300  undulator slope_low, undulator low
+    mask  highest       3750     150      300  undulator slope_high, undulator high
+    pipe  lowest       -1575     150  -95 5/6  undulator high, mask low
+    pipe  highest       1575    -150   95 5/6  undulator low, mask high
+    jaws  lowest   -2437 1/2     150  -95 5/6  undulator high, mask low
+    jaws  highest   2437 1/2    -150   95 5/6  undulator low, mask high
+    dump  lowest   -3683 1/3     150  -95 5/6  undulator high, mask low
+    dump  highest   1627 7/9    -150   44 4/9  undulator low, jaws high
+
+    Slits
+    name  effect
+    mask  cuts both sides
+    pipe  restricts nothing
+    jaws  cuts the high side
+
+    Slit bodies (um)
+    name  verdict  reason
+    mask  PASS     low edge has 150 to spare, high edge has 150 to spare
+    jaws  PASS     low edge has 512 1/2 to spare, high edge has 12 1/2 to spare
+
+    Beam stops (um)
+    name  verdict  reason
+    dump  PASS     low edge has 66 2/3 to spare, high edge has 122 2/9 to spare
+
+    """
+
+  with_tool(() => {
+    write_file("front_end.txt", input)
+    expect run_command("front_end.txt") == CommandResult { stdout: printed }
+  })
+}
+
+test "a body that only lacks margin fails, and what's behind it can pass" with scenarios {
+  input = """
+    source undulator at=0 low=-50 high=50 misalignment=100 slope_low=-300 slope_high=300
+    slit mask at=12_000_000 low=-900 high=900 misalignment=100 outer_low=-5850 outer_high=3850 margin=2000
+    slit jaws at=27_000_000 low=-3000 high=1000 misalignment=50 outer_low=-3000 outer_high=4500 margin=500
+    stop dump at=40_000_000 low=-6000 high=4000 misalignment=250 margin=2000
+
+    """
+
+  printed = """
+    Lit spans (um)
+    name       kind    position   lit from    lit to  leaves from  leaves to
+    undulator  source         0                              -150        150
+    mask       slit    12000000      -3750      3750        -1000       1000
+    jaws       slit    27000000  -2437 1/2  2437 1/2    -2437 1/2       1050
+    dump       stop    40000000  -3683 1/3  1627 7/9
+
+    Extreme rays (um, slopes in um/m)
+    name  ray       lands at  offset    slope  limited by
+    mask  lowest       -3750    -150     -300  undulator slope_low, undulator low
+    mask  highest       3750     150      300  undulator slope_high, undulator high
+    jaws  lowest   -2437 1/2     150  -95 5/6  undulator high, mask low
+    jaws  highest   2437 1/2    -150   95 5/6  undulator low, mask high
+    dump  lowest   -3683 1/3     150  -95 5/6  undulator high, mask low
+    dump  highest   1627 7/9    -150   44 4/9  undulator low, jaws high
+
+    Slits
+    name  effect
+    mask  cuts both sides
+    jaws  cuts the high side
+
+    Slit bodies (um)
+    name  verdict  reason
+    mask  FAIL     low edge has 0 to spare, high edge is 2000 short
+    jaws  PASS     low edge has 12 1/2 to spare, high edge has 1512 1/2 to spare
+
+    Beam stops (um)
+    name  verdict  reason
+    dump  PASS     low edge has 66 2/3 to spare, high edge has 122 2/9 to spare
+
+    """
+
+  with_tool(() => {
+    expect run_command("", input: input) == CommandResult { exit_code: 1, stdout: printed }
+  })
+}
+
+test "a fan of one slope is closed by a body that passes, and a dark body fails" with scenarios {
+  input = """
+    source undulator at=-1_250_000 low=-50 high=50 slope_low=205 slope_high=205
+    stop flag at=3_000_000 low=0 high=900 margin=0
+    slit mask at=12_000_000 low=-900 high=900 misalignment=100 outer_low=-6000 outer_high=6000 margin=2000
+    slit jaws at=27_000_000 low=-3000 high=1000 outer_low=-3000 outer_high=1000 margin=0
+    stop dump at=40_000_000 low=-6000 high=4000 misalignment=250 margin=2000
+
+    """
+
+  printed = """
+    Lit spans (um)
+    name       kind    position  lit from    lit to  leaves from  leaves to
+    undulator  source  -1250000                              -50         50
+    flag       stop     3000000   821 1/4   921 1/4
+    mask       slit    12000000  2666 1/4  2766 1/4         dark       dark
+    jaws       slit    27000000      dark      dark         dark       dark
+    dump       stop    40000000      dark      dark
+
+    Extreme rays (um, slopes in um/m)
+    name  ray      lands at  offset  slope  limited by
+    flag  lowest    821 1/4     -50    205  undulator slope_low, undulator low
+    flag  highest   921 1/4      50    205  undulator slope_high, undulator high
+    mask  lowest   2666 1/4     -50    205  undulator slope_low, undulator low
+    mask  highest  2766 1/4      50    205  undulator slope_high, undulator high
+
+    Slits
+    name  effect
+    mask  closes the beam
+    jaws  restricts nothing: no ray reaches it
+
+    Slit bodies (um)
+    name  verdict  reason
+    mask  PASS     low edge has 6566 1/4 to spare, high edge has 1133 3/4 to spare
+    jaws  FAIL     no ray reaches it
+
+    Beam stops (um)
+    name  verdict  reason
+    flag  FAIL     low edge has 821 1/4 to spare, high edge is 21 1/4 short
+    dump  FAIL     no ray reaches it
+
+    """
+
+  with_tool(() => {
+    expect run_command("", input: input) == CommandResult { exit_code: 1, stdout: printed }
   })
 }

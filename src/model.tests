@@ -1,7 +1,7 @@
 // A slow model of the lit span, which has no polygon and shares no arithmetic with the program, and
 // the beamlines that tests generate for it.
 import big { Integer }
-import ./beamline { Beamline, Component, Extent, Fan, Kind, Slit, Source, Stop }
+import ./beamline { Beamline, Body, Component, Extent, Fan, Kind, Slit, Source, Stop }
 
 // `below` is positive. Both parts can have any size, so the model can follow the largest layouts.
 pub data Ratio { above: Integer, below: Integer }
@@ -160,6 +160,31 @@ pub fn lined_up(source: Source, components: [Component]) -> Beamline {
   for index, component in components.sorted_by(each => each.position) {
     if component.position <= source.position { continue }
     beamline.add(Component { ..component, name: "{stems[index % stems.size]}{index / stems.size}" })
+  }
+
+  beamline
+}
+
+// How far a body reaches past its opening's edges.
+pub type Overhang = Int where 0 <= it <= 20
+pub data Metal { down: Overhang, up: Overhang, margin: Small }
+
+// Gives each slit the body that has its index, if there is one.
+pub fn with_bodies(bare: Beamline, metals: [Metal?]) -> Beamline {
+  var beamline = Beamline(bare.source)
+  for index, component in bare.components {
+    var next = component
+    if component.kind is :slit(Slit { opening, .. }) and metals[index] is some(metal) {
+      body = Body {
+        low: opening.low - metal.down,
+        high: opening.high + metal.up,
+        margin: metal.margin,
+      }
+
+      next.kind = :slit(Slit { opening, body })
+    }
+
+    beamline.add(next)
   }
 
   beamline

@@ -1,6 +1,6 @@
 // What it means for a ray to pass the openings. The claims are stated in these terms, which are
 // written from the spec and call none of the code that they judge.
-import ./beamline { Beamline, Component, Extent, Source, Stop }
+import ./beamline { Beamline, Component, Extent, Kind, Slit, Source, Stop }
 import ./rays { Edge, Limit, Line, Ray, Side }
 
 pub spec fn passes_opening(line: Line, position: Int, opening: Extent) -> Bool {
@@ -155,8 +155,21 @@ pub spec fn is_safe_stop(stop: Stop, beamline: Beamline, index: Int) -> Bool {
   }
 }
 
-pub spec fn stops_are_safe(beamline: Beamline, count: Int) -> Bool {
+// The metal that has to catch the beam. A body counts as a stop with its slit's misalignment.
+pub spec fn stop_or_body(kind: Kind) -> Stop? {
+  if kind is :stop(stop) { return stop }
+  :slit(Slit { opening, body: some(body) }) = kind else return none
+  Stop {
+    extent: Extent { low: body.low, high: body.high, misalignment: opening.misalignment },
+    margin: body.margin,
+  }
+}
+
+// Every body and stop among the first `count` components is safe.
+pub spec fn all_are_safe(beamline: Beamline, count: Int) -> Bool {
   every index, component in beamline.components {
-    if index < count and component.kind is :stop(stop) { is_safe_stop(stop, beamline, index) }
+    if index < count and stop_or_body(component.kind) is some(stop) {
+      is_safe_stop(stop, beamline, index)
+    }
   }
 }

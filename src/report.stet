@@ -4,37 +4,40 @@ import ./beamline { Beamline, Component, Extent, Kind, Micrometers, Stop }
 import ./envelope { Light, Station, are_exact, trace_beam, unbounded_without_limits }
 import ./fraction { Fraction }
 import ./passing {
-  is_extreme, is_limited, is_real_edge, is_real_limit, is_real_ray, is_safe_stop, stops_are_safe,
+  is_extreme, is_limited, is_real_edge, is_real_limit, is_real_ray, is_safe_stop, stop_or_body,
+  all_are_safe,
 }
 import ./rays { Edge, Limit, Ray, Side, outermost_edge }
 import ./true_report {
-  Row, are_ray_rows, are_slit_rows, are_span_rows, are_stop_rows, is_ray_row, is_rays_section,
-  is_reason, is_section, is_slit_row, is_slits_section, is_span, is_span_row, is_spans_section,
-  is_stop_row, is_stops_section, is_true_report, tells_amount, tells_spare,
+  Row, are_body_rows, are_ray_rows, are_slit_rows, are_span_rows, are_stop_rows, is_ray_row,
+  is_rays_section, is_reason, is_section, is_slit_row, is_slits_section, is_span, is_span_row,
+  is_spans_section, is_verdict_row, is_true_report, tells_amount, tells_spare,
 }
 import ./verdicts {
-  Cover, Cut, a_side_is_cut_just_if_it_stops_a_ray, cover, cut, may_be_hit,
+  Cover, Cut, a_side_is_cut_just_if_it_stops_a_ray, cover, cut, judged_as, may_be_hit,
   may_be_hit_just_if_a_shift_stops_a_ray, stop_passes_just_if_safe,
 }
 
 part proofs/report
 
-pub data Report { text: Text, stops_pass: Bool }
+pub data Report { text: Text, all_pass: Bool }
 
 pub fn report(beamline: Beamline) -> Report {
   claim terminates
   claim is_true_report(result.text, beamline)
-  claim result.stops_pass == stops_are_safe(beamline, beamline.components.size)
+  claim result.all_pass == all_are_safe(beamline, beamline.components.size)
 
   stations = trace_beam(beamline)
-  stops = stops_section(beamline, stations)
-  sections = [
+  Verdicts { bodies, stops, all_pass } = judge_all(beamline, stations)
+  var sections: List<Text> = [
     spans_section(beamline, stations),
     rays_section(beamline, stations),
     slits_section(beamline, stations),
-    stops.text,
   ]
-  Report { text: sections.join("\n"), stops_pass: stops.stops_pass }
+
+  if not bodies.is_empty() { sections.push(verdicts_section("Slit bodies (um)", bodies)) }
+  sections.push(verdicts_section("Beam stops (um)", stops))
+  Report { text: sections.join("\n"), all_pass }
 }
 
 fn section(title: Str, take heading: Row, alignments: [Align], take rows: List<Row>) -> Text {
@@ -199,29 +202,36 @@ table slit_effect(sides: Cut, is_dark_behind: Bool, can_be_hit: Bool) -> Str {
   :both_sides | false | _     => "cuts both sides"
 }
 
-fn stops_section(beamline: Beamline, stations: [Station]) -> Report {
+data Verdicts { bodies: List<Row>, stops: List<Row>, all_pass: Bool }
+
+fn judge_all(beamline: Beamline, stations: [Station]) -> Verdicts {
   proved require are_exact(stations, beamline)
-  claim is_stops_section(result.text, beamline)
-  claim result.stops_pass == stops_are_safe(beamline, beamline.components.size)
+  claim are_body_rows(result.bodies, beamline, beamline.components.size)
+  claim are_stop_rows(result.stops, beamline, beamline.components.size)
+  claim result.all_pass == all_are_safe(beamline, beamline.components.size)
 
-  var rows = List<Row>(), stops_pass = true
+  var bodies = List<Row>(), stops = List<Row>(), all_pass = true
   for index, component in beamline.components {
-    invariant are_stop_rows(rows, beamline, index)
+    invariant are_body_rows(bodies, beamline, index) and are_stop_rows(stops, beamline, index)
 
-    :stop(stop) = component.kind else continue
-    (row, passes) = judge_stop(beamline, index, stop, stations[index])
-    if not passes { stops_pass = false }
-    rows.push(row)
+    stop = judged_as(component.kind) else continue
+    (row, passes) = judge(beamline, index, stop, stations[index])
+    if not passes { all_pass = false }
+    if component.kind is :slit(_) { bodies.push(row) } else { stops.push(row) }
   }
 
-  Report { text: section("Beam stops (um)", ["name", "verdict", "reason"], [], rows), stops_pass }
+  Verdicts { bodies, stops, all_pass }
 }
 
-// Returns the stop's row, and whether it passes.
-fn judge_stop(beamline: Beamline, index: Size, stop: Stop, station: Station) -> (Row, Bool) {
+fn verdicts_section(title: Str, take rows: List<Row>) -> Text {
+  section(title, ["name", "verdict", "reason"], [], rows)
+}
+
+// Returns the row of a stop or a body, and whether it passes.
+fn judge(beamline: Beamline, index: Size, stop: Stop, station: Station) -> (Row, Bool) {
   proved require index < beamline.components.size and station.is_exact(beamline, index)
-  proved require beamline.components[index].kind == :stop(stop)
-  claim is_stop_row(result.0, beamline, index)
+  proved require stop_or_body(beamline.components[index].kind) == stop
+  claim is_verdict_row(result.0, beamline, index)
   claim result.1 == is_safe_stop(stop, beamline, index)
 
   component = beamline.components[index]

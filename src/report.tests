@@ -1,7 +1,7 @@
 import ./audit { audit }
 import ./beamline { Source }
 import ./layout
-import ./model { Part, Spread, Step, lined_up, mixed_row }
+import ./model { Metal, Part, Spread, Step, lined_up, mixed_row, with_bodies }
 
 fn report_on(lines: [Str]) -> Report {
   report(layout.parse("source s at=10 low=-1 high=1\n" + lines.join("\n") + "\n"))
@@ -15,7 +15,7 @@ test "reports spans, rays, slits and stops" {
     "slit c at=16 low=-9 high=1",
     "stop d at=17 low=-5 high=2 margin=1",
   ])
-  expect not found.stops_pass
+  expect not found.all_pass
   expect found.text == """
     Lit spans (um)
     name  kind    position   lit from     lit to  leaves from  leaves to
@@ -60,7 +60,7 @@ test "names the slit that closes the beam" {
     "slit c at=13 low=0 high=0",
     "stop d at=14 low=0 high=0 margin=9",
   ])
-  expect not found.stops_pass
+  expect not found.all_pass
   expect found.text.contains("b     closes the beam\nc     restricts nothing: no ray reaches it\n")
   expect found.text.contains("d     stop          14       dark       dark\n")
   expect found.text.ends_with("d     FAIL     no ray reaches it\n")
@@ -73,7 +73,7 @@ test "a stop casts no shadow, and one that fails isn't made good by the next" {
     "stop c at=12 low=-3 high=3 margin=0",
     "screen d at=13",
   ])
-  expect not found.stops_pass
+  expect not found.all_pass
   expect found.text.contains("a     FAIL     no slit bounds the beam before it\n")
   expect found.text.contains("c     PASS     low edge has 0 to spare, high edge has 0 to spare\n")
   expect found.text.contains("d     screen        13         -5          5\n")
@@ -81,7 +81,7 @@ test "a stop casts no shadow, and one that fails isn't made good by the next" {
 
 test "a source alone has nothing to judge" {
   found = report_on([])
-  expect found.stops_pass and found.text.ends_with("Slits: none\n\nBeam stops (um): none\n")
+  expect found.all_pass and found.text.ends_with("Slits: none\n\nBeam stops (um): none\n")
 }
 
 test "the largest numbers give exact answers" {
@@ -114,7 +114,7 @@ test "the steepest fan gives exact answers" {
 
 fn check_report(beamline: Beamline) {
   found = report(beamline)
-  expect audit(beamline, found.text) == found.stops_pass
+  expect audit(beamline, found.text) == found.all_pass
 }
 
 test "every printed cell matches the model" (source: Part, steps: [Step; 7]) {
@@ -127,6 +127,18 @@ test "every printed cell matches the model with a fan" (
   steps: [Step; 7],
 ) {
   check_report(mixed_row(source, steps, spread.fan()))
+}
+
+test "bodies match the model, and change no span, ray or label" (
+  source: Part,
+  spread: Spread?,
+  steps: [Step; 7],
+  metals: [Metal?; 7],
+) {
+  bare = mixed_row(source, steps, spread?.fan())
+  beamline = with_bodies(bare, metals)
+  check_report(beamline)
+  expect report(beamline).text.starts_with(report(bare).text.cut_text("Beam stops").0)
 }
 
 test "every printed cell is exact for parts of any size" (

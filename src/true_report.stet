@@ -5,7 +5,7 @@ import ./beamline { Beamline, Extent, Source, Stop }
 import ./fraction { spells }
 import ./passing {
   is_unbounded, is_dark, is_extreme, is_limited, is_never_hit, is_real_ray, is_safe_stop,
-  stops_a_ray,
+  stop_or_body, stops_a_ray,
 }
 import ./rays { Edge, Limit, Line, Ray, Side }
 
@@ -13,12 +13,13 @@ pub type Row = List<Text>
 
 pub spec fn is_true_report(text: Str, beamline: Beamline) -> Bool {
   any sections: List<Text> {
-    sections.size == 4
+    sections.size == (if has_a_body(beamline) { 5 } else { 4 })
       and text == sections.join("\n")
       and is_spans_section(sections[0], beamline)
       and is_rays_section(sections[1], beamline)
       and is_slits_section(sections[2], beamline)
-      and is_stops_section(sections[3], beamline)
+      and (not has_a_body(beamline) or is_bodies_section(sections[3], beamline))
+      and is_stops_section(sections[sections.size - 1], beamline)
   }
 }
 
@@ -202,6 +203,27 @@ pub spec fn true_effect(opening: Extent, beamline: Beamline, index: Int) -> Str 
   }
 }
 
+pub spec fn has_body(beamline: Beamline, index: Int) -> Bool {
+  beamline.components.get(index)?.kind is some(:slit(slit)) and slit.body is not none
+}
+
+pub spec fn has_a_body(beamline: Beamline) -> Bool {
+  any index in 0..beamline.components.size { has_body(beamline, index) }
+}
+
+pub spec fn is_bodies_section(text: Str, beamline: Beamline) -> Bool {
+  any rows: List<Row> {
+    is_section(text, "Slit bodies (um)", ["name", "verdict", "reason"], rows)
+      and are_body_rows(rows, beamline, beamline.components.size)
+  }
+}
+
+// Each slit with a body among the first `count` components has one row, in order.
+pub spec fn are_body_rows(rows: [Row], beamline: Beamline, count: Int) -> Bool {
+  slits = range_list(0, count).filter(index => has_body(beamline, index))
+  rows.size == slits.size and every at, row in rows { is_verdict_row(row, beamline, slits[at]) }
+}
+
 pub spec fn is_stops_section(text: Str, beamline: Beamline) -> Bool {
   any rows: List<Row> {
     is_section(text, "Beam stops (um)", ["name", "verdict", "reason"], rows)
@@ -213,12 +235,12 @@ pub spec fn is_stops_section(text: Str, beamline: Beamline) -> Bool {
 pub spec fn are_stop_rows(rows: [Row], beamline: Beamline, count: Int) -> Bool {
   stops =
     range_list(0, count).filter(index => beamline.components.get(index)?.kind is some(:stop(_)))
-  rows.size == stops.size and every at, row in rows { is_stop_row(row, beamline, stops[at]) }
+  rows.size == stops.size and every at, row in rows { is_verdict_row(row, beamline, stops[at]) }
 }
 
-pub spec fn is_stop_row(row: [Text], beamline: Beamline, index: Int) -> Bool {
+pub spec fn is_verdict_row(row: [Text], beamline: Beamline, index: Int) -> Bool {
   component = beamline.components.get(index) else return false
-  :stop(stop) = component.kind else return false
+  stop = stop_or_body(component.kind) else return false
   verdict = if is_safe_stop(stop, beamline, index) { "PASS" } else { "FAIL" }
   row.size == 3
     and row[0] == component.name

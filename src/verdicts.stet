@@ -1,15 +1,30 @@
-// Judges a stop or a slit by the light that arrives at it.
-import ./beamline { Beamline, Extent, Micrometers, Stop }
+// Judges a stop, a slit or a slit's body by the light that arrives at it.
+import ./beamline { Beamline, Extent, Kind, Micrometers, Stop }
 import ./envelope { Light, ray_toward }
 import ./fraction { Fraction }
 import ./passing {
   gets_past, is_caught, is_dark, is_never_hit, passes_shifted, is_safe_stop, passes_opening,
-  stops_a_ray,
+  stop_or_body, stops_a_ray,
 }
 import ./proofs/lines { stays_above }
 import ./rays { Line }
 
 part proofs/verdicts
+
+// Returns the stop that a part is judged as. A slit's misalignment shifts its body too.
+pub fn judged_as(kind: Kind) -> Stop? {
+  claim result == stop_or_body(kind)
+
+  match kind {
+    :stop(stop) => stop
+    :slit(slit) => {
+      body = try slit.body
+      extent = Extent { ..slit.opening, low: body.low, high: body.high }
+      Stop { extent, margin: body.margin }
+    }
+    :screen => none
+  }
+}
 
 // How much of a stop is left over at each edge, beyond the beam, the margin and its misalignment.
 // It's negative where the stop falls short.
