@@ -191,6 +191,7 @@ fn effect_of(slit: Extent, position: Int, lit: Lit) -> Text {
 
 fn audit_verdicts(beamline: Beamline, take bodies: List<Row>, take stops: List<Row>) -> Bool {
   all_pass = (bodies + stops).all(row => row[1] == "PASS")
+  var spilled: Text? = none
   for index, component in beamline.components {
     (row, low, high, misalignment, margin) = match component.kind {
       :stop(Stop { extent, margin }) =>
@@ -201,12 +202,29 @@ fn audit_verdicts(beamline: Beamline, take bodies: List<Row>, take stops: List<R
     }
 
     expect row.size == 3 and row[0] == component.name
+    if spilled is some(name) {
+      expect row[1] == "FAIL" and row[2] == "the beam may spill around {name}"
+      continue
+    }
+
+    lit = lit_at(beamline, index)
     inset = misalignment + margin
-    audit_verdict(row, low + inset, high - inset, lit_at(beamline, index))
+    audit_verdict(row, low + inset, high - inset, lit)
+    if component.kind is :slit(_) and reaches_past(lit, low + misalignment, high - misalignment) {
+      spilled = component.name
+    }
   }
 
   expect bodies.is_empty() and stops.is_empty()
   all_pass
+}
+
+fn reaches_past(lit: Lit, floor: Int, ceiling: Int) -> Bool {
+  match lit {
+    :everything => true
+    :nothing => false
+    :from_to(low, high) => not whole(floor).is_at_most(low) or not high.is_at_most(whole(ceiling))
+  }
 }
 
 // The beam has to stay between these two heights.

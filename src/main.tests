@@ -515,3 +515,102 @@ test "a fan of one slope is closed by a body that passes, and a dark body fails"
     expect run_command("", input: input) == CommandResult { exit_code: 1, stdout: printed }
   })
 }
+
+test "a spill of a micrometer fails every body and stop that's listed after it" with scenarios {
+  input = """
+    source undulator at=0 low=-50 high=50 misalignment=100 slope_low=-300 slope_high=300
+    stop shutter at=12_000_000 low=-6000 high=6000 margin=2000
+    slit mask at=12_000_000 low=-900 high=900 misalignment=100 outer_low=-5850 outer_high=3849 margin=2000
+    slit pipe at=18_000_000 low=-4000 high=4000 misalignment=500
+    slit jaws at=27_000_000 low=-3000 high=1000 misalignment=50 outer_low=-3000 outer_high=1500 margin=0
+    stop dump at=40_000_000 low=-6000 high=4000 misalignment=250 margin=2000
+
+    """
+
+  printed = """
+    Lit spans (um)
+    name       kind    position   lit from    lit to  leaves from  leaves to
+    undulator  source         0                              -150        150
+    shutter    stop    12000000      -3750      3750
+    mask       slit    12000000      -3750      3750        -1000       1000
+    pipe       slit    18000000      -1575      1575        -1575       1575
+    jaws       slit    27000000  -2437 1/2  2437 1/2    -2437 1/2       1050
+    dump       stop    40000000  -3683 1/3  1627 7/9
+
+    Extreme rays (um, slopes in um/m)
+    name     ray       lands at  offset    slope  limited by
+    shutter  lowest       -3750    -150     -300  undulator slope_low, undulator low
+    shutter  highest       3750     150      300  undulator slope_high, undulator high
+    mask     lowest       -3750    -150     -300  undulator slope_low, undulator low
+    mask     highest       3750     150      300  undulator slope_high, undulator high
+    pipe     lowest       -1575     150  -95 5/6  undulator high, mask low
+    pipe     highest       1575    -150   95 5/6  undulator low, mask high
+    jaws     lowest   -2437 1/2     150  -95 5/6  undulator high, mask low
+    jaws     highest   2437 1/2    -150   95 5/6  undulator low, mask high
+    dump     lowest   -3683 1/3     150  -95 5/6  undulator high, mask low
+    dump     highest   1627 7/9    -150   44 4/9  undulator low, jaws high
+
+    Slits
+    name  effect
+    mask  cuts both sides
+    pipe  restricts nothing
+    jaws  cuts the high side
+
+    Slit bodies (um)
+    name  verdict  reason
+    mask  FAIL     low edge has 0 to spare, high edge is 2001 short
+    jaws  FAIL     the beam may spill around mask
+
+    Beam stops (um)
+    name     verdict  reason
+    shutter  PASS     low edge has 250 to spare, high edge has 250 to spare
+    dump     FAIL     the beam may spill around mask
+
+    """
+
+  with_tool(() => {
+    expect run_command("", input: input) == CommandResult { exit_code: 1, stdout: printed }
+  })
+}
+
+test "an unbounded beam spills, which replaces the reason of a stop in the dark" with scenarios {
+  input = """
+    source undulator at=0 low=-50 high=50 misalignment=100
+    slit mask at=12_000_000 low=-900 high=900 misalignment=100 outer_low=-60000 outer_high=60000 margin=2000
+    slit jaws at=27_000_000 low=3000 high=4000 misalignment=50
+    stop dump at=40_000_000 low=-6000 high=4000 misalignment=250 margin=2000
+
+    """
+
+  printed = """
+    Lit spans (um)
+    name       kind    position   lit from     lit to  leaves from  leaves to
+    undulator  source         0                               -150        150
+    mask       slit    12000000  unbounded  unbounded        -1000       1000
+    jaws       slit    27000000  -2437 1/2   2437 1/2         dark       dark
+    dump       stop    40000000       dark       dark
+
+    Extreme rays (um, slopes in um/m)
+    name  ray       lands at  offset    slope  limited by
+    jaws  lowest   -2437 1/2     150  -95 5/6  undulator high, mask low
+    jaws  highest   2437 1/2    -150   95 5/6  undulator low, mask high
+
+    Slits
+    name  effect
+    mask  cuts both sides
+    jaws  closes the beam
+
+    Slit bodies (um)
+    name  verdict  reason
+    mask  FAIL     no slit bounds the beam before it
+
+    Beam stops (um)
+    name  verdict  reason
+    dump  FAIL     the beam may spill around mask
+
+    """
+
+  with_tool(() => {
+    expect run_command("", input: input) == CommandResult { exit_code: 1, stdout: printed }
+  })
+}

@@ -165,11 +165,35 @@ pub spec fn stop_or_body(kind: Kind) -> Stop? {
   }
 }
 
-// Every body and stop among the first `count` components is safe.
+// The component is a slit with a body, and at some shift a ray that reaches it misses the metal.
+// That's a ray that would hit a slit whose opening was as wide as the body.
+pub spec fn spills(beamline: Beamline, index: Int) -> Bool {
+  component = beamline.components.get(index) else return false
+  component.kind is :slit(_)
+    and stop_or_body(component.kind) is some(body)
+    and not is_never_hit(body.extent, beamline, index)
+}
+
+pub spec fn none_spill(beamline: Beamline, count: Int) -> Bool {
+  every index in 0..count { not spills(beamline, index) }
+}
+
+pub spec fn is_first_spill(beamline: Beamline, index: Int) -> Bool {
+  spills(beamline, index) and none_spill(beamline, index)
+}
+
+// The body or the stop is safe, and no ray gets around a body before it.
+pub spec fn deserves_pass(stop: Stop, beamline: Beamline, index: Int) -> Bool {
+  require 0 <= index < beamline.components.size
+
+  none_spill(beamline, index) and is_safe_stop(stop, beamline, index)
+}
+
+// Every body and stop among the first `count` components deserves to pass.
 pub spec fn all_are_safe(beamline: Beamline, count: Int) -> Bool {
   every index, component in beamline.components {
     if index < count and stop_or_body(component.kind) is some(stop) {
-      is_safe_stop(stop, beamline, index)
+      deserves_pass(stop, beamline, index)
     }
   }
 }

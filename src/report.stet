@@ -4,8 +4,8 @@ import ./beamline { Beamline, Component, Extent, Kind, Micrometers, Stop }
 import ./envelope { Light, Station, are_exact, trace_beam, unbounded_without_limits }
 import ./fraction { Fraction }
 import ./passing {
-  is_extreme, is_limited, is_real_edge, is_real_limit, is_real_ray, is_safe_stop, stop_or_body,
-  all_are_safe,
+  is_extreme, is_limited, is_real_edge, is_real_limit, is_real_ray, deserves_pass, is_first_spill,
+  none_spill, stop_or_body, all_are_safe,
 }
 import ./rays { Edge, Limit, Ray, Side, outermost_edge }
 import ./true_report {
@@ -15,7 +15,7 @@ import ./true_report {
 }
 import ./verdicts {
   Cover, Cut, a_side_is_cut_just_if_it_stops_a_ray, cover, cut, judged_as, may_be_hit,
-  may_be_hit_just_if_a_shift_stops_a_ray, stop_passes_just_if_safe,
+  may_be_hit_just_if_a_shift_stops_a_ray, may_spill, stop_passes_just_if_safe,
 }
 
 part proofs/report
@@ -211,13 +211,23 @@ fn judge_all(beamline: Beamline, stations: [Station]) -> Verdicts {
   claim result.all_pass == all_are_safe(beamline, beamline.components.size)
 
   var bodies = List<Row>(), stops = List<Row>(), all_pass = true
+  var first_spill: Size? = none
   for index, component in beamline.components {
     invariant are_body_rows(bodies, beamline, index) and are_stop_rows(stops, beamline, index)
+    invariant is_spill_before(first_spill, beamline, index)
 
     stop = judged_as(component.kind) else continue
-    (row, passes) = judge(beamline, index, stop, stations[index])
+    (row, passes) = judge(beamline, index, stop, stations[index], first_spill)
     if not passes { all_pass = false }
-    if component.kind is :slit(_) { bodies.push(row) } else { stops.push(row) }
+    if component.kind is :stop(_) {
+      stops.push(row)
+      continue
+    }
+
+    bodies.push(row)
+    arriving = stations[index].arriving
+    proof may_be_hit_just_if_a_shift_stops_a_ray(beamline, index, stop.extent, arriving)
+    if first_spill is none and may_spill(stop, component.position, arriving) { first_spill = index }
   }
 
   Verdicts { bodies, stops, all_pass }
@@ -228,13 +238,27 @@ fn verdicts_section(title: Str, take rows: List<Row>) -> Text {
 }
 
 // Returns the row of a stop or a body, and whether it passes.
-fn judge(beamline: Beamline, index: Size, stop: Stop, station: Station) -> (Row, Bool) {
+fn judge(
+  beamline: Beamline,
+  index: Size,
+  stop: Stop,
+  station: Station,
+  first_spill: Size?,
+) -> (Row, Bool) {
   proved require index < beamline.components.size and station.is_exact(beamline, index)
   proved require stop_or_body(beamline.components[index].kind) == stop
+  proved require is_spill_before(first_spill, beamline, index)
   claim is_verdict_row(result.0, beamline, index)
-  claim result.1 == is_safe_stop(stop, beamline, index)
+  claim result.1 == deserves_pass(stop, beamline, index)
 
   component = beamline.components[index]
+
+  // Spilled rays aren't traced, so nothing that's worked out behind a spill can be trusted.
+  if first_spill is some(slit) {
+    reason = "the beam may spill around {beamline.components[slit].name}"
+    return ([component.name, "FAIL", reason], false)
+  }
+
   proof stop_passes_just_if_safe(beamline, index, stop, station.arriving)
   found = cover(stop, component.position, station.arriving)
   verdict = if found.passes() { "PASS" } else { "FAIL" }

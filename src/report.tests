@@ -79,6 +79,21 @@ test "a stop casts no shadow, and one that fails isn't made good by the next" {
   expect found.text.contains("d     screen        13         -5          5\n")
 }
 
+test "a fraction of a micrometer spills on either side, and the first spill is the one named" {
+  found = report_on([
+    "slit a at=13 low=-1 high=1",
+    "slit b at=14 low=0 high=0 {each("outer_low=-1 outer_high=2", "outer_low=-2 outer_high=1")} margin=0",
+    "stop c at=14 low=-99 high=99 margin=0",
+    "slit d at=15 low=0 high=0 outer_low=0 outer_high=0 margin=0",
+    "slit e at=16 low=0 high=0",
+    "stop f at=17 low=-99 high=99 margin=0",
+  ])
+  expect found.text.contains("edge is 2/3 short")
+  for name in ["c", "d", "f"] {
+    expect found.text.contains("{name}     FAIL     the beam may spill around b\n")
+  }
+}
+
 test "a source alone has nothing to judge" {
   found = report_on([])
   expect found.all_pass and found.text.ends_with("Slits: none\n\nBeam stops (um): none\n")

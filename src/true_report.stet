@@ -4,8 +4,8 @@ import unicode { Align }
 import ./beamline { Beamline, Extent, Source, Stop }
 import ./fraction { spells }
 import ./passing {
-  is_unbounded, is_dark, is_extreme, is_limited, is_never_hit, is_real_ray, is_safe_stop,
-  stop_or_body, stops_a_ray,
+  is_unbounded, is_dark, is_extreme, is_limited, is_never_hit, is_real_ray, deserves_pass,
+  is_first_spill, none_spill, stop_or_body, stops_a_ray,
 }
 import ./rays { Edge, Limit, Line, Ray, Side }
 
@@ -241,11 +241,21 @@ pub spec fn are_stop_rows(rows: [Row], beamline: Beamline, count: Int) -> Bool {
 pub spec fn is_verdict_row(row: [Text], beamline: Beamline, index: Int) -> Bool {
   component = beamline.components.get(index) else return false
   stop = stop_or_body(component.kind) else return false
-  verdict = if is_safe_stop(stop, beamline, index) { "PASS" } else { "FAIL" }
+  verdict = if deserves_pass(stop, beamline, index) { "PASS" } else { "FAIL" }
   row.size == 3
     and row[0] == component.name
     and row[1] == verdict
-    and is_reason(row[2], stop, beamline, index)
+    and if none_spill(beamline, index) {
+      is_reason(row[2], stop, beamline, index)
+    } else {
+      blames_first_spill(row[2], beamline)
+    }
+}
+
+pub spec fn blames_first_spill(cell: Str, beamline: Beamline) -> Bool {
+  any index, slit in beamline.components {
+    is_first_spill(beamline, index) and cell == "the beam may spill around {slit.name}"
+  }
 }
 
 pub spec fn is_reason(cell: Str, stop: Stop, beamline: Beamline, index: Int) -> Bool {

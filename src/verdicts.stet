@@ -161,3 +161,9 @@ pub proof fn may_be_hit_just_if_a_shift_stops_a_ray(
   extremes_decide(beamline, index, arriving, low, opening.high - opening.misalignment)
   innermost_edges_decide(beamline, index, opening)
 }
+
+// A ray gets around a body just if it would hit a slit with the body's outer edges. The margin
+// plays no part.
+pub fn may_spill(body: Stop, position: Micrometers, arriving: Light) -> Bool {
+  may_be_hit(body.extent, position, arriving)
+}

@@ -30,3 +30,9 @@ proof fn reason_is_true(beamline: Beamline, index: Size, stop: Stop, light: Ligh
     prove tells_spare(spare_text(high), stop, :high, beamline, index)
   }
 }
+
+// This is the first of the first `count` components to spill, or none if none of them does.
+spec fn is_spill_before(first_spill: Size?, beamline: Beamline, count: Int) -> Bool {
+  index = first_spill else return none_spill(beamline, count)
+  index < count and is_first_spill(beamline, index)
+}
