@@ -61,3 +61,20 @@ awk 'BEGIN {
 expect_exit 0 "$PROGRAM" horn
 expect_text out 'dump  PASS     low edge has 0 to spare, high edge has 1 to spare'
 [ "$(grep -c 'cuts both sides' out)" = 100001 ]
+
+# The same horn has a fan that's wide enough to keep nearly all of its corners, and a body on every
+# slit. The beam arrives at the first slit 100,000 um wider than it left the source, so that body
+# just catches it.
+with_bodies() {
+  sed -e '/^source/s/$/ slope_low=-100000000000 slope_high=100000000000/' \
+    -e "/^slit/s/\$/ outer_low=-102500100000 outer_high=$1 margin=0/" horn
+}
+
+with_bodies 102500100000 > caught
+expect_exit 0 "$PROGRAM" caught
+[ "$(grep -c PASS out)" = 100002 ]
+
+with_bodies 102500099999 > spilled
+expect_exit 1 "$PROGRAM" spilled
+expect_text out 'p-49999  FAIL     low edge has 0 to spare, high edge is 1 short'
+[ "$(grep -c 'FAIL     the beam may spill around p-49999$' out)" = 100001 ]
