@@ -35,6 +35,32 @@ proof fn compare_at(a: Line, b: Line, limit: Limit) {
   prove gap(a, b, limit) == clearance(a, limit) * b.run - clearance(b, limit) * a.run
 }
 
+// How fast one line climbs away from another, times both of their runs.
+spec fn drift(a: Line, b: Line) -> Int { a.rise * b.run - b.rise * a.run }
+
+// The gap grows steadily with the drift, so it has the opposite sign far enough upstream.
+proof fn gap_is_linear(a: Line, b: Line, limit: Limit) {
+  claim gap(a, b, limit)
+    == if limit is :edge(edge) {
+      a.above_line(b, 0) + drift(a, b) * edge.position
+    } else {
+      -1_000_000 * drift(a, b)
+    }
+}
+
+proof fn gap_crosses_once(a: Line, b: Line, first: Limit, middle: Limit, last: Limit) {
+  require first.rank() <= middle.rank() <= last.rank()
+  claim if (gap(a, b, first) >= 0 and gap(a, b, middle) <= 0 and gap(a, b, last) >= 0)
+      or (gap(a, b, first) <= 0 and gap(a, b, middle) >= 0 and gap(a, b, last) <= 0) {
+    (first.rank() == middle.rank() or gap(a, b, last) == 0)
+      and (middle.rank() == last.rank() or gap(a, b, first) == 0)
+  }
+
+  gap_is_linear(a, b, first)
+  gap_is_linear(a, b, middle)
+  gap_is_linear(a, b, last)
+}
+
 // Two lines can't swap sides and then swap back, unless they only touch.
 pub proof fn cross_once(a: Line, b: Line, first: Limit, middle: Limit, last: Limit) {
   require first.rank() <= middle.rank() <= last.rank()
@@ -47,6 +73,7 @@ pub proof fn cross_once(a: Line, b: Line, first: Limit, middle: Limit, last: Lim
   compare_at(a, b, first)
   compare_at(a, b, middle)
   compare_at(a, b, last)
+  gap_crosses_once(a, b, first, middle, last)
 }
 
 // Of two lines through a pivot, the one that's higher at a later position is higher at all later
@@ -88,6 +115,16 @@ pub proof fn diagonal_bounds(ray: Ray, line: Line, position: Int) {
 
   compare_at(line, ray.line(), ray.from)
   compare_at(line, ray.line(), :edge(ray.to))
+  gap_is_linear(line, ray.line(), ray.from)
+  gap_is_linear(line, ray.line(), :edge(ray.to))
+  prove if ray.to.side == :low {
+    drift(line, ray.line()) >= 0
+  } else {
+    drift(line, ray.line()) <= 0
+  }
+
+  prove line.above_line(ray.line(), position)
+    == gap(line, ray.line(), :edge(ray.to)) + drift(line, ray.line()) * (position - ray.to.position)
 }
 
 pub proof fn stays_above(upper: Line, lower: Line, position: Int, height: Int) {
