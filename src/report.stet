@@ -214,6 +214,8 @@ fn judge_all(beamline: Beamline, stations: [Station]) -> Verdicts {
   var first_spill: Size? = none
   for index, component in beamline.components {
     invariant are_body_rows(bodies, beamline, index) and are_stop_rows(stops, beamline, index)
+
+    // A later spill never takes the place of the first.
     invariant is_spill_before(first_spill, beamline, index)
 
     stop = judged_as(component.kind) else continue

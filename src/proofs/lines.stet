@@ -57,8 +57,6 @@ proof fn gap_crosses_once(a: Line, b: Line, first: Limit, middle: Limit, last: L
   }
 
   gap_is_linear(a, b, first)
-  gap_is_linear(a, b, middle)
-  gap_is_linear(a, b, last)
 }
 
 // Two lines can't swap sides and then swap back, unless they only touch.
@@ -116,15 +114,13 @@ pub proof fn diagonal_bounds(ray: Ray, line: Line, position: Int) {
   compare_at(line, ray.line(), ray.from)
   compare_at(line, ray.line(), :edge(ray.to))
   gap_is_linear(line, ray.line(), ray.from)
-  gap_is_linear(line, ray.line(), :edge(ray.to))
+
+  // The line has crossed the ray by the second limit, and only drifts farther from it after that.
   prove if ray.to.side == :low {
     drift(line, ray.line()) >= 0
   } else {
     drift(line, ray.line()) <= 0
   }
-
-  prove line.above_line(ray.line(), position)
-    == gap(line, ray.line(), :edge(ray.to)) + drift(line, ray.line()) * (position - ray.to.position)
 }
 
 pub proof fn stays_above(upper: Line, lower: Line, position: Int, height: Int) {
