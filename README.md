@@ -1,10 +1,10 @@
 # Beamline Aperture Envelope
-Finds every straight ray that can pass a row of slits. It reports the exact lit span at each component, the extreme rays and the openings that limit them, the slits that restrict nothing, and whether each beam stop covers the beam.
+Finds every straight ray that can pass a row of slits. It reports the exact lit span at each component, the extreme rays and the openings that limit them, the slits that restrict nothing, and whether each slit's body and each beam stop covers the beam.
 
     stet build
     tmp/main examples/vertical.txt
 
-With no file, or with `-`, it reads standard input. It exits with 0 if every stop passes (or there are none), 1 if any fails, 2 for bad input, and 3 if the output couldn't be written.
+With no file, or with `-`, it reads standard input. It exits with 0 if every body and stop passes (or there are none), 1 if any fails, 2 for bad input, and 3 if the output couldn't be written.
 
 ## The layout
 A file describes one plane, so run it once for the horizontal and once for the vertical. This is examples/vertical.txt:
@@ -20,9 +20,11 @@ stop   dump      at=40_000_000 low=-6000 high=4000 misalignment=250 margin=2000
 ```
 
 - Each line has a kind and a name of its own. The source comes first, and the rest follow downstream of it, in beam order. A screen only asks what's lit at its position.
-- `at` is the position along the beam, and `low` and `high` are the edges across it. Every number is in whole micrometers, with up to 18 digits.
-- `misalignment` is how far the part may be shifted either way, and is 0 if it's left out. The worst case is assumed, so it widens a source or a slit, and shrinks a stop.
+- `at` is the position along the beam, and `low` and `high` are the edges across it. Every number is in whole micrometers, or um/m for a slope, with up to 18 digits.
+- `misalignment` is how far the part may be shifted either way, and is 0 if it's left out. The worst case is assumed, so it widens a source or a slit, and shrinks a stop or a body.
 - `margin` is how far a stop has to reach past the beam on each side. Every stop needs one.
+- A source may have a fan, given by both `slope_low` and `slope_high`. Every point of it then shines at just the slopes from one to the other, both included, and misalignment doesn't widen them. Without a fan it shines in every direction.
+- A slit may have a body, given by all three of `outer_low`, `outer_high` and `margin`. These are the outer edges of its metal, at or outside `low` and `high`, and how far they have to reach past the beam that arrives. The slit's misalignment shifts its body too. **A slit with no body is an endless wall.**
 - A `#` at the start of a line, or after a space or a tab, starts a comment, in which further `#`s mean nothing. A line whose first `#` touches the word before it is refused, as in `margin=2#00` or `margin=2000# note`.
 - A line that describes a part has to end with LF or CR LF, even if it's the last or has a comment. Otherwise it's refused, since the file may be cut short. A last line that's blank or only a comment needs none. **A file that's cut between two lines can't be noticed,** and nor can one that's cut where its last line is still blank or only a comment. The parts after the cut, stops included, are then left out.
 
@@ -65,21 +67,54 @@ A slit gets a plain `restricts nothing` if the span that arrives lies within `lo
 
 Stops are checked but cast no shadow, and one that no ray reaches fails. Reflection, scattering and diffraction aren't modeled. NOTES.md has the finer rules.
 
+## Checking that each mask contains the beam
+This is examples/front_end.txt, and the end of its report:
+
+```
+source undulator at=0          low=-50   high=50   misalignment=100 slope_low=-300 slope_high=300
+slit   mask      at=12_000_000 low=-900  high=900  misalignment=100 outer_low=-6000 outer_high=6000 margin=2000
+slit   pipe      at=18_000_000 low=-4000 high=4000 misalignment=500
+slit   jaws      at=27_000_000 low=-3000 high=1000 misalignment=50  outer_low=-5000 outer_high=4500 margin=2000
+stop   dump      at=40_000_000 low=-6000 high=4000 misalignment=250 margin=2000
+```
+
+```
+Slit bodies (um)
+name  verdict  reason
+mask  PASS     low edge has 150 to spare, high edge has 150 to spare
+jaws  PASS     low edge has 512 1/2 to spare, high edge has 12 1/2 to spare
+
+Beam stops (um)
+name  verdict  reason
+dump  PASS     low edge has 66 2/3 to spare, high edge has 122 2/9 to spare
+```
+
+With a fan, the beam is bounded from the source on, so the first slit and any part before it have spans and extreme rays too. A slope limit is named first in "limited by", as in `undulator slope_high, undulator high`.
+
+A body is judged as a stop with its edges, misalignment and margin would be, against the beam that arrives at its slit. The table is left out if no slit has a body.
+
+The beam may *spill* around a body if it arrives unbounded, or reaches below `outer_low + misalignment` or above `outer_high - misalignment`. A ray that lands just on that edge is caught. A body that only lacks margin, or that no ray reaches, fails but doesn't spill, and nor does a stop. Spilled rays aren't traced, so every body and stop that's listed after the first slit that spills fails, with the reason `the beam may spill around NAME`.
+
+**Spans, extreme rays and slits' labels describe only the rays that go through the openings.** A body never changes them, so behind a spill there may be rays outside a span, or where it says dark.
+
 ## What's proved, and what's tested
-These are proved for every beamline, and every ray with a rational offset and slope. They're about the printed text, down to each cell. src/passing.stet, src/true_report.stet and src/true_layout.stet define the terms.
+These are proved for every beamline, and every ray with a rational offset and slope. They're about the printed text, down to each cell. A ray leaves the source within its fan, if there is one, and is said to reach a part if it passes the earlier openings. src/passing.stet, src/containment.stet, src/true_report.stet and src/true_layout.stet define the terms.
 - **The layout.** If it's accepted, each line that isn't blank or a comment becomes one part, in order, with the kind, name and numbers that it gives. No word is ignored or cut short by a `#`, and the only number that's filled in is a misalignment of 0. Each of those lines ends with a line break.
 - **The rows.** Each table has just the rows that it should, in beam order and under the right names. No printed number is rounded.
-- **Spans.** No ray that passes the earlier openings lands outside a span, and some ray lands at each end of it. It says dark just if no ray gets there, and unbounded just if no slit comes before.
-- **Extreme rays.** The printed offset and slope make a ray that passes every earlier opening within its allowance, and lands where its row says, at the end of the span. It grazes the two edges in "limited by", and those two alone stop every ray that would land farther out.
+- **Spans.** No ray that passes the earlier openings lands outside a span, and some ray lands at each end of it. It says dark just if no ray gets there, and unbounded just if there's no fan and no slit comes before.
+- **Extreme rays.** The printed offset and slope make a ray that lies within the fan, passes every earlier opening within its allowance, and lands where its row says, at the end of the span. It grazes each edge in "limited by" and has just the slope of any limit that's named there, and those two alone stop every ray that would land farther out.
 - **Slits.** One gets a plain `restricts nothing` just if some ray reaches it, and every ray that does passes it wherever it sits within its misalignment. For the other labels, each edge counts as being as far out as its misalignment allows. A slit gets `restricts nothing, but may be hit` just if every ray that reaches it passes those edges, but some shift would put it in a ray's way. It's said to close the beam just if some rays reach it and none pass, and `no ray reaches it` is printed just if none does. Otherwise the sides that it's said to cut are just those whose edge stops a ray.
-- **Stops.** One passes just if some ray reaches it, and every ray that does hits it with the margin to spare, however the stop is misaligned. What each edge has to spare, or is short by, is exact for the outermost ray and the worst misalignment.
-- **Narrowing** the source or any slits never widens a span.
-- **The command.** Unless it's asked for help or its arguments are wrong, it opens the input that they name, and gives the parser all that's read. Once it has accepted a layout, it prints that report and nothing else, and exits with 0 if every stop passes and 1 if not. It exits with 3 just if a write fails, and with 2 for wrong arguments. A layout that's refused or can't be read gets 2 and no report. No layout makes a number overflow or the command panic, and working out the report always ends.
+- **Bodies and stops.** One passes just if the beam can't spill around an earlier body, some ray reaches it, and every ray that does lands on it with the margin to spare, however it's misaligned. Behind a spill, its reason names the first slit that spills. Otherwise, what each edge has to spare, or is short by, is exact for the outermost ray and the worst misalignment.
+- **Nothing gets around a pass.** Even counting rays that have gone around a body, none can get around a body or a stop that passes, or around any body before it, however each is misaligned.
+- **Narrowing** the source, its fan or any slits never widens a span.
+- **The command.** Unless it's asked for help or its arguments are wrong, it opens the input that they name, and gives the parser all that's read. Once it has accepted a layout, it prints that report and nothing else, and exits with 0 if every body and stop passes and 1 if not. It exits with 3 just if a write fails, and with 2 for wrong arguments. A layout that's refused or can't be read gets 2 and no report. No layout makes a number overflow or the command panic, and working out the report always ends.
 
 The proofs start at the bytes that the library reads, and end at the cells that a library function lines up in columns. They assume that this function returns, and that there's enough memory. These are only tested:
 - The library's part in reading the arguments and the input, and in noticing a full disk or a closed pipe.
 - That a good layout is accepted. Drawn layouts are written out in many styles, and have to read back the same.
 - That each kind of bad line is refused, with the right number and message. This includes a repeated name or key, and a comment that could hide a line.
 - That lining up the columns keeps every cell. The reports of drawn layouts, with numbers of up to 18 digits, are read back and each cell is compared with a separate model.
+- That bodies don't change which two limits are named, where more than two would do.
+- That a layout with no fan and no body gets the same text as it did before there were such keys. Several whole reports are kept as tests.
 - That fractions are in lowest terms.
-- That a large layout can be handled. The built command is run on 100,000 slits. Every row is padded to the longest name, so memory grows with that name's length times the number of parts.
+- That a large layout can be handled. The built command is run on 100,000 slits, with and without a fan and bodies. Every row is padded to the longest name, so memory grows with that name's length times the number of parts.

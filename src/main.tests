@@ -56,6 +56,17 @@ test "README.md shows the example, and just what it prints" with scenarios {
   })
 }
 
+const front_end: [u8] = embed "../examples/front_end.txt"
+
+test "README.md shows the example with bodies, and its verdicts" with scenarios {
+  with_tool(() => {
+    write_file("example", front_end)
+    (_, some(verdicts)) =
+      run_command("example").stdout.cut_text("Slit bodies") else panic("the example has bodies")
+    expect readme.contains(front_end) and readme.contains("```\nSlit bodies{verdicts}```")
+  })
+}
+
 // Runs the command on the example, with one piece of it retyped.
 fn run_example(typed: Str, in_place_of: Str) -> CommandResult {
   run_command("", input: example.utf8_lossy().replace(in_place_of, typed))
