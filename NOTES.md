@@ -4,16 +4,20 @@
 None.
 
 ## Rules that must always hold
-1. No straight ray that leaves the source, within its fan if it has one, and passes the earlier openings lands outside the lit span, or where I'm told it's dark.
+1. No straight ray that leaves the source, within its fan if it has one, and passes the earlier openings lands outside the lit span, or where I'm told it's dark. That goes for a span in millimeters too, so its ends are rounded outward.
 2. Each extreme ray lies within the fan, and really passes every earlier opening within its stated allowance, so the span is no wider than it has to be.
 3. A beam stop or a slit's body passes only if some ray reaches it, and it covers the whole exact span plus the required margin, however it's misaligned.
 4. Narrowing an opening or the fan never widens the beam downstream.
 5. A slit is said to restrict nothing only if every ray that reaches it through the earlier openings can pass within its allowance. It's plainly said to, with no "but may be hit", only if every such ray passes it wherever it sits within its misalignment.
-6. No number is rounded, and no line of my file is skipped or guessed at.
+6. No number is rounded, except the lengths that `--mm` shows in millimeters, and no line of my file is skipped or guessed at.
 7. No layout is accepted in which a part's number runs straight into a `#` or the end of the file.
 8. A body or a stop passes only if no ray can get around it, or around any body before it, however each is misaligned.
 9. A body never changes a span, an extreme ray or a slit's label.
-10. A layout with no fan and no body gets the report and the exit code that it got before there were such keys.
+10. Without `--mm`, a layout with no fan and no body gets the report and the exit code that it got before there were such keys.
+11. `--mm` never changes a verdict, a slit's label, an extreme ray or the exit code.
+12. A length in millimeters is less than a micrometer from the exact one.
+13. An edge is never said to have more to spare than it has, or to be less short than it is.
+14. Without `--mm`, the report is just as it was before there was such an option.
 
 ## Other rules that a user would notice
 - A stop casts no shadow. It's only checked, and what lies behind it is worked out as if it were withdrawn, as a shutter can be.
