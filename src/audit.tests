@@ -2,20 +2,27 @@
 // only the layout and the text, and calls none of the code that made the report.
 import ./beamline { Beamline, Extent, Slit, Source, Stop }
 import ./model { Gate, Lit, Ratio, gate, lit_behind, ratio, whole }
+import ./units { Unit }
 
 type Row = List<Text>
 
 // Returns true if every body and stop is printed as passing.
-pub fn audit(beamline: Beamline, text: Str) -> Bool {
+pub fn audit(beamline: Beamline, text: Str, unit: Unit = :um) -> Bool {
   sections = text.split_text("\n\n")
+  label = if unit == :mm { "(mm)" } else { "(um)" }
   has_bodies = beamline.components.any(each => each.kind is :slit(slit) and slit.body is not none)
   expect sections.size == if has_bodies { 5 } else { 4 }
-  audit_spans(beamline, rows_of(sections[0], "Lit spans (um)", span_heading))
+  audit_spans(beamline, rows_of(sections[0], "Lit spans {label}", span_heading), unit)
   audit_rays(beamline, rows_of(sections[1], "Extreme rays (um, slopes in um/m)", ray_heading))
   audit_slits(beamline, rows_of(sections[2], "Slits", "name, effect"))
-  bodies = if has_bodies { rows_of(sections[3], "Slit bodies (um)", verdict_heading) } else { [] }
-  stops = rows_of(sections[sections.size - 1], "Beam stops (um)", verdict_heading)
-  audit_verdicts(beamline, bodies, stops)
+  bodies = if has_bodies {
+    rows_of(sections[3], "Slit bodies {label}", verdict_heading)
+  } else {
+    []
+  }
+
+  stops = rows_of(sections[sections.size - 1], "Beam stops {label}", verdict_heading)
+  audit_verdicts(beamline, bodies, stops, unit)
 }
 
 const span_heading = "name, kind, position, lit from, lit to, leaves from, leaves to"
@@ -50,14 +57,43 @@ fn value_of(cell: Str) -> Ratio {
   if cell.starts_with("-") { whole(0).minus(size) } else { size }
 }
 
+// Reads millimeters, such as "-0.150", and returns them in micrometers.
+fn micrometers_of(cell: Str) -> i128 {
+  (before, some(places)) = cell.trim_prefix("-").cut('.') else panic("millimeters have a point")
+  expect places.size == 3 and (before + places).bytes.all(byte => byte.is_digit())
+  expect before == "{i128.parse(before)}" and cell != "-0.000"
+  i128.parse(cell.replace(".", ""))
+}
+
+fn shows_whole(cell: Str, exact: Int, unit: Unit) -> Bool {
+  if unit == :um { cell == "{exact}" } else { micrometers_of(cell) == exact }
+}
+
+// The cell is exact, or else is in millimeters and too low by less than a micrometer.
+fn shows_at_most(cell: Str, exact: Ratio, unit: Unit) -> Bool {
+  if unit == :um { return value_of(cell).equals(exact) }
+  is_just_below(ratio(micrometers_of(cell), 1), exact)
+}
+
+// The cell is exact, or else is in millimeters and too high by less than a micrometer.
+fn shows_at_least(cell: Str, exact: Ratio, unit: Unit) -> Bool {
+  if unit == :um { return value_of(cell).equals(exact) }
+  is_just_below(exact, ratio(micrometers_of(cell), 1))
+}
+
+fn is_just_below(low: Ratio, high: Ratio) -> Bool {
+  low.is_at_most(high) and not low.plus(whole(1)).is_at_most(high)
+}
+
 fn lit_at(beamline: Beamline, index: Int) -> Lit {
   lit_behind(beamline, index, beamline.components[index].position)
 }
 
-fn audit_spans(beamline: Beamline, rows: [Row]) {
+fn audit_spans(beamline: Beamline, rows: [Row], unit: Unit) {
   expect rows.size == 1 + beamline.components.size
   Gate { at, low, high } = gate(beamline.source.position, beamline.source.extent)
-  expect rows[0] == [beamline.source.name, "source", "{at}", "{low}", "{high}"]
+  expect rows[0].size == 5 and rows[0][0] == beamline.source.name and rows[0][1] == "source"
+  for index, exact in [at, low, high] { expect shows_whole(rows[0][2 + index], exact, unit) }
   for index, component in beamline.components {
     row = rows[index + 1]
     (kind, width) = match component.kind {
@@ -67,19 +103,20 @@ fn audit_spans(beamline: Beamline, rows: [Row]) {
     }
 
     expect row.size == width
-    expect row[0] == component.name and row[1] == kind and row[2] == "{component.position}"
-    audit_span(row[3], row[4], lit_at(beamline, index))
+    expect row[0] == component.name and row[1] == kind
+    expect shows_whole(row[2], component.position, unit)
+    audit_span(row[3], row[4], lit_at(beamline, index), unit)
     if kind == "slit" {
-      audit_span(row[5], row[6], lit_behind(beamline, index + 1, component.position))
+      audit_span(row[5], row[6], lit_behind(beamline, index + 1, component.position), unit)
     }
   }
 }
 
-fn audit_span(from: Str, to: Str, lit: Lit) {
+fn audit_span(from: Str, to: Str, lit: Lit, unit: Unit) {
   expect match lit {
     :everything => from == "unbounded" and to == "unbounded"
     :nothing => from == "dark" and to == "dark"
-    :from_to(low, high) => value_of(from).equals(low) and value_of(to).equals(high)
+    :from_to(low, high) => shows_at_most(from, low, unit) and shows_at_least(to, high, unit)
   }
 }
 
@@ -189,7 +226,12 @@ fn effect_of(slit: Extent, position: Int, lit: Lit) -> Text {
   }
 }
 
-fn audit_verdicts(beamline: Beamline, take bodies: List<Row>, take stops: List<Row>) -> Bool {
+fn audit_verdicts(
+  beamline: Beamline,
+  take bodies: List<Row>,
+  take stops: List<Row>,
+  unit: Unit,
+) -> Bool {
   all_pass = (bodies + stops).all(row => row[1] == "PASS")
   var spilled: Text? = none
   for index, component in beamline.components {
@@ -209,7 +251,7 @@ fn audit_verdicts(beamline: Beamline, take bodies: List<Row>, take stops: List<R
 
     lit = lit_at(beamline, index)
     inset = misalignment + margin
-    audit_verdict(row, low + inset, high - inset, lit)
+    audit_verdict(row, low + inset, high - inset, lit, unit)
     if component.kind is :slit(_) and reaches_past(lit, low + misalignment, high - misalignment) {
       spilled = component.name
     }
@@ -228,7 +270,7 @@ fn reaches_past(lit: Lit, floor: Int, ceiling: Int) -> Bool {
 }
 
 // The beam has to stay between these two heights.
-fn audit_verdict(row: Row, floor: Int, ceiling: Int, lit: Lit) {
+fn audit_verdict(row: Row, floor: Int, ceiling: Int, lit: Lit, unit: Unit) {
   match lit {
     :everything => expect row[1] == "FAIL" and row[2] == "no slit bounds the beam before it"
     :nothing => expect row[1] == "FAIL" and row[2] == "no ray reaches it"
@@ -236,22 +278,24 @@ fn audit_verdict(row: Row, floor: Int, ceiling: Int, lit: Lit) {
       below = low.minus(whole(floor))
       above = whole(ceiling).minus(high)
       (first, some(second)) = row[2].cut_text(", ") else panic("a reason names both edges")
-      expect tells_spare(first, "low", below) and tells_spare(second, "high", above)
+      expect tells_spare(first, "low", below, unit) and tells_spare(second, "high", above, unit)
       is_covered = whole(0).is_at_most(below) and whole(0).is_at_most(above)
       expect row[1] == if is_covered { "PASS" } else { "FAIL" }
     }
   }
 }
 
-fn tells_spare(phrase: Str, side: Str, spare: Ratio) -> Bool {
+fn tells_spare(phrase: Str, side: Str, spare: Ratio, unit: Unit) -> Bool {
   if whole(0).is_at_most(spare) {
-    has_amount(phrase, "{side} edge has ", spare, " to spare")
+    amount_in(phrase, "{side} edge has ", " to spare") is some(amount)
+      and shows_at_most(amount, spare, unit)
   } else {
-    has_amount(phrase, "{side} edge is ", whole(0).minus(spare), " short")
+    amount_in(phrase, "{side} edge is ", " short") is some(amount)
+      and shows_at_least(amount, whole(0).minus(spare), unit)
   }
 }
 
-fn has_amount(phrase: Str, prefix: Str, amount: Ratio, suffix: Str) -> Bool {
-  rest = phrase.strip_prefix(prefix) else return false
-  rest.strip_suffix(suffix) is some(number) and value_of(number).equals(amount)
+fn amount_in(phrase: Str, prefix: Str, suffix: Str) -> Text? {
+  rest = try phrase.strip_prefix(prefix)
+  rest.strip_suffix(suffix)
 }

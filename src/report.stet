@@ -13,6 +13,7 @@ import ./true_report {
   is_rays_section, is_reason, is_section, is_slit_row, is_slits_section, is_span, is_span_row,
   is_spans_section, is_verdict_row, is_true_report, tells_amount, tells_spare,
 }
+import ./units { Unit }
 import ./verdicts {
   Cover, Cut, a_side_is_cut_just_if_it_stops_a_ray, cover, cut, judged_as, may_be_hit,
   may_be_hit_just_if_a_shift_stops_a_ray, may_spill, stop_passes_just_if_safe,
@@ -22,21 +23,25 @@ part proofs/report
 
 pub data Report { text: Text, all_pass: Bool }
 
-pub fn report(beamline: Beamline) -> Report {
+// The extreme rays are exact and in micrometers, whatever the unit.
+pub fn report(beamline: Beamline, unit: Unit = :um) -> Report {
   claim terminates
   claim is_true_report(result.text, beamline)
   claim result.all_pass == all_are_safe(beamline, beamline.components.size)
 
   stations = trace_beam(beamline)
-  Verdicts { bodies, stops, all_pass } = judge_all(beamline, stations)
+  Verdicts { bodies, stops, all_pass } = judge_all(beamline, stations, unit)
   var sections: List<Text> = [
-    spans_section(beamline, stations),
+    spans_section(beamline, stations, unit),
     rays_section(beamline, stations),
     slits_section(beamline, stations),
   ]
 
-  if not bodies.is_empty() { sections.push(verdicts_section("Slit bodies (um)", bodies)) }
-  sections.push(verdicts_section("Beam stops (um)", stops))
+  if not bodies.is_empty() {
+    sections.push(verdicts_section("Slit bodies ({unit.name})", bodies))
+  }
+
+  sections.push(verdicts_section("Beam stops ({unit.name})", stops))
   Report { text: sections.join("\n"), all_pass }
 }
 
@@ -48,34 +53,37 @@ fn section(title: Str, take heading: Row, alignments: [Align], take rows: List<R
   "{title}\n{unicode.format_table(rows, alignments)}"
 }
 
-fn spans_section(beamline: Beamline, stations: [Station]) -> Text {
+fn spans_section(beamline: Beamline, stations: [Station], unit: Unit) -> Text {
   proved require are_exact(stations, beamline)
   claim is_spans_section(result, beamline)
 
   source = beamline.source
   low = outermost_edge(:source, source.position, source.extent, :low).height
   high = outermost_edge(:source, source.position, source.extent, :high).height
-  var rows: List<Row> = [[source.name, "source", "{source.position}", "", "", "{low}", "{high}"]]
-  for index, station in stations { rows.push(span_row(beamline, index, station)) }
+  position = unit.write_whole(source.position)
+  var rows: List<Row> = [
+    [source.name, "source", position, "", "", unit.write_whole(low), unit.write_whole(high)],
+  ]
+  for index, station in stations { rows.push(span_row(beamline, index, station, unit)) }
 
   section(
-    "Lit spans (um)",
+    "Lit spans ({unit.name})",
     ["name", "kind", "position", "lit from", "lit to", "leaves from", "leaves to"],
     [:left, :left, :right, :right, :right, :right, :right],
     rows,
   )
 }
 
-fn span_row(beamline: Beamline, index: Size, station: Station) -> Row {
+fn span_row(beamline: Beamline, index: Size, station: Station, unit: Unit) -> Row {
   proved require index < beamline.components.size and station.is_exact(beamline, index)
   claim is_span_row(result, beamline, index)
 
   component = beamline.components[index]
-  var row: Row = [component.name, kind_name(component.kind), "{component.position}"]
-  row += span_cells(station.arriving, component.position)
+  var row: Row = [component.name, kind_name(component.kind), unit.write_whole(component.position)]
+  row += span_cells(station.arriving, component.position, unit)
   proof span_is_true(station.arriving, beamline, index, component.position)
   if component.kind is :slit(_) {
-    row += span_cells(station.leaving, component.position)
+    row += span_cells(station.leaving, component.position, unit)
 
     // What leaves a slit has passed one more component than what arrives.
     proof span_is_true(station.leaving, beamline, index + 1, component.position)
@@ -92,11 +100,15 @@ fn kind_name(kind: Kind) -> Text {
   }
 }
 
-fn span_cells(light: Light, position: Micrometers) -> Row {
+// A span is rounded outward, so that no ray lands outside what's printed.
+fn span_cells(light: Light, position: Micrometers, unit: Unit) -> Row {
   match light {
     :unbounded => ["unbounded", "unbounded"]
     :dark => ["dark", "dark"]
-    :between(span) => [span.lowest, span.highest].map(ray => ray.height_at(position).mixed())
+    :between(span) => [
+      unit.write(span.lowest.height_at(position), :floor),
+      unit.write(span.highest.height_at(position), :ceiling),
+    ]
   }
 }
 
@@ -204,7 +216,7 @@ table slit_effect(sides: Cut, is_dark_behind: Bool, can_be_hit: Bool) -> Str {
 
 data Verdicts { bodies: List<Row>, stops: List<Row>, all_pass: Bool }
 
-fn judge_all(beamline: Beamline, stations: [Station]) -> Verdicts {
+fn judge_all(beamline: Beamline, stations: [Station], unit: Unit) -> Verdicts {
   proved require are_exact(stations, beamline)
   claim are_body_rows(result.bodies, beamline, beamline.components.size)
   claim are_stop_rows(result.stops, beamline, beamline.components.size)
@@ -219,7 +231,7 @@ fn judge_all(beamline: Beamline, stations: [Station]) -> Verdicts {
     invariant is_spill_before(first_spill, beamline, index)
 
     stop = judged_as(component.kind) else continue
-    (row, passes) = judge(beamline, index, stop, stations[index], first_spill)
+    (row, passes) = judge(beamline, index, stop, stations[index], first_spill, unit)
     if not passes { all_pass = false }
     if component.kind is :stop(_) {
       stops.push(row)
@@ -246,6 +258,7 @@ fn judge(
   stop: Stop,
   station: Station,
   first_spill: Size?,
+  unit: Unit,
 ) -> (Row, Bool) {
   proved require index < beamline.components.size and station.is_exact(beamline, index)
   proved require stop_or_body(beamline.components[index].kind) == stop
@@ -264,25 +277,26 @@ fn judge(
   proof stop_passes_just_if_safe(beamline, index, stop, station.arriving)
   found = cover(stop, component.position, station.arriving)
   verdict = if found.passes() { "PASS" } else { "FAIL" }
-  reason = cover_reason(found)
+  reason = cover_reason(found, unit)
   proof reason_is_true(beamline, index, stop, station.arriving, reason)
   ([component.name, verdict, reason], found.passes())
 }
 
-fn cover_reason(found: Cover) -> Text {
+fn cover_reason(found: Cover, unit: Unit) -> Text {
   match found {
     :unbounded_beam => "no slit bounds the beam before it"
     :no_beam => "no ray reaches it"
-    :spare(low, high) => "low edge {spare_text(low)}, high edge {spare_text(high)}"
+    :spare(low, high) => "low edge {spare_text(low, unit)}, high edge {spare_text(high, unit)}"
   }
 }
 
-fn spare_text(spare: Fraction) -> Text {
+// Rounding never makes an edge look safer than it is.
+fn spare_text(spare: Fraction, unit: Unit) -> Text {
   claim tells_amount(result, spare.numerator, spare.denominator)
 
   if spare.is_negative() {
-    "is {spare.negated().mixed()} short"
+    "is {unit.write(spare.negated(), :ceiling)} short"
   } else {
-    "has {spare.mixed()} to spare"
+    "has {unit.write(spare, :floor)} to spare"
   }
 }

@@ -3,8 +3,8 @@ import ./beamline { Source }
 import ./layout
 import ./model { Metal, Part, Spread, Step, lined_up, mixed_row, with_bodies }
 
-fn report_on(lines: [Str]) -> Report {
-  report(layout.parse("source s at=10 low=-1 high=1\n" + lines.join("\n") + "\n"))
+fn report_on(lines: [Str], unit: Unit = :um) -> Report {
+  report(layout.parse("source s at=10 low=-1 high=1\n" + lines.join("\n") + "\n"), unit)
 }
 
 // These numbers were worked out by hand.
@@ -127,9 +127,30 @@ test "the steepest fan gives exact answers" {
   check_report(beamline)
 }
 
+// The beam reaches 1 1/5 either way. Rounded to the nearest, the span would leave out some rays,
+// and each stop would have 0.001 to spare at one edge and be 0.000 short at the other.
+test "millimeters are rounded to the safe side, and not to the nearest" {
+  lines = [
+    "slit a at=20 low=-1 high=1",
+    "stop b at=21 low=-2 high=1 margin=0",
+    "stop c at=21 low=-1 high=2 margin=0",
+  ]
+
+  text = report_on(lines, :mm).text
+  expect text.contains("b     stop       0.021     -0.002      0.002\n")
+  expect text.contains("b     FAIL     low edge has 0.000 to spare, high edge is 0.001 short\n")
+  expect text.contains("c     FAIL     low edge is 0.001 short, high edge has 0.000 to spare\n")
+}
+
 fn check_report(beamline: Beamline) {
   found = report(beamline)
   expect audit(beamline, found.text) == found.all_pass
+
+  in_mm = report(beamline, :mm)
+  expect audit(beamline, in_mm.text, :mm) == found.all_pass and in_mm.all_pass == found.all_pass
+
+  // These are the tables of extreme rays and of slits.
+  expect in_mm.text.split_text("\n\n")[1..3] == found.text.split_text("\n\n")[1..3]
 }
 
 test "every printed cell matches the model" (source: Part, steps: [Step; 7]) {

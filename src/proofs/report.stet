@@ -3,7 +3,8 @@ part of report
 
 proof fn span_is_true(light: Light, beamline: Beamline, count: Int, position: Micrometers) {
   require light.is_exact(beamline, count, position)
-  claim span_cells(light, position) is [from, to] and is_span(from, to, beamline, count, position)
+  claim span_cells(light, position, :um) is [from, to]
+    and is_span(from, to, beamline, count, position)
 
   unbounded_without_limits(light, beamline, count, position)
   if light is :between(span) {
@@ -18,7 +19,7 @@ proof fn reason_is_true(beamline: Beamline, index: Size, stop: Stop, light: Ligh
   spec position = beamline.components[index].position
 
   require light.is_exact(beamline, index, position)
-  require reason == cover_reason(cover(stop, position, light))
+  require reason == cover_reason(cover(stop, position, light), :um)
 
   claim is_reason(reason, stop, beamline, index)
 
@@ -26,8 +27,8 @@ proof fn reason_is_true(beamline: Beamline, index: Size, stop: Stop, light: Ligh
   if light is :between(span) and cover(stop, position, light) is :spare(low, high) {
     prove is_extreme(span.lowest.line(), :low, beamline, index, position)
     prove is_extreme(span.highest.line(), :high, beamline, index, position)
-    prove tells_spare(spare_text(low), stop, :low, beamline, index)
-    prove tells_spare(spare_text(high), stop, :high, beamline, index)
+    prove tells_spare(spare_text(low, :um), stop, :low, beamline, index)
+    prove tells_spare(spare_text(high, :um), stop, :high, beamline, index)
   }
 }
 
