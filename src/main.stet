@@ -27,6 +27,7 @@ import ./true_report { is_true_report }
 // lost.
 data Options {
   file: cli.FileOrDash?,  // the layout, which is standard input if it's - or left out
+  mm: Bool,               // show the spans and clearances in millimeters, rounded to the safe side
 }
 
 Options is cli.Cli { file as "FILE" }
@@ -104,6 +105,6 @@ fn main() -> u8 {
     return io.report(2, "envelope: {system.unquoted_line(e.message)}")
   }
 
-  found = report.report(beamline)
+  found = report.report(beamline, if options.mm { :mm } else { :um })
   finish(found.text, if found.all_pass { 0 } else { 1 })
 }

@@ -625,3 +625,281 @@ test "an unbounded beam spills, which replaces the reason of a stop in the dark"
     expect run_command("", input: input) == CommandResult { exit_code: 1, stdout: printed }
   })
 }
+
+test "--mm shows the spans, bodies and stops in millimeters" with scenarios {
+  input = """
+    source undulator at=0 low=-50 high=50 misalignment=100 slope_low=-300 slope_high=300
+    slit mask at=12_000_000 low=-900 high=900 misalignment=100 outer_low=-6000 outer_high=6000 margin=2000
+    slit pipe at=18_000_000 low=-4000 high=4000 misalignment=500
+    stop dump at=32_000_000 low=-6000 high=5500 misalignment=250 margin=2000
+
+    """
+
+  printed = """
+    Lit spans (mm)
+    name       kind     position  lit from  lit to  leaves from  leaves to
+    undulator  source      0.000                         -0.150      0.150
+    mask       slit    12000.000    -3.750   3.750       -1.000      1.000
+    pipe       slit    18000.000    -1.575   1.575       -1.575      1.575
+    dump       stop    32000.000    -2.917   2.917
+
+    Extreme rays (um, slopes in um/m)
+    name  ray       lands at  offset    slope  limited by
+    mask  lowest       -3750    -150     -300  undulator slope_low, undulator low
+    mask  highest       3750     150      300  undulator slope_high, undulator high
+    pipe  lowest       -1575     150  -95 5/6  undulator high, mask low
+    pipe  highest       1575    -150   95 5/6  undulator low, mask high
+    dump  lowest   -2916 2/3     150  -95 5/6  undulator high, mask low
+    dump  highest   2916 2/3    -150   95 5/6  undulator low, mask high
+
+    Slits
+    name  effect
+    mask  cuts both sides
+    pipe  restricts nothing
+
+    Slit bodies (mm)
+    name  verdict  reason
+    mask  PASS     low edge has 0.150 to spare, high edge has 0.150 to spare
+
+    Beam stops (mm)
+    name  verdict  reason
+    dump  PASS     low edge has 0.833 to spare, high edge has 0.333 to spare
+
+    """
+
+  with_tool(() => {
+    write_file("front_end.txt", input)
+    expect run_command("--mm front_end.txt") == CommandResult { stdout: printed }
+  })
+}
+
+test "--mm may follow the file's name, and leaves the extreme rays exact" with scenarios {
+  input = """
+    source id at=0 low=-1100 high=1100 misalignment=500
+    slit fm3 at=25_313_700 low=-1500 high=1500 misalignment=250
+    stop wbstop at=27_450_130 low=-6000 high=4000 misalignment=500 margin=2000
+
+    """
+
+  printed = """
+    Lit spans (mm)
+    name    kind     position   lit from     lit to  leaves from  leaves to
+    id      source      0.000                             -1.600      1.600
+    fm3     slit    25313.700  unbounded  unbounded       -1.750      1.750
+    wbstop  stop    27450.130     -2.033      2.033
+
+    Extreme rays (um, slopes in um/m)
+    name    ray                 lands at  offset              slope  limited by
+    wbstop  lowest   -2032 185771/253137    1600  -132 85916/253137  id high, fm3 low
+    wbstop  highest   2032 185771/253137   -1600   132 85916/253137  id low, fm3 high
+
+    Slits
+    name  effect
+    fm3   cuts both sides
+
+    Beam stops (mm)
+    name    verdict  reason
+    wbstop  FAIL     low edge has 1.467 to spare, high edge is 0.533 short
+
+    """
+
+  with_tool(() => {
+    write_file("layout.txt", input)
+    expect run_command("layout.txt --mm") == CommandResult { exit_code: 1, stdout: printed }
+  })
+}
+
+test "--mm leaves names and words as they are" with scenarios {
+  input = """
+    source s at=-1_250_500 low=-5 high=5
+    screen 1500 at=-7
+    slit a at=8_749_500 low=-500 high=500
+    slit b at=18_749_500 low=2000 high=3000
+    screen end at=30_000_001
+
+    """
+
+  printed = """
+    Lit spans (mm)
+    name  kind     position   lit from     lit to  leaves from  leaves to
+    s     source  -1250.500                             -0.005      0.005
+    1500  screen     -0.007  unbounded  unbounded
+    a     slit     8749.500  unbounded  unbounded       -0.500      0.500
+    b     slit    18749.500     -1.005      1.005         dark       dark
+    end   screen  30000.001       dark       dark
+
+    Extreme rays (um, slopes in um/m)
+    name  ray      lands at  offset    slope  limited by
+    b     lowest      -1005       5  -50 1/2  s high, a low
+    b     highest      1005      -5   50 1/2  s low, a high
+
+    Slits
+    name  effect
+    a     cuts both sides
+    b     closes the beam
+
+    Beam stops (mm): none
+
+    """
+
+  with_tool(() => {
+    expect run_command("--mm", input: input) == CommandResult { stdout: printed }
+  })
+}
+
+test "--mm works with - for standard input, and keeps a spill's verdicts" with scenarios {
+  input = """
+    source s at=0 low=-100 high=100 slope_low=-200 slope_high=200
+    slit m1 at=10_000_000 low=-1000 high=1000 outer_low=-3100 outer_high=3250 margin=1000
+    slit m2 at=20_000_000 low=-500 high=500 outer_low=-3250 outer_high=1900 margin=1000
+    stop dump at=30_000_000 low=-9000 high=9000 margin=1000
+
+    """
+
+  printed = """
+    Lit spans (mm)
+    name  kind     position  lit from  lit to  leaves from  leaves to
+    s     source      0.000                         -0.100      0.100
+    m1    slit    10000.000    -2.100   2.100       -1.000      1.000
+    m2    slit    20000.000    -2.100   2.100       -0.500      0.500
+    dump  stop    30000.000    -0.800   0.800
+
+    Extreme rays (um, slopes in um/m)
+    name  ray      lands at  offset  slope  limited by
+    m1    lowest      -2100    -100   -200  s slope_low, s low
+    m1    highest      2100     100    200  s slope_high, s high
+    m2    lowest      -2100     100   -110  s high, m1 low
+    m2    highest      2100    -100    110  s low, m1 high
+    dump  lowest       -800     100    -30  s high, m2 low
+    dump  highest       800    -100     30  s low, m2 high
+
+    Slits
+    name  effect
+    m1    cuts both sides
+    m2    cuts both sides
+
+    Slit bodies (mm)
+    name  verdict  reason
+    m1    PASS     low edge has 0.000 to spare, high edge has 0.150 to spare
+    m2    FAIL     low edge has 0.150 to spare, high edge is 1.200 short
+
+    Beam stops (mm)
+    name  verdict  reason
+    dump  FAIL     the beam may spill around m2
+
+    """
+
+  with_tool(() => {
+    expect run_command("--mm -", input: input) == CommandResult { exit_code: 1, stdout: printed }
+  })
+}
+
+test "--mm writes zero with no sign" with scenarios {
+  input = """
+    source s at=0 low=-3 high=-1 slope_low=1 slope_high=4
+    screen near at=200_000
+    screen far at=5_200_000
+
+    """
+
+  printed = """
+    Lit spans (mm)
+    name  kind    position  lit from  lit to  leaves from  leaves to
+    s     source     0.000                         -0.003     -0.001
+    near  screen   200.000    -0.003   0.000
+    far   screen  5200.000     0.002   0.020
+
+    Extreme rays (um, slopes in um/m)
+    name  ray      lands at  offset  slope  limited by
+    near  lowest     -2 4/5      -3      1  s slope_low, s low
+    near  highest      -1/5      -1      4  s slope_high, s high
+    far   lowest      2 1/5      -3      1  s slope_low, s low
+    far   highest    19 4/5      -1      4  s slope_high, s high
+
+    Slits: none
+
+    Beam stops (mm): none
+
+    """
+
+  with_tool(() => {
+    expect run_command("--mm", input: input) == CommandResult { stdout: printed }
+  })
+}
+
+test "--mm writes every digit of a huge length" with scenarios {
+  input = """
+    source s at=0 low=-1 high=1 slope_low=-999999999999999999 slope_high=999999999999999999
+    screen far at=999_999_999_999_000_000
+
+    """
+
+  printed = """
+    Lit spans (mm)
+    name  kind               position                          lit from                           lit to  leaves from  leaves to
+    s     source                0.000                                                                          -0.001      0.001
+    far   screen  999999999999000.000  -999999999998999999000000000.002  999999999998999999000000000.002
+
+    Extreme rays (um, slopes in um/m)
+    name  ray                             lands at  offset                slope  limited by
+    far   lowest   -999999999998999999000000000002      -1  -999999999999999999  s slope_low, s low
+    far   highest   999999999998999999000000000002       1   999999999999999999  s slope_high, s high
+
+    Slits: none
+
+    Beam stops (mm): none
+
+    """
+
+  with_tool(() => {
+    expect run_command("--mm", input: input) == CommandResult { stdout: printed }
+  })
+}
+
+test "without --mm, a long fraction stays exact" with scenarios {
+  input = """
+    source id at=0 low=-1100 high=1100 misalignment=500
+    slit fm3 at=25_313_700 low=-1500 high=1500 misalignment=250
+    stop wbstop at=27_450_130 low=-6000 high=4000 misalignment=500 margin=2000
+
+    """
+
+  printed = """
+    Lit spans (um)
+    name    kind    position             lit from              lit to  leaves from  leaves to
+    id      source         0                                                 -1600       1600
+    fm3     slit    25313700            unbounded           unbounded        -1750       1750
+    wbstop  stop    27450130  -2032 185771/253137  2032 185771/253137
+
+    Extreme rays (um, slopes in um/m)
+    name    ray                 lands at  offset              slope  limited by
+    wbstop  lowest   -2032 185771/253137    1600  -132 85916/253137  id high, fm3 low
+    wbstop  highest   2032 185771/253137   -1600   132 85916/253137  id low, fm3 high
+
+    Slits
+    name  effect
+    fm3   cuts both sides
+
+    Beam stops (um)
+    name    verdict  reason
+    wbstop  FAIL     low edge has 1467 67366/253137 to spare, high edge is 532 185771/253137 short
+
+    """
+
+  with_tool(() => {
+    expect run_command("", input: input) == CommandResult { exit_code: 1, stdout: printed }
+  })
+}
+
+test "--mm doesn't let the layout be written in millimeters" with scenarios {
+  input = """
+    source s at=0 low=-50 high=50
+    slit a at=12_000_000 low=-0.900 high=0.900
+
+    """
+
+  with_tool(() => {
+    expect run_command("--mm", input: input)
+      == refused("line 2: low=-0.900 isn't a whole number of micrometers, of up to 18 digits")
+  })
+}

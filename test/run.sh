@@ -27,6 +27,14 @@ echo 'stop c at=4 low=-2 high=1 margin=0' >> in
 expect_exit 1 "$PROGRAM" < in
 expect_text out 'c     FAIL     low edge has 1/3 to spare, high edge is 2/3 short'
 
+expect_exit 1 "$PROGRAM" --mm < in
+expect_text out 'c     FAIL     low edge has 0.000 to spare, high edge is 0.001 short'
+mv out expected
+for arguments in '--mm in' 'in --mm'; do
+  expect_exit 1 "$PROGRAM" $arguments
+  cmp out expected
+done
+
 expect_exit 2 "$PROGRAM" missing
 expect_text err 'no such file or folder'
 
@@ -34,6 +42,7 @@ expect_exit 0 "$PROGRAM" --help
 expect_text out 'screen NAME at=Z'
 expect_text out '[slope_low=S slope_high=S]'
 expect_text out '[outer_low=Y outer_high=Y margin=D]'
+expect_text out '--mm'
 
 # This leaves descriptor 4 as a pipe whose reader has gone, as it has after `| head`.
 mkfifo pipe
@@ -72,6 +81,10 @@ with_bodies() {
 
 with_bodies 102500100000 > caught
 expect_exit 0 "$PROGRAM" caught
+[ "$(grep -c PASS out)" = 100002 ]
+
+expect_exit 0 "$PROGRAM" --mm caught
+expect_text out 'low edge has 92500000.000 to spare, high edge has 92500000.001 to spare'
 [ "$(grep -c PASS out)" = 100002 ]
 
 with_bodies 102500099999 > spilled
