@@ -4,9 +4,16 @@ import ./beamline { Beamline, Component, Slit }
 import ./passing { gets_past, is_within_fan, passes_component, passes_opening, none_spill }
 import ./rays { Line }
 import ./true_report { is_verdict_row }
+import ./units { Unit }
 
-pub proof fn no_ray_gets_around_a_pass(beamline: Beamline, index: Size, row: [Text], line: Line) {
-  require is_verdict_row(row, beamline, index), row[1] == "PASS"
+pub proof fn no_ray_gets_around_a_pass(
+  beamline: Beamline,
+  index: Size,
+  row: [Text],
+  line: Line,
+  unit: Unit,
+) {
+  require is_verdict_row(row, beamline, index, unit), row[1] == "PASS"
   claim every at, component in beamline.components {
     if at <= index and may_arrive(line, beamline, at) {
       not may_miss_body(line, component) and (at < index or not may_miss_stop(line, component))

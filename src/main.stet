@@ -80,14 +80,18 @@ fn main() -> u8 {
   claim every cli.read failed e { result == 2 or e.reason is :help }
 
   // Once a layout has been read, and unless the output is lost, all that's printed is a true report
-  // of it, and the exit code is the verdict on its bodies and stops.
+  // of it in the unit that's asked for, and the exit code is the verdict on its bodies and stops.
+  claim before layout.parse(_) { cli.read<Options> returned _ }
   claim every layout.parse(_) returned beamline {
     if io.write_stdout failed _ {
       result == 3
     } else {
       result == (if all_are_safe(beamline, beamline.components.size) { 0 } else { 1 })
-        and any text: Text {
-          io.printed() == text.bytes and is_true_report(text, beamline)
+        and every cli.read<Options> returned given {
+          any text: Text {
+            io.printed() == text.bytes
+              and is_true_report(text, beamline, if given.mm { :mm } else { :um })
+          }
         }
     }
   }

@@ -9,9 +9,10 @@ import ./passing {
 }
 import ./rays { Edge, Limit, Ray, Side, outermost_edge }
 import ./true_report {
-  Row, are_body_rows, are_ray_rows, are_slit_rows, are_span_rows, are_stop_rows, is_ray_row,
-  is_rays_section, is_reason, is_section, is_slit_row, is_slits_section, is_span, is_span_row,
-  is_spans_section, is_verdict_row, is_true_report, tells_amount, tells_spare,
+  Row, has_a_body, is_bodies_section, is_stops_section, are_body_rows, are_ray_rows, are_slit_rows,
+  are_span_rows, are_stop_rows, is_ray_row, is_rays_section, is_reason, is_section, is_slit_row,
+  is_slits_section, is_span, is_span_row, is_spans_section, is_verdict_row, is_true_report,
+  tells_amount, tells_spare,
 }
 import ./units { Unit }
 import ./verdicts {
@@ -26,7 +27,7 @@ pub data Report { text: Text, all_pass: Bool }
 // The extreme rays are exact and in micrometers, whatever the unit.
 pub fn report(beamline: Beamline, unit: Unit = :um) -> Report {
   claim terminates
-  claim is_true_report(result.text, beamline)
+  claim is_true_report(result.text, beamline, unit)
   claim result.all_pass == all_are_safe(beamline, beamline.components.size)
 
   stations = trace_beam(beamline)
@@ -42,6 +43,8 @@ pub fn report(beamline: Beamline, unit: Unit = :um) -> Report {
   }
 
   sections.push(verdicts_section("Beam stops ({unit.name})", stops))
+  prove if has_a_body(beamline) { is_bodies_section(sections[3], beamline, unit) }
+  prove is_stops_section(sections[sections.size - 1], beamline, unit)
   Report { text: sections.join("\n"), all_pass }
 }
 
@@ -55,7 +58,7 @@ fn section(title: Str, take heading: Row, alignments: [Align], take rows: List<R
 
 fn spans_section(beamline: Beamline, stations: [Station], unit: Unit) -> Text {
   proved require are_exact(stations, beamline)
-  claim is_spans_section(result, beamline)
+  claim is_spans_section(result, beamline, unit)
 
   source = beamline.source
   low = outermost_edge(:source, source.position, source.extent, :low).height
@@ -76,17 +79,17 @@ fn spans_section(beamline: Beamline, stations: [Station], unit: Unit) -> Text {
 
 fn span_row(beamline: Beamline, index: Size, station: Station, unit: Unit) -> Row {
   proved require index < beamline.components.size and station.is_exact(beamline, index)
-  claim is_span_row(result, beamline, index)
+  claim is_span_row(result, beamline, index, unit)
 
   component = beamline.components[index]
   var row: Row = [component.name, kind_name(component.kind), unit.write_whole(component.position)]
   row += span_cells(station.arriving, component.position, unit)
-  proof span_is_true(station.arriving, beamline, index, component.position)
+  proof span_is_true(station.arriving, beamline, index, component.position, unit)
   if component.kind is :slit(_) {
     row += span_cells(station.leaving, component.position, unit)
 
     // What leaves a slit has passed one more component than what arrives.
-    proof span_is_true(station.leaving, beamline, index + 1, component.position)
+    proof span_is_true(station.leaving, beamline, index + 1, component.position, unit)
   }
 
   row
@@ -218,14 +221,15 @@ data Verdicts { bodies: List<Row>, stops: List<Row>, all_pass: Bool }
 
 fn judge_all(beamline: Beamline, stations: [Station], unit: Unit) -> Verdicts {
   proved require are_exact(stations, beamline)
-  claim are_body_rows(result.bodies, beamline, beamline.components.size)
-  claim are_stop_rows(result.stops, beamline, beamline.components.size)
+  claim are_body_rows(result.bodies, beamline, beamline.components.size, unit)
+  claim are_stop_rows(result.stops, beamline, beamline.components.size, unit)
   claim result.all_pass == all_are_safe(beamline, beamline.components.size)
 
   var bodies = List<Row>(), stops = List<Row>(), all_pass = true
   var first_spill: Size? = none
   for index, component in beamline.components {
-    invariant are_body_rows(bodies, beamline, index) and are_stop_rows(stops, beamline, index)
+    invariant are_body_rows(bodies, beamline, index, unit)
+      and are_stop_rows(stops, beamline, index, unit)
 
     // A later spill never takes the place of the first.
     invariant is_spill_before(first_spill, beamline, index)
@@ -263,7 +267,7 @@ fn judge(
   proved require index < beamline.components.size and station.is_exact(beamline, index)
   proved require stop_or_body(beamline.components[index].kind) == stop
   proved require is_spill_before(first_spill, beamline, index)
-  claim is_verdict_row(result.0, beamline, index)
+  claim is_verdict_row(result.0, beamline, index, unit)
   claim result.1 == deserves_pass(stop, beamline, index)
 
   component = beamline.components[index]
@@ -278,7 +282,7 @@ fn judge(
   found = cover(stop, component.position, station.arriving)
   verdict = if found.passes() { "PASS" } else { "FAIL" }
   reason = cover_reason(found, unit)
-  proof reason_is_true(beamline, index, stop, station.arriving, reason)
+  proof reason_is_true(beamline, index, stop, station.arriving, reason, unit)
   ([component.name, verdict, reason], found.passes())
 }
 
@@ -292,7 +296,7 @@ fn cover_reason(found: Cover, unit: Unit) -> Text {
 
 // Rounding never makes an edge look safer than it is.
 fn spare_text(spare: Fraction, unit: Unit) -> Text {
-  claim tells_amount(result, spare.numerator, spare.denominator)
+  claim tells_amount(result, spare.numerator, spare.denominator, unit)
 
   if spare.is_negative() {
     "is {unit.write(spare.negated(), :ceiling)} short"

@@ -8,18 +8,19 @@ import ./passing {
   is_first_spill, none_spill, stop_or_body, stops_a_ray,
 }
 import ./rays { Edge, Limit, Line, Ray, Side }
+import ./units { Rounding, Unit, shows, shows_whole }
 
 pub type Row = List<Text>
 
-pub spec fn is_true_report(text: Str, beamline: Beamline) -> Bool {
+pub spec fn is_true_report(text: Str, beamline: Beamline, unit: Unit) -> Bool {
   any sections: List<Text> {
     sections.size == (if has_a_body(beamline) { 5 } else { 4 })
       and text == sections.join("\n")
-      and is_spans_section(sections[0], beamline)
+      and is_spans_section(sections[0], beamline, unit)
       and is_rays_section(sections[1], beamline)
       and is_slits_section(sections[2], beamline)
-      and (not has_a_body(beamline) or is_bodies_section(sections[3], beamline))
-      and is_stops_section(sections[sections.size - 1], beamline)
+      and (not has_a_body(beamline) or is_bodies_section(sections[3], beamline, unit))
+      and is_stops_section(sections[sections.size - 1], beamline, unit)
   }
 }
 
@@ -37,55 +38,63 @@ pub spec fn is_section(text: Str, title: Str, heading: [Text], rows: [Row]) -> B
   }
 }
 
-pub spec fn is_spans_section(text: Str, beamline: Beamline) -> Bool {
+pub spec fn is_spans_section(text: Str, beamline: Beamline, unit: Unit) -> Bool {
   heading: [Text] = ["name", "kind", "position", "lit from", "lit to", "leaves from", "leaves to"]
+  title = if unit == :mm { "Lit spans (mm)" } else { "Lit spans (um)" }
   any rows: List<Row> {
-    is_section(text, "Lit spans (um)", heading, rows)
-      and are_span_rows(rows, beamline, beamline.components.size)
+    is_section(text, title, heading, rows)
+      and are_span_rows(rows, beamline, beamline.components.size, unit)
   }
 }
 
 // The source and each of the first `count` components have one row, in order.
-pub spec fn are_span_rows(rows: [Row], beamline: Beamline, count: Int) -> Bool {
+pub spec fn are_span_rows(rows: [Row], beamline: Beamline, count: Int, unit: Unit) -> Bool {
   rows.size == 1 + count and every at, row in rows {
-    if at == 0 { is_source_row(row, beamline.source) } else { is_span_row(row, beamline, at - 1) }
+    if at == 0 {
+      is_source_row(row, beamline.source, unit)
+    } else {
+      is_span_row(row, beamline, at - 1, unit)
+    }
   }
 }
 
-pub spec fn is_source_row(row: [Text], source: Source) -> Bool {
+pub spec fn is_source_row(row: [Text], source: Source, unit: Unit) -> Bool {
   Extent { low, high, misalignment } = source.extent
-  row == [
-    source.name,
-    "source",
-    "{source.position}",
-    "",
-    "",
-    "{low - misalignment}",
-    "{high + misalignment}",
-  ]
+  [name, "source", position, "", "", from, to] = row else return false
+  name == source.name
+    and shows_whole(position, source.position, unit)
+    and shows_whole(from, low - misalignment, unit)
+    and shows_whole(to, high + misalignment, unit)
 }
 
-pub spec fn is_span_row(row: [Text], beamline: Beamline, index: Int) -> Bool {
+pub spec fn is_span_row(row: [Text], beamline: Beamline, index: Int, unit: Unit) -> Bool {
   component = beamline.components.get(index) else return false
   [name, kind, position, from, to, ..] = row else return false
   name == component.name
-    and position == "{component.position}"
-    and is_span(from, to, beamline, index, component.position)
+    and shows_whole(position, component.position, unit)
+    and is_span(from, to, beamline, index, component.position, unit)
     and match component.kind {
       :slit(_) => kind == "slit"
         and row.size == 7
-        and is_span(row[5], row[6], beamline, index + 1, component.position)
+        and is_span(row[5], row[6], beamline, index + 1, component.position, unit)
       :stop(_) => kind == "stop" and row.size == 5
       :screen => kind == "screen" and row.size == 5
     }
 }
 
 // The two cells say what's lit at this position, behind the first `count` components.
-pub spec fn is_span(from: Str, to: Str, beamline: Beamline, count: Int, position: Int) -> Bool {
+pub spec fn is_span(
+  from: Str,
+  to: Str,
+  beamline: Beamline,
+  count: Int,
+  position: Int,
+  unit: Unit,
+) -> Bool {
   if is_unbounded(beamline, count) { return from == "unbounded" and to == "unbounded" }
   if is_dark(beamline, count) { return from == "dark" and to == "dark" }
-  is_span_end(from, :low, beamline, count, position)
-    and is_span_end(to, :high, beamline, count, position)
+  is_span_end(from, :low, beamline, count, position, unit)
+    and is_span_end(to, :high, beamline, count, position, unit)
 }
 
 pub spec fn is_span_end(
@@ -94,9 +103,12 @@ pub spec fn is_span_end(
   beamline: Beamline,
   count: Int,
   position: Int,
+  unit: Unit,
 ) -> Bool {
+  outward: Rounding = if side == :low { :floor } else { :ceiling }
   any line: Line {
-    is_extreme(line, side, beamline, count, position) and is_height(cell, line, position)
+    is_extreme(line, side, beamline, count, position)
+      and shows(cell, line.above(position, 0), line.run, unit, outward)
   }
 }
 
@@ -211,34 +223,38 @@ pub spec fn has_a_body(beamline: Beamline) -> Bool {
   any index in 0..beamline.components.size { has_body(beamline, index) }
 }
 
-pub spec fn is_bodies_section(text: Str, beamline: Beamline) -> Bool {
+pub spec fn is_bodies_section(text: Str, beamline: Beamline, unit: Unit) -> Bool {
+  title = if unit == :mm { "Slit bodies (mm)" } else { "Slit bodies (um)" }
   any rows: List<Row> {
-    is_section(text, "Slit bodies (um)", ["name", "verdict", "reason"], rows)
-      and are_body_rows(rows, beamline, beamline.components.size)
+    is_section(text, title, ["name", "verdict", "reason"], rows)
+      and are_body_rows(rows, beamline, beamline.components.size, unit)
   }
 }
 
 // Each slit with a body among the first `count` components has one row, in order.
-pub spec fn are_body_rows(rows: [Row], beamline: Beamline, count: Int) -> Bool {
+pub spec fn are_body_rows(rows: [Row], beamline: Beamline, count: Int, unit: Unit) -> Bool {
   slits = range_list(0, count).filter(index => has_body(beamline, index))
-  rows.size == slits.size and every at, row in rows { is_verdict_row(row, beamline, slits[at]) }
+  rows.size == slits.size
+    and every at, row in rows { is_verdict_row(row, beamline, slits[at], unit) }
 }
 
-pub spec fn is_stops_section(text: Str, beamline: Beamline) -> Bool {
+pub spec fn is_stops_section(text: Str, beamline: Beamline, unit: Unit) -> Bool {
+  title = if unit == :mm { "Beam stops (mm)" } else { "Beam stops (um)" }
   any rows: List<Row> {
-    is_section(text, "Beam stops (um)", ["name", "verdict", "reason"], rows)
-      and are_stop_rows(rows, beamline, beamline.components.size)
+    is_section(text, title, ["name", "verdict", "reason"], rows)
+      and are_stop_rows(rows, beamline, beamline.components.size, unit)
   }
 }
 
 // Each stop among the first `count` components has one row, in order.
-pub spec fn are_stop_rows(rows: [Row], beamline: Beamline, count: Int) -> Bool {
+pub spec fn are_stop_rows(rows: [Row], beamline: Beamline, count: Int, unit: Unit) -> Bool {
   stops =
     range_list(0, count).filter(index => beamline.components.get(index)?.kind is some(:stop(_)))
-  rows.size == stops.size and every at, row in rows { is_verdict_row(row, beamline, stops[at]) }
+  rows.size == stops.size
+    and every at, row in rows { is_verdict_row(row, beamline, stops[at], unit) }
 }
 
-pub spec fn is_verdict_row(row: [Text], beamline: Beamline, index: Int) -> Bool {
+pub spec fn is_verdict_row(row: [Text], beamline: Beamline, index: Int, unit: Unit) -> Bool {
   component = beamline.components.get(index) else return false
   stop = stop_or_body(component.kind) else return false
   verdict = if deserves_pass(stop, beamline, index) { "PASS" } else { "FAIL" }
@@ -246,7 +262,7 @@ pub spec fn is_verdict_row(row: [Text], beamline: Beamline, index: Int) -> Bool 
     and row[0] == component.name
     and row[1] == verdict
     and if none_spill(beamline, index) {
-      is_reason(row[2], stop, beamline, index)
+      is_reason(row[2], stop, beamline, index, unit)
     } else {
       blames_first_spill(row[2], beamline)
     }
@@ -258,7 +274,7 @@ pub spec fn blames_first_spill(cell: Str, beamline: Beamline) -> Bool {
   }
 }
 
-pub spec fn is_reason(cell: Str, stop: Stop, beamline: Beamline, index: Int) -> Bool {
+pub spec fn is_reason(cell: Str, stop: Stop, beamline: Beamline, index: Int, unit: Unit) -> Bool {
   require 0 <= index < beamline.components.size
 
   if is_unbounded(beamline, index) { return cell == "no slit bounds the beam before it" }
@@ -266,8 +282,8 @@ pub spec fn is_reason(cell: Str, stop: Stop, beamline: Beamline, index: Int) -> 
   any low: Text {
     any high: Text {
       cell == "low edge {low}, high edge {high}"
-        and tells_spare(low, stop, :low, beamline, index)
-        and tells_spare(high, stop, :high, beamline, index)
+        and tells_spare(low, stop, :low, beamline, index, unit)
+        and tells_spare(high, stop, :high, beamline, index, unit)
     }
   }
 }
@@ -279,6 +295,7 @@ pub spec fn tells_spare(
   side: Side,
   beamline: Beamline,
   index: Int,
+  unit: Unit,
 ) -> Bool {
   require 0 <= index < beamline.components.size
 
@@ -286,21 +303,26 @@ pub spec fn tells_spare(
   Extent { low, high, misalignment } = stop.extent
   any line: Line {
     is_extreme(line, side, beamline, index, position) and match side {
-      :low => tells_amount(phrase, line.above(position, low + misalignment + stop.margin), line.run)
-      :high =>
-        tells_amount(phrase, -line.above(position, high - misalignment - stop.margin), line.run)
+      :low =>
+        tells_amount(phrase, line.above(position, low + misalignment + stop.margin), line.run, unit)
+      :high => tells_amount(
+        phrase,
+        -line.above(position, high - misalignment - stop.margin),
+        line.run,
+        unit,
+      )
     }
   }
 }
 
-pub spec fn tells_amount(phrase: Str, numerator: Int, denominator: Int) -> Bool {
+pub spec fn tells_amount(phrase: Str, numerator: Int, denominator: Int, unit: Unit) -> Bool {
   opaque
 
   any amount: Text {
     if numerator >= 0 {
-      phrase == "has {amount} to spare" and spells(amount, numerator, denominator)
+      phrase == "has {amount} to spare" and shows(amount, numerator, denominator, unit, :floor)
     } else {
-      phrase == "is {amount} short" and spells(amount, -numerator, denominator)
+      phrase == "is {amount} short" and shows(amount, -numerator, denominator, unit, :ceiling)
     }
   }
 }

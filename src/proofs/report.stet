@@ -1,10 +1,16 @@
 // Why the cells that are made from exact stations are true.
 part of report
 
-proof fn span_is_true(light: Light, beamline: Beamline, count: Int, position: Micrometers) {
+proof fn span_is_true(
+  light: Light,
+  beamline: Beamline,
+  count: Int,
+  position: Micrometers,
+  unit: Unit,
+) {
   require light.is_exact(beamline, count, position)
-  claim span_cells(light, position, :um) is [from, to]
-    and is_span(from, to, beamline, count, position)
+  claim span_cells(light, position, unit) is [from, to]
+    and is_span(from, to, beamline, count, position, unit)
 
   unbounded_without_limits(light, beamline, count, position)
   if light is :between(span) {
@@ -13,22 +19,29 @@ proof fn span_is_true(light: Light, beamline: Beamline, count: Int, position: Mi
   }
 }
 
-proof fn reason_is_true(beamline: Beamline, index: Size, stop: Stop, light: Light, reason: Str) {
+proof fn reason_is_true(
+  beamline: Beamline,
+  index: Size,
+  stop: Stop,
+  light: Light,
+  reason: Str,
+  unit: Unit,
+) {
   require index < beamline.components.size
 
   spec position = beamline.components[index].position
 
   require light.is_exact(beamline, index, position)
-  require reason == cover_reason(cover(stop, position, light), :um)
+  require reason == cover_reason(cover(stop, position, light), unit)
 
-  claim is_reason(reason, stop, beamline, index)
+  claim is_reason(reason, stop, beamline, index, unit)
 
   unbounded_without_limits(light, beamline, index, position)
   if light is :between(span) and cover(stop, position, light) is :spare(low, high) {
     prove is_extreme(span.lowest.line(), :low, beamline, index, position)
     prove is_extreme(span.highest.line(), :high, beamline, index, position)
-    prove tells_spare(spare_text(low, :um), stop, :low, beamline, index)
-    prove tells_spare(spare_text(high, :um), stop, :high, beamline, index)
+    prove tells_spare(spare_text(low, unit), stop, :low, beamline, index, unit)
+    prove tells_spare(spare_text(high, unit), stop, :high, beamline, index, unit)
   }
 }
 
