@@ -111,8 +111,11 @@ pub proof fn diagonal_bounds(ray: Ray, line: Line, position: Int) {
   claim if ray.to.side == :low { line.above_line(ray.line(), position) >= 0 }
   claim if ray.to.side == :high { line.above_line(ray.line(), position) <= 0 }
 
+  // The line is on one side of the ray at the first limit, and on the other at the second.
   compare_at(line, ray.line(), ray.from)
   compare_at(line, ray.line(), :edge(ray.to))
+
+  // The gap between them changes steadily, even from a slope limit that's infinitely far upstream.
   gap_is_linear(line, ray.line(), ray.from)
 
   // The line has crossed the ray by the second limit, and only drifts farther from it after that.
