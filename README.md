@@ -4,7 +4,7 @@ Finds every straight ray that can pass a row of slits. It reports the exact lit 
     stet build
     tmp/main examples/vertical.txt
 
-With no file, or with `-`, it reads standard input. It exits with 0 if every body and stop passes (or there are none), 1 if any fails, 2 for bad input, and 3 if the output couldn't be written.
+With no file, or with `-`, it reads standard input. With `--mm`, it shows the spans and clearances in millimeters. It exits with 0 if every body and stop passes (or there are none), 1 if any fails, 2 for bad input, and 3 if the output couldn't be written.
 
 ## The layout
 A file describes one plane, so run it once for the horizontal and once for the vertical. This is examples/vertical.txt:
@@ -61,7 +61,7 @@ name  verdict  reason
 dump  PASS     low edge has 66 2/3 to spare, high edge has 122 2/9 to spare
 ```
 
-Nothing is rounded: `-2437 1/2` is -2437.5. A ray's offset is its height at the source, and a slope of 1 um/m is about 1 microradian.
+Nothing is rounded without `--mm`: `-2437 1/2` is -2437.5. A ray's offset is its height at the source, and a slope of 1 um/m is about 1 microradian.
 
 A slit gets a plain `restricts nothing` if the span that arrives lies within `low + misalignment` to `high - misalignment`, so that it's clear of the beam wherever it sits. A ray that just grazes an edge is no hit. If the span only lies within `low - misalignment` to `high + misalignment`, the slit gets `restricts nothing, but may be hit`.
 
@@ -97,24 +97,71 @@ The beam may *spill* around a body if it arrives unbounded, or reaches below `ou
 
 **Spans, extreme rays and slits' labels describe only the rays that go through the openings.** A body never changes them, so behind a spill there may be rays outside a span, or where it says dark.
 
+## Spans and clearances in millimeters
+    tmp/main --mm examples/front_end.txt
+
+```
+Lit spans (mm)
+name       kind     position  lit from  lit to  leaves from  leaves to
+undulator  source      0.000                         -0.150      0.150
+mask       slit    12000.000    -3.750   3.750       -1.000      1.000
+pipe       slit    18000.000    -1.575   1.575       -1.575      1.575
+jaws       slit    27000.000    -2.438   2.438       -2.438      1.050
+dump       stop    40000.000    -3.684   1.628
+
+Extreme rays (um, slopes in um/m)
+name  ray       lands at  offset    slope  limited by
+mask  lowest       -3750    -150     -300  undulator slope_low, undulator low
+mask  highest       3750     150      300  undulator slope_high, undulator high
+pipe  lowest       -1575     150  -95 5/6  undulator high, mask low
+pipe  highest       1575    -150   95 5/6  undulator low, mask high
+jaws  lowest   -2437 1/2     150  -95 5/6  undulator high, mask low
+jaws  highest   2437 1/2    -150   95 5/6  undulator low, mask high
+dump  lowest   -3683 1/3     150  -95 5/6  undulator high, mask low
+dump  highest   1627 7/9    -150   44 4/9  undulator low, jaws high
+
+Slits
+name  effect
+mask  cuts both sides
+pipe  restricts nothing
+jaws  cuts the high side
+
+Slit bodies (mm)
+name  verdict  reason
+mask  PASS     low edge has 0.150 to spare, high edge has 0.150 to spare
+jaws  PASS     low edge has 0.512 to spare, high edge has 0.012 to spare
+
+Beam stops (mm)
+name  verdict  reason
+dump  PASS     low edge has 0.066 to spare, high edge has 0.122 to spare
+```
+
+`--mm` may come before or after the file's name, and works with standard input too. The layout is still in whole micrometers, and the extreme rays stay exact and in micrometers. Verdicts, slits' labels and the exit code come from the exact lengths, so they never change.
+
+**A length is rounded to the safe side, and not to the nearest.** It's always less than a micrometer from the exact one, and a position is exact.
+- A span is rounded outward, so that no ray lands outside it. Above, `-3683 1/3` becomes `-3.684`.
+- What an edge has to spare is rounded down, so `66 2/3` becomes `0.066`. An edge that has `0.000` to spare still has its margin.
+- What an edge is short by is rounded up, so extending the edge by that much is enough, and it's never `0.000` short.
+
 ## What's proved, and what's tested
-These are proved for every beamline, and every ray with a rational offset and slope. They're about the printed text, down to each cell. A ray leaves the source within its fan, if there is one, and is said to reach a part if it passes the earlier openings. src/passing.stet, src/containment.stet, src/true_report.stet and src/true_layout.stet define the terms.
+These are proved for every beamline, and every ray with a rational offset and slope. They're about the printed text, down to each cell. A ray leaves the source within its fan, if there is one, and is said to reach a part if it passes the earlier openings. src/passing.stet, src/containment.stet, src/drawing.stet, src/units.stet, src/true_report.stet and src/true_layout.stet define the terms.
 - **The layout.** If it's accepted, each line that isn't blank or a comment becomes one part, in order, with the kind, name and numbers that it gives. No word is ignored or cut short by a `#`, and the only number that's filled in is a misalignment of 0. Each of those lines ends with a line break.
-- **The rows.** Each table has just the rows that it should, in beam order and under the right names. No printed number is rounded.
-- **Spans.** No ray that passes the earlier openings lands outside a span, and some ray lands at each end of it. It says dark just if no ray gets there, and unbounded just if there's no fan and no slit comes before.
-- **Extreme rays.** The printed offset and slope make a ray that lies within the fan, passes every earlier opening within its allowance, and lands where its row says, at the end of the span. It grazes each edge in "limited by" and has just the slope of any limit that's named there, and those two alone stop every ray that would land farther out.
+- **The rows.** Each table has just the rows that it should, in beam order and under the right names. Without `--mm`, no printed number is rounded.
+- **Spans.** No ray that passes the earlier openings lands outside a span, and some ray lands at each end of it, or with `--mm` less than a micrometer inside each end. It says dark just if no ray gets there, and unbounded just if there's no fan and no slit comes before.
+- **Extreme rays.** The printed offset and slope make a ray that lies within the fan, passes every earlier opening within its allowance, and lands where its row says, at the end of the exact span. It grazes each edge in "limited by" and has just the slope of any limit that's named there, and those two alone stop every ray that would land farther out.
 - **Slits.** One gets a plain `restricts nothing` just if some ray reaches it, and every ray that does passes it wherever it sits within its misalignment. For the other labels, each edge counts as being as far out as its misalignment allows. A slit gets `restricts nothing, but may be hit` just if every ray that reaches it passes those edges, but some shift would put it in a ray's way. It's said to close the beam just if some rays reach it and none pass, and `no ray reaches it` is printed just if none does. Otherwise the sides that it's said to cut are just those whose edge stops a ray.
-- **Bodies and stops.** One passes just if the beam can't spill around an earlier body, some ray reaches it, and every ray that does lands on it with the margin to spare, however it's misaligned. Behind a spill, its reason names the first slit that spills. Otherwise, what each edge has to spare, or is short by, is exact for the outermost ray and the worst misalignment.
+- **Bodies and stops.** One passes just if the beam can't spill around an earlier body, some ray reaches it, and every ray that does lands on it with the margin to spare, however it's misaligned. Behind a spill, its reason names the first slit that spills. Otherwise, what each edge has to spare, or is short by, is that of the outermost ray and the worst misalignment.
 - **Nothing gets around a pass.** Even counting rays that have gone around a body, none can get around a body or a stop that passes, or around any body before it, however each is misaligned.
-- **Narrowing** the source, its fan or any slits never widens a span.
-- **The command.** Unless it's asked for help or its arguments are wrong, it opens the input that they name, and gives the parser all that's read. Once it has accepted a layout, it prints that report and nothing else, and exits with 0 if every body and stop passes and 1 if not. It exits with 3 just if a write fails, and with 2 for wrong arguments. A layout that's refused or can't be read gets 2 and no report. No layout makes a number overflow or the command panic, and working out the report always ends.
+- **Narrowing** the source, its fan or any slits never widens the exact span.
+- **Millimeters.** With `--mm`, each length in the tables of spans, bodies and stops has three places, and is less than a micrometer from the exact one, on the safe side. An edge that's trimmed by what it has to spare, or extended by what it's short, has its margin. The verdicts, the slits' labels and the exit code are the same as without it.
+- **The command.** Unless it's asked for help or its arguments are wrong, it opens the input that they name, and gives the parser all that's read. Once it has accepted a layout, it prints that report, in the unit that's asked for, and nothing else, and exits with 0 if every body and stop passes and 1 if not. It exits with 3 just if a write fails, and with 2 for wrong arguments. A layout that's refused or can't be read gets 2 and no report. No layout makes a number overflow or the command panic, and working out the report always ends.
 
 The proofs start at the bytes that the library reads, and end at the cells that a library function lines up in columns. They assume that this function returns, and that there's enough memory. These are only tested:
 - The library's part in reading the arguments and the input, and in noticing a full disk or a closed pipe.
 - That a good layout is accepted. Drawn layouts are written out in many styles, and have to read back the same.
 - That each kind of bad line is refused, with the right number and message. This includes a repeated name or key, and a comment that could hide a line.
-- That lining up the columns keeps every cell. The reports of drawn layouts, with numbers of up to 18 digits, are read back and each cell is compared with a separate model.
-- That bodies don't change which two limits are named, where more than two would do.
-- That a layout with no fan and no body gets the same text as it did before there were such keys. Several whole reports are kept as tests.
+- That lining up the columns keeps every cell. The reports of drawn layouts, with numbers of up to 18 digits, are read back in both units, and each cell is compared with a separate model.
+- That bodies and `--mm` don't change which two limits are named, where more than two would do.
+- That a layout with no fan and no body gets the same text as it did before there were such keys, and that a report without `--mm` is the same as before there was that option. Several whole reports are kept as tests.
 - That fractions are in lowest terms.
-- That a large layout can be handled. The built command is run on 100,000 slits, with and without a fan and bodies. Every row is padded to the longest name, so memory grows with that name's length times the number of parts.
+- That a large layout can be handled. The built command is run on 100,000 slits, with and without a fan and bodies, and with `--mm`. Every row is padded to the longest name, so memory grows with that name's length times the number of parts.

@@ -67,6 +67,14 @@ test "README.md shows the example with bodies, and its verdicts" with scenarios 
   })
 }
 
+test "README.md shows just what --mm prints for the example with bodies" with scenarios {
+  with_tool(() => {
+    write_file("example", front_end)
+    ran = run_command("--mm example")
+    expect ran.exit_code == 0 and readme.contains("```\n{ran.stdout}```")
+  })
+}
+
 // Runs the command on the example, with one piece of it retyped.
 fn run_example(typed: Str, in_place_of: Str) -> CommandResult {
   run_command("", input: example.utf8_lossy().replace(in_place_of, typed))
