@@ -144,17 +144,31 @@ dump  PASS     low edge has 0.066 to spare, high edge has 0.122 to spare
 - What an edge is short by is rounded up, so extending the edge by that much is enough, and it's never `0.000` short.
 
 ## What's proved, and what's tested
-These are proved for every beamline, and every ray with a rational offset and slope. They're about the printed text, down to each cell. A ray leaves the source within its fan, if there is one, and is said to reach a part if it passes the earlier openings. src/passing.stet, src/containment.stet, src/drawing.stet, src/units.stet, src/true_report.stet and src/true_layout.stet define the terms.
+The rules below are proved for every beamline, and every ray with a rational offset and slope. They hold for the text of each cell in the report.
+
+A ray *reaches* a part if it leaves the source, within the fan if there is one, and goes through every earlier opening. The source and each opening count as widened by their misalignment. That leaves two gaps:
+- **A ray that goes around a body isn't said to reach anything.** So behind a spill, there may be rays outside a span, or where it says dark.
+- **A slit with no body is taken to be an endless wall.** Nothing shows that its real metal catches the beam, even if every stop passes.
+
+The rules:
 - **The layout.** If it's accepted, each line that isn't blank or a comment becomes one part, in order, with the kind, name and numbers that it gives. No word is ignored or cut short by a `#`, and the only number that's filled in is a misalignment of 0. Each of those lines ends with a line break.
-- **The rows.** Each table has just the rows that it should, in beam order and under the right names. Without `--mm`, no printed number is rounded.
-- **Spans.** No ray that passes the earlier openings lands outside a span, and some ray lands at each end of it, or with `--mm` less than a micrometer inside each end. It says dark just if no ray gets there, and unbounded just if there's no fan and no slit comes before.
-- **Extreme rays.** The printed offset and slope make a ray that lies within the fan, passes every earlier opening within its allowance, and lands where its row says, at the end of the exact span. It grazes each edge in "limited by" and has just the slope of any limit that's named there, and those two alone stop every ray that would land farther out.
-- **Slits.** One gets a plain `restricts nothing` just if some ray reaches it, and every ray that does passes it wherever it sits within its misalignment. For the other labels, each edge counts as being as far out as its misalignment allows. A slit gets `restricts nothing, but may be hit` just if every ray that reaches it passes those edges, but some shift would put it in a ray's way. It's said to close the beam just if some rays reach it and none pass, and `no ray reaches it` is printed just if none does. Otherwise the sides that it's said to cut are just those whose edge stops a ray.
-- **Bodies and stops.** One passes just if the beam can't spill around an earlier body, some ray reaches it, and every ray that does lands on it with the margin to spare, however it's misaligned. Behind a spill, its reason names the first slit that spills. Otherwise, what each edge has to spare, or is short by, is that of the outermost ray and the worst misalignment.
-- **Nothing gets around a pass.** Even counting rays that have gone around a body, none can get around a body or a stop that passes, or around any body before it, however each is misaligned.
+- **The rows.** No row is missing or extra, and the rows are in beam order, under the right names. Without `--mm`, no printed number is rounded.
+- **Spans.** Every ray that reaches a part lands within its span, and some ray lands at each end. With `--mm`, that ray may be inside the end, by less than a micrometer. A span is `dark` exactly when no ray reaches the part, and `unbounded` exactly when there's no fan and no earlier slit. The span that leaves a slit is exact in the same way.
+- **Extreme rays.** The printed offset and slope make a ray that reaches the part and lands where its row says, at the end of the exact span. It touches both limits in "limited by", and those two alone stop every ray that would land farther out.
+- **Slits.** Each gets the one label that fits:
+  - `restricts nothing: no ray reaches it`, if none does.
+  - `closes the beam`, if some rays reach it and none gets through the widened opening.
+  - `cuts the low side`, `cuts the high side` or `cuts both sides`, if some get through, and just those edges of the widened opening stop others.
+  - `restricts nothing, but may be hit`, if all get through the widened opening, but its misalignment could put the slit in a ray's way.
+  - `restricts nothing`, if all get through wherever the slit sits.
+- **Bodies and stops.** One passes exactly when three things hold: no earlier body spills, some ray reaches it, and it covers every such ray plus its margin, however it's misaligned. Behind a spill, its reason names the first slit that spills. Otherwise, what an edge has to spare, or is short by, is measured from the outermost ray at the worst misalignment.
+- **Nothing gets around a pass.** If a body or a stop passes, no ray can get around it, or around any body before it, however each is misaligned. This rule also counts rays that have gone around a body.
 - **Narrowing** the source, its fan or any slits never widens the exact span.
-- **Millimeters.** With `--mm`, each length in the tables of spans, bodies and stops has three places, and is less than a micrometer from the exact one, on the safe side. An edge that's trimmed by what it has to spare, or extended by what it's short, has its margin. The verdicts, the slits' labels and the exit code are the same as without it.
-- **The command.** Unless it's asked for help or its arguments are wrong, it opens the input that they name, and gives the parser all that's read. Once it has accepted a layout, it prints that report, in the unit that's asked for, and nothing else, and exits with 0 if every body and stop passes and 1 if not. It exits with 3 just if a write fails, and with 2 for wrong arguments. A layout that's refused or can't be read gets 2 and no report. No layout makes a number overflow or the command panic, and working out the report always ends.
+- **Millimeters.** With `--mm`, each length in the tables of spans, bodies and stops has three places, and is less than a micrometer from the exact one, on the safe side. If you trim an edge by what it has to spare, or extend it by what it's short, it has its margin. The verdicts, the slits' labels and the exit code are the same as without `--mm`.
+- **The command.** It reads the input that you name, and parses all that it reads. If it accepts the layout, it prints that layout's report in the unit that you asked for, and nothing else. It then exits with 0 if every body and stop passes, and 1 if not. It exits with 3 instead exactly when writing the output fails. Wrong arguments get 2, and a layout that's refused or can't be read gets 2 and no report.
+- **No crashes.** No layout makes a number overflow or the command panic, and working out the report always ends.
+
+src/passing.stet, src/containment.stet, src/drawing.stet, src/units.stet, src/true_report.stet and src/true_layout.stet define these terms.
 
 The proofs start at the bytes that the library reads, and end at the cells that a library function lines up in columns. They assume that this function returns, and that there's enough memory. These are only tested:
 - The library's part in reading the arguments and the input, and in noticing a full disk or a closed pipe.
