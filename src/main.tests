@@ -911,3 +911,20 @@ test "--mm doesn't let the layout be written in millimeters" with scenarios {
       == refused("line 2: low=-0.900 isn't a whole number of micrometers, of up to 18 digits")
   })
 }
+
+test "a dropped digit can't pass a stop that's too short" with scenarios {
+  dump = "high=4000 misalignment=250 margin=2000"
+  with_tool(() => {
+    meant = run_example("high=3000 misalignment=250 margin=2_000", in_place_of: dump)
+    expect meant.exit_code == 1 and meant.stdout.ends_with("high edge is 877 7/9 short\n")
+    expect run_example("high=3000 misalignment=250 margin=2_00", in_place_of: dump)
+      == refused("line 7: margin=2_00 may be mistyped: digits are grouped in threes")
+  })
+}
+
+test "a position whose first group is too long is refused" with scenarios {
+  with_tool(() => {
+    expect run_example("at=12000_000", in_place_of: "at=12_000_000")
+      == refused("line 3: at=12000_000 may be mistyped: digits are grouped in threes")
+  })
+}
