@@ -120,6 +120,28 @@ test "every number in range reads back" (number: Micrometers) {
   expect parse_micrometers(number.with_commas().replace(",", "_")) == number
 }
 
+fn misgrouped(word: Str) -> Text { "{word} may be mistyped: digits are grouped in threes" }
+
+test "every key refuses a number that isn't grouped in threes" {
+  key = each(Key.all)
+  word = "{key.name}={each("2_00", "12_000_00", "1_0000", "2000_000")}"
+  keyword = if key is :slope_low | :slope_high { "source" } else { "slit" }
+  expect refusal("{keyword} a {word}") == misgrouped(word)
+}
+
+test "of all the ways to mix digits and underscores, just the plain and the grouped are read" {
+  sign = each("", "-", "+")
+  for size in 1..=12 {
+    for pattern in 0..(1 << size) {
+      typed = pattern.to_radix(2, size).replace("0", "_")
+      is_well_typed = typed.replace("_", "").to_int() is some(number)
+        and (typed == "{number}" or typed == number.with_commas().replace(",", "_"))
+      is_read = blamed_line("source s at={sign}{typed} low=0 high=0\n") is none
+      expect (typed, is_read) == (typed, is_well_typed)
+    }
+  }
+}
+
 test "one source comes first, and the rest follow in order, under their own names" {
   expect parse(each("", "# nothing\n")) fails :no_source
   expect parse("screen a at=1\n") fails :bad_line(1, "the source has to come first")

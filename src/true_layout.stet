@@ -122,11 +122,28 @@ pub spec fn describes(words: [List<u8>], part: Part) -> Bool {
     }
 }
 
-// The word is KEY=NUMBER, where the number is in decimal and may have underscores.
+// The word is KEY=NUMBER, where the number is in decimal and may be grouped in threes.
 pub spec fn gives(word: [u8], key: Key, number: Int) -> Bool {
   opaque
 
   word.cut('=') is (label, some(digits))
     and label == key.name.bytes
     and parsed_int(digits.replace("_", "")) == number
+    and underscores_mark_thousands(digits)
+}
+
+// Each underscore has one to three digits just before it, and exactly three just after it.
+pub spec fn underscores_mark_thousands(number: [u8]) -> Bool {
+  every at, byte in number {
+    if byte == '_' {
+      are_digits(number, at - 1, at)
+        and not are_digits(number, at - 4, at)
+        and are_digits(number, at + 1, at + 4)
+        and not are_digits(number, at + 1, at + 5)
+    }
+  }
+}
+
+pub spec fn are_digits(text: [u8], from: Int, to: Int) -> Bool {
+  0 <= from and to <= text.size and every at in from..to { text[at] is '0'..='9' }
 }
