@@ -13,11 +13,12 @@ None.
 7. No layout is accepted in which a part's number runs straight into a `#` or the end of the file.
 8. A body or a stop passes only if no ray can get around it, or around any body before it, however each is misaligned.
 9. A body never changes a span, an extreme ray or a slit's label.
-10. Without `--mm`, a layout with no fan and no body gets the report and the exit code that it got before there were such keys.
+10. Without `--mm`, an accepted layout with no fan and no body gets the report and the exit code that it got before there were such keys.
 11. `--mm` never changes a verdict, a slit's label, an extreme ray or the exit code.
 12. A length in millimeters is less than a micrometer from the exact one.
 13. An edge is never said to have more to spare than it has, or to be less short than it is.
-14. Without `--mm`, the report is just as it was before there was such an option.
+14. Without `--mm`, an accepted layout's report is just as it was before there was such an option.
+15. No layout is accepted in which a number's underscores don't group it in threes.
 
 ## Other rules that a user would notice
 - A stop casts no shadow. It's only checked, and what lies behind it is worked out as if it were withdrawn, as a shutter can be.

@@ -21,6 +21,7 @@ stop   dump      at=40_000_000 low=-6000 high=4000 misalignment=250 margin=2000
 
 - Each line has a kind and a name of its own. The source comes first, and the rest follow downstream of it, in beam order. A screen only asks what's lit at its position.
 - `at` is the position along the beam, and `low` and `high` are the edges across it. Every number is in whole micrometers, or um/m for a slope, with up to 18 digits.
+- A number that has an underscore has to be grouped in threes: after any sign, one to three digits, and then exactly three after each underscore. So `2_00`, `1_0000` and `2000_000` are refused.
 - `misalignment` is how far the part may be shifted either way, and is 0 if it's left out. The worst case is assumed, so it widens a source or a slit, and shrinks a stop or a body.
 - `margin` is how far a stop has to reach past the beam on each side. Every stop needs one.
 - A source may have a fan, given by both `slope_low` and `slope_high`. Every point of it then shines at just the slopes from one to the other, both included, and misalignment doesn't widen them. Without a fan it shines in every direction.
@@ -151,7 +152,7 @@ A ray *reaches* a part if it leaves the source, within the fan if there is one, 
 - **A slit with no body is taken to be an endless wall.** Nothing shows that its real metal catches the beam, even if every stop passes.
 
 The rules:
-- **The layout.** If it's accepted, each line that isn't blank or a comment becomes one part, in order, with the kind, name and numbers that it gives. No word is ignored or cut short by a `#`, and the only number that's filled in is a misalignment of 0. Each of those lines ends with a line break.
+- **The layout.** If it's accepted, each line that isn't blank or a comment becomes one part, in order, with the kind, name and numbers that it gives. No word is ignored or cut short by a `#`, and the only number that's filled in is a misalignment of 0. A number's underscores group it in threes. Each of those lines ends with a line break.
 - **The rows.** No row is missing or extra, and the rows are in beam order, under the right names. Without `--mm`, no printed number is rounded.
 - **Spans.** Every ray that reaches a part lands within its span, and some ray lands at each end. With `--mm`, that ray may be inside the end, by less than a micrometer. A span is `dark` exactly when no ray reaches the part, and `unbounded` exactly when there's no fan and no earlier slit. The span that leaves a slit is exact in the same way.
 - **Extreme rays.** The printed offset and slope make a ray that reaches the part and lands where its row says, at the end of the exact span. It touches both limits in "limited by", and those two alone stop every ray that would land farther out.

@@ -6,7 +6,7 @@ import ./beamline {
 }
 import ./true_layout {
   Key, Part, are_parts_of, component_part, describes, gives, has_whole_lines, has_whole_words,
-  has_words, is_layout_of, source_part, words_of,
+  has_words, is_layout_of, source_part, underscores_mark_thousands, words_of,
 }
 
 part proofs/layout
@@ -171,13 +171,28 @@ fn parse_field(keyword: Keyword, word: Str) -> (Key, Micrometers) {
   value = parse_micrometers(digits)
     else fail BadLine { reason: "{word} isn't a whole number of {unit}, of up to 18 digits" }
 
+  if digits.has('_') and not is_grouped_in_threes(digits) {
+    fail BadLine { reason: "{word} may be mistyped: digits are grouped in threes" }
+  }
+
   (key, value)
 }
 
-// Digits may be grouped by single underscores, as in 12_000_000.
 fn parse_micrometers(text: Str) -> Micrometers? {
-  if not text.split('_').all(group => group.bytes.last() is some('0'..='9')) { return none }
   Micrometers.of(try text.replace("_", "").to_int())
+}
+
+// The digits have an underscore at every fourth place from the end, as in -12_000_000.
+fn is_grouped_in_threes(number: Str) -> Bool {
+  claim if result { underscores_mark_thousands(number) }
+
+  digits = number.strip_prefix("-") else number.trim_prefix("+")
+  for at, byte in digits.bytes {
+    fits = if (digits.size - at) % 4 == 0 { byte == '_' } else { byte.is_digit() }
+    if not fits { return false }
+  }
+
+  not digits.starts_with("_")
 }
 
 fn Entry.required(self, key: Key) -> Micrometers {

@@ -102,10 +102,6 @@ test "a number has to be whole, and in range" {
     "1e3",
     "20mm",
     "1,000",
-    "_20",
-    "20_",
-    "2__0",
-    "-_20",
     "2_-0",
     "1000000000000000000",
     "-1000000000000000000",
@@ -116,17 +112,24 @@ test "a number has to be whole, and in range" {
 }
 
 test "every number in range reads back" (number: Micrometers) {
-  expect parse_micrometers("{number}") == number
-  expect parse_micrometers(number.with_commas().replace(",", "_")) == number
+  grouped = number.with_commas().replace(",", "_")
+  expect parse_field(:screen, "at={number}") == (:at, number)
+  expect parse_field(:screen, "at={grouped}") == (:at, number)
 }
 
 fn misgrouped(word: Str) -> Text { "{word} may be mistyped: digits are grouped in threes" }
 
 test "every key refuses a number that isn't grouped in threes" {
   key = each(Key.all)
-  word = "{key.name}={each("2_00", "12_000_00", "1_0000", "2000_000")}"
+  digits = each("2_00", "12_000_00", "1_0000", "2000_000", "_20", "20_", "2__0", "-_20")
+  word = "{key.name}={digits}"
   keyword = if key is :slope_low | :slope_high { "source" } else { "slit" }
   expect refusal("{keyword} a {word}") == misgrouped(word)
+}
+
+test "a leading zero counts as a digit of its group" {
+  expect refusal("screen a at=0_123_456") is none
+  expect refusal("screen a at=0123_456") == misgrouped("at=0123_456")
 }
 
 test "of all the ways to mix digits and underscores, just the plain and the grouped are read" {
@@ -247,8 +250,9 @@ fn drafts_of(beamline: Beamline) -> List<Draft> {
 fn one_of(edit rng: random.Rng, choices: [Str]) -> Text { choices[rng.below(choices.size)] }
 
 fn written_number(edit rng: random.Rng, number: Int) -> Text {
-  sign: Text = if number < 0 { "-" } else { one_of(edit rng, ["", "+", "0"]) }
-  sign + number.abs().with_commas().replace(",", one_of(edit rng, ["", "_"]))
+  leading_zero = if "{number}".size % 3 == 0 { "0," } else { "0" }
+  start: Text = if number < 0 { "-" } else { one_of(edit rng, ["", "+", leading_zero]) }
+  (start + number.abs().with_commas()).replace(",", one_of(edit rng, ["", "_"]))
 }
 
 // Writes the keys in any order, with any spacing, and perhaps a comment that looks like a key.

@@ -2,7 +2,7 @@
 import server/scenarios { CommandResult, run_command, write_file }
 import ./audit { audit }
 
-const openings = "source s at=0 low=-1 high=1\nslit a at=1_0 low=0 high=0 misalignment=1 # mask\n"
+const openings = "source s at=0 low=-1 high=1\nslit a at=0_010 low=0 high=0 misalignment=1 # mask\n"
 const covered = openings + "stop b at=20 low=-4 high=4 margin=1\nscreen c at=30\n"
 const uncovered = openings + "stop b at=20 low=-4 high=4 margin=2\n"
 
