@@ -928,3 +928,56 @@ test "a position whose first group is too long is refused" with scenarios {
       == refused("line 3: at=12000_000 may be mistyped: digits are grouped in threes")
   })
 }
+
+test "a mask whose body was left out is shown as unchecked, and is no failure" with scenarios {
+  input = """
+    source undulator at=0          low=-50   high=50   misalignment=100 slope_low=-300 slope_high=300
+    slit   mask      at=12_000_000 low=-900  high=900  misalignment=100
+    slit   pipe      at=18_000_000 low=-4000 high=4000 misalignment=500
+    slit   jaws      at=27_000_000 low=-3000 high=1000 misalignment=50  outer_low=-5000 outer_high=4500 margin=2000
+    stop   dump      at=40_000_000 low=-6000 high=4000 misalignment=250 margin=2000
+
+    """
+
+  printed = """
+    Lit spans (um)
+    name       kind    position   lit from    lit to  leaves from  leaves to
+    undulator  source         0                              -150        150
+    mask       slit    12000000      -3750      3750        -1000       1000
+    pipe       slit    18000000      -1575      1575        -1575       1575
+    jaws       slit    27000000  -2437 1/2  2437 1/2    -2437 1/2       1050
+    dump       stop    40000000  -3683 1/3  1627 7/9
+
+    Extreme rays (um, slopes in um/m)
+    name  ray       lands at  offset    slope  limited by
+    mask  lowest       -3750    -150     -300  undulator slope_low, undulator low
+    mask  highest       3750     150      300  undulator slope_high, undulator high
+    pipe  lowest       -1575     150  -95 5/6  undulator high, mask low
+    pipe  highest       1575    -150   95 5/6  undulator low, mask high
+    jaws  lowest   -2437 1/2     150  -95 5/6  undulator high, mask low
+    jaws  highest   2437 1/2    -150   95 5/6  undulator low, mask high
+    dump  lowest   -3683 1/3     150  -95 5/6  undulator high, mask low
+    dump  highest   1627 7/9    -150   44 4/9  undulator low, jaws high
+
+    Slits
+    name  effect
+    mask  cuts both sides
+    pipe  restricts nothing
+    jaws  cuts the high side
+
+    Slit bodies (um)
+    name  verdict    reason
+    mask  UNCHECKED  it has no body, so it's taken for an endless wall
+    pipe  UNCHECKED  it has no body, so it's taken for an endless wall
+    jaws  PASS       low edge has 512 1/2 to spare, high edge has 12 1/2 to spare
+
+    Beam stops (um)
+    name  verdict  reason
+    dump  PASS     low edge has 66 2/3 to spare, high edge has 122 2/9 to spare
+
+    """
+
+  with_tool(() => {
+    expect run_command("", input: input) == CommandResult { stdout: printed }
+  })
+}
