@@ -10,12 +10,11 @@ type Row = List<Text>
 pub fn audit(beamline: Beamline, text: Str, unit: Unit = :um) -> Bool {
   sections = text.split_text("\n\n")
   label = if unit == :mm { "(mm)" } else { "(um)" }
-  has_bodies = beamline.components.any(each => each.kind is :slit(slit) and slit.body is not none)
-  expect sections.size == if has_bodies { 5 } else { 4 }
+  expect sections.size == if has_bodies(beamline) { 5 } else { 4 }
   audit_spans(beamline, rows_of(sections[0], "Lit spans {label}", span_heading), unit)
   audit_rays(beamline, rows_of(sections[1], "Extreme rays (um, slopes in um/m)", ray_heading))
   audit_slits(beamline, rows_of(sections[2], "Slits", "name, effect"))
-  bodies = if has_bodies {
+  bodies = if has_bodies(beamline) {
     rows_of(sections[3], "Slit bodies {label}", verdict_heading)
   } else {
     []
@@ -23,6 +22,10 @@ pub fn audit(beamline: Beamline, text: Str, unit: Unit = :um) -> Bool {
 
   stops = rows_of(sections[sections.size - 1], "Beam stops {label}", verdict_heading)
   audit_verdicts(beamline, bodies, stops, unit)
+}
+
+fn has_bodies(beamline: Beamline) -> Bool {
+  beamline.components.any(each => each.kind is :slit(slit) and slit.body is not none)
 }
 
 const span_heading = "name, kind, position, lit from, lit to, leaves from, leaves to"
@@ -232,18 +235,23 @@ fn audit_verdicts(
   take stops: List<Row>,
   unit: Unit,
 ) -> Bool {
-  all_pass = (bodies + stops).all(row => row[1] == "PASS")
-  var spilled: Text? = none
+  var all_pass = true, spilled: Text? = none
   for index, component in beamline.components {
     (row, low, high, misalignment, margin) = match component.kind {
       :stop(Stop { extent, margin }) =>
         (stops.remove(0), extent.low, extent.high, extent.misalignment, margin)
       :slit(Slit { opening, body: some(body) }) =>
         (bodies.remove(0), body.low, body.high, opening.misalignment, body.margin)
+      :slit(_) if has_bodies(beamline) => {
+        expect bodies.remove(0)
+          == [component.name, "UNCHECKED", "it has no body, so it's taken for an endless wall"]
+        continue
+      }
       else => continue
     }
 
     expect row.size == 3 and row[0] == component.name
+    if row[1] != "PASS" { all_pass = false }
     if spilled is some(name) {
       expect row[1] == "FAIL" and row[2] == "the beam may spill around {name}"
       continue

@@ -185,9 +185,12 @@ pub spec fn is_slits_section(text: Str, beamline: Beamline) -> Bool {
 
 // Each slit among the first `count` components has one row, in order.
 pub spec fn are_slit_rows(rows: [Row], beamline: Beamline, count: Int) -> Bool {
-  slits =
-    range_list(0, count).filter(index => beamline.components.get(index)?.kind is some(:slit(_)))
+  slits = range_list(0, count).filter(index => is_slit(beamline, index))
   rows.size == slits.size and every at, row in rows { is_slit_row(row, beamline, slits[at]) }
+}
+
+pub spec fn is_slit(beamline: Beamline, index: Int) -> Bool {
+  beamline.components.get(index)?.kind is some(:slit(_))
 }
 
 pub spec fn is_slit_row(row: [Text], beamline: Beamline, index: Int) -> Bool {
@@ -231,11 +234,17 @@ pub spec fn is_bodies_section(text: Str, beamline: Beamline, unit: Unit) -> Bool
   }
 }
 
-// Each slit with a body among the first `count` components has one row, in order.
+// Each slit among the first `count` components has one row, in order, even if it has no body.
 pub spec fn are_body_rows(rows: [Row], beamline: Beamline, count: Int, unit: Unit) -> Bool {
-  slits = range_list(0, count).filter(index => has_body(beamline, index))
-  rows.size == slits.size
-    and every at, row in rows { is_verdict_row(row, beamline, slits[at], unit) }
+  slits = range_list(0, count).filter(index => is_slit(beamline, index))
+  rows.size == slits.size and every at, row in rows { is_body_row(row, beamline, slits[at], unit) }
+}
+
+pub spec fn is_body_row(row: [Text], beamline: Beamline, index: Int, unit: Unit) -> Bool {
+  if has_body(beamline, index) { return is_verdict_row(row, beamline, index, unit) }
+  component = beamline.components.get(index) else return false
+  [name, "UNCHECKED", reason] = row else return false
+  name == component.name and reason == "it has no body, so it's taken for an endless wall"
 }
 
 pub spec fn is_stops_section(text: Str, beamline: Beamline, unit: Unit) -> Bool {
