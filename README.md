@@ -81,9 +81,10 @@ stop   dump      at=40_000_000 low=-6000 high=4000 misalignment=250 margin=2000
 
 ```
 Slit bodies (um)
-name  verdict  reason
-mask  PASS     low edge has 150 to spare, high edge has 150 to spare
-jaws  PASS     low edge has 512 1/2 to spare, high edge has 12 1/2 to spare
+name  verdict    reason
+mask  PASS       low edge has 150 to spare, high edge has 150 to spare
+pipe  UNCHECKED  it has no body, so it's taken for an endless wall
+jaws  PASS       low edge has 512 1/2 to spare, high edge has 12 1/2 to spare
 
 Beam stops (um)
 name  verdict  reason
@@ -92,7 +93,7 @@ dump  PASS     low edge has 66 2/3 to spare, high edge has 122 2/9 to spare
 
 With a fan, the beam is bounded from the source on, so the first slit and any part before it have spans and extreme rays too. A slope limit is named first in "limited by", as in `undulator slope_high, undulator high`.
 
-A body is judged as a stop with its edges, misalignment and margin would be, against the beam that arrives at its slit. The table is left out if no slit has a body.
+A body is judged as a stop with its edges, misalignment and margin would be, against the beam that arrives at its slit. The table is left out if no slit has a body. Otherwise every slit has a row, and one with no body is `UNCHECKED`, even behind a spill or where no ray reaches it. That's no failure and no spill, so it doesn't change the exit code.
 
 The beam may *spill* around a body if it arrives unbounded, or reaches below `outer_low + misalignment` or above `outer_high - misalignment`. A ray that lands just on that edge is caught. A body that only lacks margin, or that no ray reaches, fails but doesn't spill, and nor does a stop. Spilled rays aren't traced, so every body and stop that's listed after the first slit that spills fails, with the reason `the beam may spill around NAME`.
 
@@ -128,9 +129,10 @@ pipe  restricts nothing
 jaws  cuts the high side
 
 Slit bodies (mm)
-name  verdict  reason
-mask  PASS     low edge has 0.150 to spare, high edge has 0.150 to spare
-jaws  PASS     low edge has 0.512 to spare, high edge has 0.012 to spare
+name  verdict    reason
+mask  PASS       low edge has 0.150 to spare, high edge has 0.150 to spare
+pipe  UNCHECKED  it has no body, so it's taken for an endless wall
+jaws  PASS       low edge has 0.512 to spare, high edge has 0.012 to spare
 
 Beam stops (mm)
 name  verdict  reason
@@ -163,6 +165,7 @@ The rules:
   - `restricts nothing, but may be hit`, if all get through the widened opening, but its misalignment could put the slit in a ray's way.
   - `restricts nothing`, if all get through wherever the slit sits.
 - **Bodies and stops.** One passes exactly when three things hold: no earlier body spills, some ray reaches it, and it covers every such ray plus its margin, however it's misaligned. Behind a spill, its reason names the first slit that spills. Otherwise, what an edge has to spare, or is short by, is measured from the outermost ray at the worst misalignment.
+- **Unchecked slits.** If any slit has a body, every slit has exactly one row among the bodies. A slit is `UNCHECKED` there exactly when it has no body.
 - **Nothing gets around a pass.** If a body or a stop passes, no ray can get around it, or around any body before it, however each is misaligned. This rule also counts rays that have gone around a body.
 - **Narrowing** the source, its fan or any slits never widens the exact span.
 - **Millimeters.** With `--mm`, each length in the tables of spans, bodies and stops has three places, and is less than a micrometer from the exact one, on the safe side. If you trim an edge by what it has to spare, or extend it by what it's short, it has its margin. The verdicts, the slits' labels and the exit code are the same as without `--mm`.

@@ -424,9 +424,10 @@ test "bodies that contain the beam pass, in a table of their own" with scenarios
     jaws  cuts the high side
 
     Slit bodies (um)
-    name  verdict  reason
-    mask  PASS     low edge has 150 to spare, high edge has 150 to spare
-    jaws  PASS     low edge has 512 1/2 to spare, high edge has 12 1/2 to spare
+    name  verdict    reason
+    mask  PASS       low edge has 150 to spare, high edge has 150 to spare
+    pipe  UNCHECKED  it has no body, so it's taken for an endless wall
+    jaws  PASS       low edge has 512 1/2 to spare, high edge has 12 1/2 to spare
 
     Beam stops (um)
     name  verdict  reason
@@ -576,9 +577,10 @@ test "a spill of a micrometer fails every body and stop that's listed after it" 
     jaws  cuts the high side
 
     Slit bodies (um)
-    name  verdict  reason
-    mask  FAIL     low edge has 0 to spare, high edge is 2001 short
-    jaws  FAIL     the beam may spill around mask
+    name  verdict    reason
+    mask  FAIL       low edge has 0 to spare, high edge is 2001 short
+    pipe  UNCHECKED  it has no body, so it's taken for an endless wall
+    jaws  FAIL       the beam may spill around mask
 
     Beam stops (um)
     name     verdict  reason
@@ -620,8 +622,9 @@ test "an unbounded beam spills, which replaces the reason of a stop in the dark"
     jaws  closes the beam
 
     Slit bodies (um)
-    name  verdict  reason
-    mask  FAIL     no slit bounds the beam before it
+    name  verdict    reason
+    mask  FAIL       no slit bounds the beam before it
+    jaws  UNCHECKED  it has no body, so it's taken for an endless wall
 
     Beam stops (um)
     name  verdict  reason
@@ -666,8 +669,9 @@ test "--mm shows the spans, bodies and stops in millimeters" with scenarios {
     pipe  restricts nothing
 
     Slit bodies (mm)
-    name  verdict  reason
-    mask  PASS     low edge has 0.150 to spare, high edge has 0.150 to spare
+    name  verdict    reason
+    mask  PASS       low edge has 0.150 to spare, high edge has 0.150 to spare
+    pipe  UNCHECKED  it has no body, so it's taken for an endless wall
 
     Beam stops (mm)
     name  verdict  reason

@@ -221,20 +221,25 @@ data Verdicts { bodies: List<Row>, stops: List<Row>, all_pass: Bool }
 
 fn judge_all(beamline: Beamline, stations: [Station], unit: Unit) -> Verdicts {
   proved require are_exact(stations, beamline)
-  claim are_body_rows(result.bodies, beamline, beamline.components.size, unit)
+  claim are_shown_bodies(result.bodies, beamline, beamline.components.size, unit)
   claim are_stop_rows(result.stops, beamline, beamline.components.size, unit)
   claim result.all_pass == all_are_safe(beamline, beamline.components.size)
 
+  shows_bodies = beamline.components.any(each => each.kind is :slit(slit) and slit.body is not none)
   var bodies = List<Row>(), stops = List<Row>(), all_pass = true
   var first_spill: Size? = none
   for index, component in beamline.components {
-    invariant are_body_rows(bodies, beamline, index, unit)
+    invariant are_shown_bodies(bodies, beamline, index, unit)
       and are_stop_rows(stops, beamline, index, unit)
 
     // A later spill never takes the place of the first.
     invariant is_spill_before(first_spill, beamline, index)
 
-    stop = judged_as(component.kind) else continue
+    stop = judged_as(component.kind) else {
+      if shows_bodies and component.kind is :slit(_) { bodies.push(unchecked_row(component.name)) }
+      continue
+    }
+
     (row, passes) = judge(beamline, index, stop, stations[index], first_spill, unit)
     if not passes { all_pass = false }
     if component.kind is :stop(_) {
@@ -249,6 +254,10 @@ fn judge_all(beamline: Beamline, stations: [Station], unit: Unit) -> Verdicts {
   }
 
   Verdicts { bodies, stops, all_pass }
+}
+
+fn unchecked_row(name: Str) -> Row {
+  [name, "UNCHECKED", "it has no body, so it's taken for an endless wall"]
 }
 
 fn verdicts_section(title: Str, take rows: List<Row>) -> Text {

@@ -89,8 +89,24 @@ test "a fraction of a micrometer spills on either side, and the first spill is t
     "stop f at=17 low=-99 high=99 margin=0",
   ])
   expect found.text.contains("edge is 2/3 short")
-  for name in ["c", "d", "f"] {
+  expect found.text.contains("d     FAIL       the beam may spill around b\n")
+  for name in ["c", "f"] {
     expect found.text.contains("{name}     FAIL     the beam may spill around b\n")
+  }
+}
+
+test "a slit with no body is unchecked in an unbounded beam or in the dark, and doesn't spill" {
+  lines = [
+    "slit a at=11 low=-1 high=1",
+    "slit b at=12 low=4 high=5 outer_low=-9 outer_high=9 margin=0",
+    "slit c at=13 low=0 high=0",
+  ]
+
+  found = report_on(lines, each(Unit.all))
+  expect found.all_pass and not found.text.contains("spill")
+  for name in ["a", "c"] {
+    row = "{name}     UNCHECKED  it has no body, so it's taken for an endless wall\n"
+    expect found.text.contains(row)
   }
 }
 

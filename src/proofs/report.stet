@@ -50,3 +50,8 @@ spec fn is_spill_before(first_spill: Size?, beamline: Beamline, count: Int) -> B
   index = first_spill else return none_spill(beamline, count)
   index < count and is_first_spill(beamline, index)
 }
+
+// The table of bodies has no rows at all unless some slit has a body.
+spec fn are_shown_bodies(rows: [Row], beamline: Beamline, count: Int, unit: Unit) -> Bool {
+  if has_a_body(beamline) { are_body_rows(rows, beamline, count, unit) } else { rows.size == 0 }
+}
