@@ -985,3 +985,148 @@ test "a mask whose body was left out is shown as unchecked, and is no failure" w
     expect run_command("", input: input) == CommandResult { stdout: printed }
   })
 }
+
+test "a dark row behind a spill has a warning" with scenarios {
+  input = """
+    source undulator at=0          low=-50   high=50   misalignment=100 slope_low=-300 slope_high=300
+    slit   mask      at=12_000_000 low=-900  high=900  misalignment=100 outer_low=-6000 outer_high=3000 margin=2000
+    slit   pipe      at=18_000_000 low=-4000 high=4000 misalignment=500
+    slit   jaws      at=27_000_000 low=3000 high=4000 misalignment=50  outer_low=-5000 outer_high=4500 margin=2000
+    stop   dump      at=40_000_000 low=-6000 high=4000 misalignment=250 margin=2000
+
+    """
+
+  printed = """
+    Lit spans (um)
+    name       kind    position   lit from    lit to  leaves from  leaves to  warning
+    undulator  source         0                              -150        150
+    mask       slit    12000000      -3750      3750        -1000       1000
+    pipe       slit    18000000      -1575      1575        -1575       1575  the beam may spill around mask
+    jaws       slit    27000000  -2437 1/2  2437 1/2         dark       dark  the beam may spill around mask
+    dump       stop    40000000       dark      dark                          the beam may spill around mask
+
+    Extreme rays (um, slopes in um/m)
+    name  ray       lands at  offset    slope  limited by
+    mask  lowest       -3750    -150     -300  undulator slope_low, undulator low
+    mask  highest       3750     150      300  undulator slope_high, undulator high
+    pipe  lowest       -1575     150  -95 5/6  undulator high, mask low
+    pipe  highest       1575    -150   95 5/6  undulator low, mask high
+    jaws  lowest   -2437 1/2     150  -95 5/6  undulator high, mask low
+    jaws  highest   2437 1/2    -150   95 5/6  undulator low, mask high
+
+    Slits
+    name  effect
+    mask  cuts both sides
+    pipe  restricts nothing
+    jaws  closes the beam
+
+    Slit bodies (um)
+    name  verdict    reason
+    mask  FAIL       low edge has 150 to spare, high edge is 2850 short
+    pipe  UNCHECKED  it has no body, so it's taken for an endless wall
+    jaws  FAIL       the beam may spill around mask
+
+    Beam stops (um)
+    name  verdict  reason
+    dump  FAIL     the beam may spill around mask
+
+    """
+
+  with_tool(() => {
+    expect run_command("", input: input) == CommandResult { exit_code: 1, stdout: printed }
+  })
+}
+
+test "--mm warns of the first spill, and only in the rows after it" with scenarios {
+  input = """
+    source s at=0 low=-100 high=100 slope_low=-200 slope_high=200
+    screen before at=10_000_000
+    slit m1 at=10_000_000 low=-1000 high=1000 outer_low=-3100 outer_high=2099 margin=1000
+    screen after at=15_000_000
+    slit m2 at=20_000_000 low=-500 high=500 outer_low=-600 outer_high=600 margin=0
+    screen sample at=30_000_000
+
+    """
+
+  printed = """
+    Lit spans (mm)
+    name    kind     position  lit from  lit to  leaves from  leaves to  warning
+    s       source      0.000                         -0.100      0.100
+    before  screen  10000.000    -2.100   2.100
+    m1      slit    10000.000    -2.100   2.100       -1.000      1.000
+    after   screen  15000.000    -1.550   1.550                          the beam may spill around m1
+    m2      slit    20000.000    -2.100   2.100       -0.500      0.500  the beam may spill around m1
+    sample  screen  30000.000    -0.800   0.800                          the beam may spill around m1
+
+    Extreme rays (um, slopes in um/m)
+    name    ray      lands at  offset  slope  limited by
+    before  lowest      -2100    -100   -200  s slope_low, s low
+    before  highest      2100     100    200  s slope_high, s high
+    m1      lowest      -2100    -100   -200  s slope_low, s low
+    m1      highest      2100     100    200  s slope_high, s high
+    after   lowest      -1550     100   -110  s high, m1 low
+    after   highest      1550    -100    110  s low, m1 high
+    m2      lowest      -2100     100   -110  s high, m1 low
+    m2      highest      2100    -100    110  s low, m1 high
+    sample  lowest       -800     100    -30  s high, m2 low
+    sample  highest       800    -100     30  s low, m2 high
+
+    Slits
+    name  effect
+    m1    cuts both sides
+    m2    cuts both sides
+
+    Slit bodies (mm)
+    name  verdict  reason
+    m1    FAIL     low edge has 0.000 to spare, high edge is 1.001 short
+    m2    FAIL     the beam may spill around m1
+
+    Beam stops (mm): none
+
+    """
+
+  with_tool(() => {
+    expect run_command("--mm", input: input) == CommandResult { exit_code: 1, stdout: printed }
+  })
+}
+
+test "a spill around the last part adds no column of warnings" with scenarios {
+  input = """
+    source s at=0 low=-100 high=100 slope_low=-200 slope_high=200
+    slit m1 at=10_000_000 low=-1000 high=1000 outer_low=-3100 outer_high=2100 margin=1000
+    slit m2 at=20_000_000 low=-500 high=500 outer_low=-600 outer_high=600 margin=0
+
+    """
+
+  printed = """
+    Lit spans (um)
+    name  kind    position  lit from  lit to  leaves from  leaves to
+    s     source         0                           -100        100
+    m1    slit    10000000     -2100    2100        -1000       1000
+    m2    slit    20000000     -2100    2100         -500        500
+
+    Extreme rays (um, slopes in um/m)
+    name  ray      lands at  offset  slope  limited by
+    m1    lowest      -2100    -100   -200  s slope_low, s low
+    m1    highest      2100     100    200  s slope_high, s high
+    m2    lowest      -2100     100   -110  s high, m1 low
+    m2    highest      2100    -100    110  s low, m1 high
+
+    Slits
+    name  effect
+    m1    cuts both sides
+    m2    cuts both sides
+
+    Slit bodies (um)
+    name  verdict  reason
+    m1    FAIL     low edge has 0 to spare, high edge is 1000 short
+    m2    FAIL     low edge is 1500 short, high edge is 1500 short
+
+    Beam stops (um): none
+
+    """
+
+  with_tool(() => {
+    expect run_command("", input: input) == CommandResult { exit_code: 1, stdout: printed }
+  })
+}
