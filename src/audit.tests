@@ -8,10 +8,13 @@ type Row = List<Text>
 
 // Returns true if every body and stop is printed as passing.
 pub fn audit(beamline: Beamline, text: Str, unit: Unit = :um) -> Bool {
+  expect not text.contains(" \n")
   sections = text.split_text("\n\n")
   label = if unit == :mm { "(mm)" } else { "(um)" }
   expect sections.size == if has_bodies(beamline) { 5 } else { 4 }
-  audit_spans(beamline, rows_of(sections[0], "Lit spans {label}", span_heading), unit)
+  is_warned = spill_before(beamline, max(beamline.components.size - 1, 0)) is not none
+  heading = span_heading + if is_warned { ", warning" } else { "" }
+  audit_spans(beamline, rows_of(sections[0], "Lit spans {label}", heading), unit)
   audit_rays(beamline, rows_of(sections[1], "Extreme rays (um, slopes in um/m)", ray_heading))
   audit_slits(beamline, rows_of(sections[2], "Slits", "name, effect"))
   bodies = if has_bodies(beamline) {
@@ -92,6 +95,19 @@ fn lit_at(beamline: Beamline, index: Int) -> Lit {
   lit_behind(beamline, index, beamline.components[index].position)
 }
 
+// Returns the name of the first slit that spills, among the first `count` components.
+fn spill_before(beamline: Beamline, count: Int) -> Text? {
+  for index, component in beamline.components[..count] {
+    :slit(Slit { opening, body: some(body) }) = component.kind else continue
+    inset = opening.misalignment
+    if reaches_past(lit_at(beamline, index), body.low + inset, body.high - inset) {
+      return component.name
+    }
+  }
+
+  none
+}
+
 fn audit_spans(beamline: Beamline, rows: [Row], unit: Unit) {
   expect rows.size == 1 + beamline.components.size
   Gate { at, low, high } = gate(beamline.source.position, beamline.source.extent)
@@ -105,7 +121,12 @@ fn audit_spans(beamline: Beamline, rows: [Row], unit: Unit) {
       :screen => ("screen", 5)
     }
 
-    expect row.size == width
+    if spill_before(beamline, index) is some(name) {
+      expect row.size == width + 1 and row[width] == "the beam may spill around {name}"
+    } else {
+      expect row.size == width
+    }
+
     expect row[0] == component.name and row[1] == kind
     expect shows_whole(row[2], component.position, unit)
     audit_span(row[3], row[4], lit_at(beamline, index), unit)
@@ -235,7 +256,7 @@ fn audit_verdicts(
   take stops: List<Row>,
   unit: Unit,
 ) -> Bool {
-  var all_pass = true, spilled: Text? = none
+  var all_pass = true
   for index, component in beamline.components {
     (row, low, high, misalignment, margin) = match component.kind {
       :stop(Stop { extent, margin }) =>
@@ -252,17 +273,13 @@ fn audit_verdicts(
 
     expect row.size == 3 and row[0] == component.name
     if row[1] != "PASS" { all_pass = false }
-    if spilled is some(name) {
+    if spill_before(beamline, index) is some(name) {
       expect row[1] == "FAIL" and row[2] == "the beam may spill around {name}"
       continue
     }
 
-    lit = lit_at(beamline, index)
     inset = misalignment + margin
-    audit_verdict(row, low + inset, high - inset, lit, unit)
-    if component.kind is :slit(_) and reaches_past(lit, low + misalignment, high - misalignment) {
-      spilled = component.name
-    }
+    audit_verdict(row, low + inset, high - inset, lit_at(beamline, index), unit)
   }
 
   expect bodies.is_empty() and stops.is_empty()

@@ -1,9 +1,10 @@
-// No ray gets around anything that's printed as passing. Unlike the report, this follows the rays
-// that go around a body as well as those that go through its opening.
+// No ray gets around anything that's printed as passing, or is left out of a lit span that has no
+// warning. Unlike the report, this follows the rays that go around a body as well as those that go
+// through its opening.
 import ./beamline { Beamline, Component, Slit }
 import ./passing { gets_past, is_within_fan, passes_component, passes_opening, none_spill }
 import ./rays { Line }
-import ./true_report { is_verdict_row }
+import ./true_report { has_warning, is_span_row, is_verdict_row }
 import ./units { Unit }
 
 pub proof fn no_ray_gets_around_a_pass(
@@ -19,6 +20,21 @@ pub proof fn no_ray_gets_around_a_pass(
       not may_miss_body(line, component) and (at < index or not may_miss_stop(line, component))
     }
   }
+
+  every_arrival_is_traced(beamline, index, line)
+}
+
+// A row's lit span holds the rays that get past the earlier openings. With no warning, no other ray
+// can arrive.
+pub proof fn no_spilled_ray_arrives_without_a_warning(
+  beamline: Beamline,
+  index: Size,
+  row: [Text],
+  line: Line,
+  unit: Unit,
+) {
+  require is_span_row(row, beamline, index, unit), not has_warning(row)
+  claim if may_arrive(line, beamline, index) { gets_past(line, beamline, index) }
 
   every_arrival_is_traced(beamline, index, line)
 }

@@ -39,7 +39,11 @@ pub spec fn is_section(text: Str, title: Str, heading: [Text], rows: [Row]) -> B
 }
 
 pub spec fn is_spans_section(text: Str, beamline: Beamline, unit: Unit) -> Bool {
-  heading: [Text] = ["name", "kind", "position", "lit from", "lit to", "leaves from", "leaves to"]
+  columns: [Text] = ["name", "kind", "position", "lit from", "lit to", "leaves from", "leaves to"]
+
+  // Nothing is listed after the last component, so its own spill needs no column.
+  has_warnings = not none_spill(beamline, beamline.components.size - 1)
+  heading: [Text] = if has_warnings { columns + ["warning"] } else { columns }
   title = if unit == :mm { "Lit spans (mm)" } else { "Lit spans (um)" }
   any rows: List<Row> {
     is_section(text, title, heading, rows)
@@ -75,11 +79,23 @@ pub spec fn is_span_row(row: [Text], beamline: Beamline, index: Int, unit: Unit)
     and is_span(from, to, beamline, index, component.position, unit)
     and match component.kind {
       :slit(_) => kind == "slit"
-        and row.size == 7
+        and row.size >= 7
         and is_span(row[5], row[6], beamline, index + 1, component.position, unit)
-      :stop(_) => kind == "stop" and row.size == 5
-      :screen => kind == "screen" and row.size == 5
+      :stop(_) => kind == "stop" and has_no_leaving_span(row)
+      :screen => kind == "screen" and has_no_leaving_span(row)
     }
+    and if none_spill(beamline, index) {
+      not has_warning(row)
+    } else {
+      row.size == 8 and blames_first_spill(row[7], beamline)
+    }
+}
+
+pub spec fn has_warning(row: [Text]) -> Bool { row.size > 7 }
+
+// Those two cells are left out, or are empty if a warning follows them.
+pub spec fn has_no_leaving_span(row: [Text]) -> Bool {
+  if has_warning(row) { row[5] == "" and row[6] == "" } else { row.size == 5 }
 }
 
 // The two cells say what's lit at this position, behind the first `count` components.
