@@ -97,7 +97,19 @@ A body is judged as a stop with its edges, misalignment and margin would be, aga
 
 The beam may *spill* around a body if it arrives unbounded, or reaches below `outer_low + misalignment` or above `outer_high - misalignment`. A ray that lands just on that edge is caught. A body that only lacks margin, or that no ray reaches, fails but doesn't spill, and nor does a stop. Spilled rays aren't traced, so every body and stop that's listed after the first slit that spills fails, with the reason `the beam may spill around NAME`.
 
-**Spans, extreme rays and slits' labels describe only the rays that go through the openings.** A body never changes them, so behind a spill there may be rays outside a span, or where it says dark.
+**Spans, extreme rays and slits' labels describe only the rays that go through the openings.** A body never changes them, so behind a spill there may be rays outside a span, or where it says dark. If any part is listed after the first slit that spills, even at the same position, the table of spans gets a last column that warns of it. Here the mask has `outer_high=3000`, and the jaws have `low=3000 high=4000`:
+
+```
+Lit spans (um)
+name       kind    position   lit from    lit to  leaves from  leaves to  warning
+undulator  source         0                              -150        150
+mask       slit    12000000      -3750      3750        -1000       1000
+pipe       slit    18000000      -1575      1575        -1575       1575  the beam may spill around mask
+jaws       slit    27000000  -2437 1/2  2437 1/2         dark       dark  the beam may spill around mask
+dump       stop    40000000       dark      dark                          the beam may spill around mask
+```
+
+That slit's own row has no warning, and the span that leaves it is only what goes through its opening.
 
 ## Spans and clearances in millimeters
     tmp/main --mm examples/front_end.txt
@@ -150,13 +162,14 @@ dump  PASS     low edge has 0.066 to spare, high edge has 0.122 to spare
 The rules below are proved for every beamline, and every ray with a rational offset and slope. They hold for the text of each cell in the report.
 
 A ray *reaches* a part if it leaves the source, within the fan if there is one, and goes through every earlier opening. The source and each opening count as widened by their misalignment. That leaves two gaps:
-- **A ray that goes around a body isn't said to reach anything.** So behind a spill, there may be rays outside a span, or where it says dark.
+- **A ray that goes around a body isn't said to reach anything.** So behind a spill, there may be rays outside a span, or where it says dark. The rows of spans after that slit have a warning.
 - **A slit with no body is taken to be an endless wall.** Nothing shows that its real metal catches the beam, even if every stop passes.
 
 The rules:
 - **The layout.** If it's accepted, each line that isn't blank or a comment becomes one part, in order, with the kind, name and numbers that it gives. No word is ignored or cut short by a `#`, and the only number that's filled in is a misalignment of 0. A number's underscores group it in threes. Each of those lines ends with a line break.
 - **The rows.** No row is missing or extra, and the rows are in beam order, under the right names. Without `--mm`, no printed number is rounded.
 - **Spans.** Every ray that reaches a part lands within its span, and some ray lands at each end. With `--mm`, that ray may be inside the end, by less than a micrometer. A span is `dark` exactly when no ray reaches the part, and `unbounded` exactly when there's no fan and no earlier slit. The span that leaves a slit is exact in the same way.
+- **Warnings.** A row of spans has the warning exactly when it's listed after a slit that spills, and it names the first such slit. The column is there only if some row has one. Where a row has no warning, no ray can arrive at that part by going around a body.
 - **Extreme rays.** The printed offset and slope make a ray that reaches the part and lands where its row says, at the end of the exact span. It touches both limits in "limited by", and those two alone stop every ray that would land farther out.
 - **Slits.** Each gets the one label that fits:
   - `restricts nothing: no ray reaches it`, if none does.

@@ -75,6 +75,16 @@ test "README.md shows just what --mm prints for the example with bodies" with sc
   })
 }
 
+test "README.md shows the spans that are printed behind a spill" with scenarios {
+  input = front_end.utf8_lossy()
+    .replace("outer_high=6000", "outer_high=3000")
+    .replace("low=-3000 high=1000", "low=3000 high=4000")
+  with_tool(() => {
+    ran = run_command("", input: input)
+    expect ran.exit_code == 1 and readme.contains("```\n{ran.stdout.cut_text("\n\n").0}\n```")
+  })
+}
+
 // Runs the command on the example, with one piece of it retyped.
 fn run_example(typed: Str, in_place_of: Str) -> CommandResult {
   run_command("", input: example.utf8_lossy().replace(in_place_of, typed))
@@ -549,13 +559,13 @@ test "a spill of a micrometer fails every body and stop that's listed after it" 
 
   printed = """
     Lit spans (um)
-    name       kind    position   lit from    lit to  leaves from  leaves to
+    name       kind    position   lit from    lit to  leaves from  leaves to  warning
     undulator  source         0                              -150        150
     shutter    stop    12000000      -3750      3750
     mask       slit    12000000      -3750      3750        -1000       1000
-    pipe       slit    18000000      -1575      1575        -1575       1575
-    jaws       slit    27000000  -2437 1/2  2437 1/2    -2437 1/2       1050
-    dump       stop    40000000  -3683 1/3  1627 7/9
+    pipe       slit    18000000      -1575      1575        -1575       1575  the beam may spill around mask
+    jaws       slit    27000000  -2437 1/2  2437 1/2    -2437 1/2       1050  the beam may spill around mask
+    dump       stop    40000000  -3683 1/3  1627 7/9                          the beam may spill around mask
 
     Extreme rays (um, slopes in um/m)
     name     ray       lands at  offset    slope  limited by
@@ -605,11 +615,11 @@ test "an unbounded beam spills, which replaces the reason of a stop in the dark"
 
   printed = """
     Lit spans (um)
-    name       kind    position   lit from     lit to  leaves from  leaves to
+    name       kind    position   lit from     lit to  leaves from  leaves to  warning
     undulator  source         0                               -150        150
     mask       slit    12000000  unbounded  unbounded        -1000       1000
-    jaws       slit    27000000  -2437 1/2   2437 1/2         dark       dark
-    dump       stop    40000000       dark       dark
+    jaws       slit    27000000  -2437 1/2   2437 1/2         dark       dark  the beam may spill around mask
+    dump       stop    40000000       dark       dark                          the beam may spill around mask
 
     Extreme rays (um, slopes in um/m)
     name  ray       lands at  offset    slope  limited by
@@ -770,11 +780,11 @@ test "--mm works with - for standard input, and keeps a spill's verdicts" with s
 
   printed = """
     Lit spans (mm)
-    name  kind     position  lit from  lit to  leaves from  leaves to
+    name  kind     position  lit from  lit to  leaves from  leaves to  warning
     s     source      0.000                         -0.100      0.100
     m1    slit    10000.000    -2.100   2.100       -1.000      1.000
     m2    slit    20000.000    -2.100   2.100       -0.500      0.500
-    dump  stop    30000.000    -0.800   0.800
+    dump  stop    30000.000    -0.800   0.800                          the beam may spill around m2
 
     Extreme rays (um, slopes in um/m)
     name  ray      lands at  offset  slope  limited by

@@ -31,9 +31,9 @@ pub fn report(beamline: Beamline, unit: Unit = :um) -> Report {
   claim result.all_pass == all_are_safe(beamline, beamline.components.size)
 
   stations = trace_beam(beamline)
-  Verdicts { bodies, stops, all_pass } = judge_all(beamline, stations, unit)
+  Verdicts { bodies, stops, all_pass, first_spill } = judge_all(beamline, stations, unit)
   var sections: List<Text> = [
-    spans_section(beamline, stations, unit),
+    spans_section(beamline, stations, first_spill, unit),
     rays_section(beamline, stations),
     slits_section(beamline, stations),
   ]
@@ -56,8 +56,9 @@ fn section(title: Str, take heading: Row, alignments: [Align], take rows: List<R
   "{title}\n{unicode.format_table(rows, alignments)}"
 }
 
-fn spans_section(beamline: Beamline, stations: [Station], unit: Unit) -> Text {
+fn spans_section(beamline: Beamline, stations: [Station], first_spill: Size?, unit: Unit) -> Text {
   proved require are_exact(stations, beamline)
+  proved require is_spill_before(first_spill, beamline, beamline.components.size)
   claim is_spans_section(result, beamline, unit)
 
   source = beamline.source
@@ -67,18 +68,29 @@ fn spans_section(beamline: Beamline, stations: [Station], unit: Unit) -> Text {
   var rows: List<Row> = [
     [source.name, "source", position, "", "", unit.write_whole(low), unit.write_whole(high)],
   ]
-  for index, station in stations { rows.push(span_row(beamline, index, station, unit)) }
+  for index, station in stations {
+    rows.push(span_row(beamline, index, station, first_spill, unit))
+  }
 
+  var heading: Row = ["name", "kind", "position", "lit from", "lit to", "leaves from", "leaves to"]
+  if first_spill is some(slit) and slit < stations.size - 1 { heading.push("warning") }
   section(
     "Lit spans ({unit.name})",
-    ["name", "kind", "position", "lit from", "lit to", "leaves from", "leaves to"],
+    heading,
     [:left, :left, :right, :right, :right, :right, :right],
     rows,
   )
 }
 
-fn span_row(beamline: Beamline, index: Size, station: Station, unit: Unit) -> Row {
+fn span_row(
+  beamline: Beamline,
+  index: Size,
+  station: Station,
+  first_spill: Size?,
+  unit: Unit,
+) -> Row {
   proved require index < beamline.components.size and station.is_exact(beamline, index)
+  proved require is_spill_before(first_spill, beamline, beamline.components.size)
   claim is_span_row(result, beamline, index, unit)
 
   component = beamline.components[index]
@@ -92,8 +104,15 @@ fn span_row(beamline: Beamline, index: Size, station: Station, unit: Unit) -> Ro
     proof span_is_true(station.leaving, beamline, index + 1, component.position, unit)
   }
 
+  if first_spill is some(slit) and slit < index {
+    if component.kind is not :slit(_) { row += ["", ""] }
+    row.push(spill_warning(beamline.components[slit].name))
+  }
+
   row
 }
+
+fn spill_warning(slit_name: Str) -> Text { "the beam may spill around {slit_name}" }
 
 fn kind_name(kind: Kind) -> Text {
   match kind {
@@ -217,13 +236,14 @@ table slit_effect(sides: Cut, is_dark_behind: Bool, can_be_hit: Bool) -> Str {
   :both_sides | false | _     => "cuts both sides"
 }
 
-data Verdicts { bodies: List<Row>, stops: List<Row>, all_pass: Bool }
+data Verdicts { bodies: List<Row>, stops: List<Row>, all_pass: Bool, first_spill: Size? }
 
 fn judge_all(beamline: Beamline, stations: [Station], unit: Unit) -> Verdicts {
   proved require are_exact(stations, beamline)
   claim are_shown_bodies(result.bodies, beamline, beamline.components.size, unit)
   claim are_stop_rows(result.stops, beamline, beamline.components.size, unit)
   claim result.all_pass == all_are_safe(beamline, beamline.components.size)
+  claim is_spill_before(result.first_spill, beamline, beamline.components.size)
 
   shows_bodies = beamline.components.any(each => each.kind is :slit(slit) and slit.body is not none)
   var bodies = List<Row>(), stops = List<Row>(), all_pass = true
@@ -253,7 +273,7 @@ fn judge_all(beamline: Beamline, stations: [Station], unit: Unit) -> Verdicts {
     if first_spill is none and may_spill(stop, component.position, arriving) { first_spill = index }
   }
 
-  Verdicts { bodies, stops, all_pass }
+  Verdicts { bodies, stops, all_pass, first_spill }
 }
 
 fn unchecked_row(name: Str) -> Row {
@@ -283,8 +303,7 @@ fn judge(
 
   // Spilled rays aren't traced, so nothing that's worked out behind a spill can be trusted.
   if first_spill is some(slit) {
-    reason = "the beam may spill around {beamline.components[slit].name}"
-    return ([component.name, "FAIL", reason], false)
+    return ([component.name, "FAIL", spill_warning(beamline.components[slit].name)], false)
   }
 
   proof stop_passes_just_if_safe(beamline, index, stop, station.arriving)

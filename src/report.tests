@@ -95,6 +95,18 @@ test "a fraction of a micrometer spills on either side, and the first spill is t
   }
 }
 
+test "at a spill's own position, just the parts that are listed after it have the warning" {
+  found = report_on([
+    "screen a at=11",
+    "slit b at=11 low=-1 high=1 outer_low=-9 outer_high=9 margin=0",
+    each("screen c at=11", "slit c at=11 low=0 high=0", "stop c at=11 low=0 high=0 margin=0"),
+  ])
+  spans = found.text.cut_text("\n\n").0.lines()
+  expect spans[1].ends_with("leaves to  warning")
+  expect spans.count(row => row.contains("spill")) == 1
+  expect spans[5].starts_with("c ") and spans[5].ends_with("  the beam may spill around b")
+}
+
 test "a slit with no body is unchecked in an unbounded beam or in the dark, and doesn't spill" {
   lines = [
     "slit a at=11 low=-1 high=1",
@@ -181,6 +193,16 @@ test "every printed cell matches the model with a fan" (
   check_report(mixed_row(source, steps, spread.fan()))
 }
 
+// Cuts the column of warnings off the table of spans.
+fn without_warnings(text: Str) -> Text {
+  (spans, some(rest)) = text.cut_text("\n\n") else panic("a report has several tables")
+  rows = spans.lines().map(line => {
+    "{line.trim_suffix("  warning").cut_text("  the beam may spill").0.trim_end()}\n"
+  })
+
+  "{rows.join("")}\n{rest}"
+}
+
 test "bodies match the model, and change no span, ray or label" (
   source: Part,
   spread: Spread?,
@@ -190,7 +212,8 @@ test "bodies match the model, and change no span, ray or label" (
   bare = mixed_row(source, steps, spread?.fan())
   beamline = with_bodies(bare, metals)
   check_report(beamline)
-  expect report(beamline).text.starts_with(report(bare).text.cut_text("Beam stops").0)
+  expect without_warnings(report(beamline).text)
+    .starts_with(report(bare).text.cut_text("Beam stops").0)
 }
 
 test "every printed cell is exact for parts of any size" (

@@ -91,3 +91,9 @@ with_bodies 102500099999 > spilled
 expect_exit 1 "$PROGRAM" spilled
 expect_text out 'p-49999  FAIL     low edge has 0 to spare, high edge is 1 short'
 [ "$(grep -c 'FAIL     the beam may spill around p-49999$' out)" = 100001 ]
+[ "$(grep -c '[0-9]  *the beam may spill around p-49999$' out)" = 100001 ]
+
+# Only the first slit keeps its body.
+sed '3,$s/ outer_low=.*//' caught > unchecked
+expect_exit 0 "$PROGRAM" unchecked
+[ "$(grep -c UNCHECKED out)" = 100000 ]
