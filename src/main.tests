@@ -1140,3 +1140,49 @@ test "a spill around the last part adds no column of warnings" with scenarios {
     expect run_command("", input: input) == CommandResult { exit_code: 1, stdout: printed }
   })
 }
+
+test "a direction mark can't make a comment look like a stop" with scenarios {
+  input = example.utf8_lossy().replace("-6000 high=4000", "-6000 high=3000")
+  with_tool(() => {
+    expect run_command("", input: input.replace("stop ", "#\u{200f} stop "))
+      == refused("line 7: the comment has an invisible direction mark")
+  })
+}
+
+test "a comment may have any script and joiners, and only numbers need grouping" with scenarios {
+  hebrew = "\u{5d0}\u{5dc}\u{5d5}\u{5de}\u{5d4}"
+  persian = "\u{645}\u{6cc}\u{200c}\u{631}\u{648}\u{62f}"
+  input = """
+    # {hebrew} {persian} a\u{200d}b, drawing 2_00
+    source s at=-250_000 low=-100 high=100
+    slit mask_1 at=9_750_000 low=-1_000 high=+1_000
+    stop dump at=19750000 low=-123_456 high=3_000 margin=900
+
+    """
+
+  printed = """
+    Lit spans (um)
+    name    kind    position   lit from     lit to  leaves from  leaves to
+    s       source   -250000                               -100        100
+    mask_1  slit     9750000  unbounded  unbounded        -1000       1000
+    dump    stop    19750000      -2100       2100
+
+    Extreme rays (um, slopes in um/m)
+    name  ray      lands at  offset  slope  limited by
+    dump  lowest      -2100     100   -110  s high, mask_1 low
+    dump  highest      2100    -100    110  s low, mask_1 high
+
+    Slits
+    name    effect
+    mask_1  cuts both sides
+
+    Beam stops (um)
+    name  verdict  reason
+    dump  PASS     low edge has 120456 to spare, high edge has 0 to spare
+
+    """
+
+  with_tool(() => {
+    expect run_command("", input: input) == CommandResult { stdout: printed }
+  })
+}
