@@ -179,23 +179,38 @@ test "a comment can't pass for a stop by moving the cursor" {
 
 fn is_control_or_break(code: Int) -> Bool { code is 0..=0x1f | 0x7f..=0x9f | 0x2028 | 0x2029 }
 
+fn is_direction_code(code: Int) -> Bool {
+  code is 0x61c | 0x200e | 0x200f | 0x202a..=0x202e | 0x2066..=0x2069
+}
+
+fn can_mislead(code: Int) -> Bool { is_control_or_break(code) or is_direction_code(code) }
+
 fn char_of(code: Int) -> Char { Char.of(u32(code)) else panic("the code is a character's") }
 
-test "a comment takes tabs and any text, but no other control character" {
+test "a comment takes tabs and any text, but no other control character or direction mark" {
   for code in 0..0x3100 {
     if code == '\n' { continue }
     is_refused = refusal("screen a at=20 # one{char_of(code)}two") is not none
-    expect (code, is_refused) == (code, is_control_or_break(code) and code != '\t')
+    expect (code, is_refused) == (code, can_mislead(code) and code != '\t')
   }
 }
 
-test "a control character that isn't white space is refused anywhere in a line" {
+test "a direction mark, or a control character that isn't white space, is refused anywhere in a line" {
   line = each("stop a at=20 low=-1 high=1 margin=0 # note", " # note", "")
   for code in 0..0x3100 {
-    if not is_control_or_break(code) or char_of(code) is '\t' | '\n' | '\u{c}' { continue }
+    if not can_mislead(code) or char_of(code) is '\t' | '\n' | '\u{c}' { continue }
     for at in 0..=line.size {
       expect refusal("{line[..at]}{char_of(code)}{line[at..]}") is not none
     }
+  }
+}
+
+test "a comment's direction mark is given as the reason, even with no line break after it" {
+  reason = "the comment has an invisible direction mark"
+  for code in 0..0x3100 {
+    if not is_direction_code(code) { continue }
+    expect refusal("screen a at=20 # one # two{char_of(code)}") == reason
+    expect parse("{source_line}\n#{char_of(code)}") fails LayoutError.bad_line(2, reason)
   }
 }
 
