@@ -27,6 +27,7 @@ stop   dump      at=40_000_000 low=-6000 high=4000 misalignment=250 margin=2000
 - A source may have a fan, given by both `slope_low` and `slope_high`. Every point of it then shines at just the slopes from one to the other, both included, and misalignment doesn't widen them. Without a fan it shines in every direction.
 - A slit may have a body, given by all three of `outer_low`, `outer_high` and `margin`. These are the outer edges of its metal, at or outside `low` and `high`, and how far they have to reach past the beam that arrives. The slit's misalignment shifts its body too. **A slit with no body is an endless wall.**
 - A `#` at the start of a line, or after a space or a tab, starts a comment, in which further `#`s mean nothing. A line whose first `#` touches the word before it is refused, as in `margin=2#00` or `margin=2000# note`.
+- A comment that has an invisible direction mark is refused, since some viewers would show it as a part. Those marks are U+061C, U+200E, U+200F, U+202A to U+202E, and U+2066 to U+2069. Letters of any script, and the joiners U+200C and U+200D, are allowed.
 - A line that describes a part has to end with LF or CR LF, even if it's the last or has a comment. Otherwise it's refused, since the file may be cut short. A last line that's blank or only a comment needs none. **A file that's cut between two lines can't be noticed,** and nor can one that's cut where its last line is still blank or only a comment. The parts after the cut, stops included, are then left out.
 
 ## The report
@@ -190,7 +191,7 @@ src/passing.stet, src/containment.stet, src/drawing.stet, src/units.stet, src/tr
 The proofs start at the bytes that the library reads, and end at the cells that a library function lines up in columns. They assume that this function returns, and that there's enough memory. These are only tested:
 - The library's part in reading the arguments and the input, and in noticing a full disk or a closed pipe.
 - That a good layout is accepted. Drawn layouts are written out in many styles, and have to read back the same.
-- That each kind of bad line is refused, with the right number and message. This includes a repeated name or key, and a comment that could hide a line.
+- That each kind of bad line is refused, with the right number and message. This includes a repeated name or key, and a comment that could hide a line or has a direction mark.
 - That lining up the columns keeps every cell. The reports of drawn layouts, with numbers of up to 18 digits, are read back in both units, and each cell is compared with a separate model.
 - That bodies and `--mm` don't change which two limits are named, where more than two would do.
 - That a layout with no fan and no body gets the same text as it did before there were such keys, and that a report without `--mm` is the same as before there was that option. Several whole reports are kept as tests.

@@ -66,6 +66,10 @@ pub fn parse(text: Str) -> Beamline {
       fail LayoutError.bad_line(index + 1, "the comment has a control character")
     }
 
+    if has_direction_mark(comment else "") {
+      fail LayoutError.bad_line(index + 1, "the comment has an invisible direction mark")
+    }
+
     if comment is not none and ends_in_a_word(content) {
       fail LayoutError.bad_line(index + 1, "a comment needs a space before its #")
     }
@@ -94,6 +98,11 @@ fn may_hide_a_line(line: Str) -> Bool {
 // A terminal obeys a backspace or an escape, and can then show a comment as if it were a part.
 fn has_control_code(comment: Str) -> Bool {
   comment.chars.any(c => c != '\t' and unicode.category(c) is :control)
+}
+
+// A viewer that obeys one of these may show the # at the far end of the line, after the comment.
+fn has_direction_mark(comment: Str) -> Bool {
+  comment.chars.any(c => Int(c) is 0x61c | 0x200e | 0x200f | 0x202a..=0x202e | 0x2066..=0x2069)
 }
 
 fn ends_in_a_word(text: Str) -> Bool { text.bytes.last() is some(byte) and not byte.is_space() }
