@@ -16,7 +16,7 @@ None.
 10. Without `--mm`, an accepted layout with no fan and no body gets the report and the exit code that it got before there were such keys.
 11. `--mm` never changes a verdict, a slit's label, an extreme ray or the exit code.
 12. A length in millimeters is less than a micrometer from the exact one.
-13. An edge is never said to have more to spare than it has, or to be less short than it is.
+13. An edge is never said to have more clearance to spare than it has, or to be less short than it is.
 14. Without `--mm`, an accepted layout's report is just as it was before there was such an option, apart from what rules 16 and 17 add.
 15. No layout is accepted in which a number's underscores don't group it in threes.
 16. If any slit has a body, every slit has exactly one row among the bodies.

@@ -96,6 +96,8 @@ With a fan, the beam is bounded from the source on, so the first slit and any pa
 
 A body is judged as a stop with its edges, misalignment and margin would be, against the beam that arrives at its slit. The table is left out if no slit has a body. Otherwise every slit has a row, and one with no body is `UNCHECKED`, even behind a spill or where no ray reaches it. That's no failure and no spill, so it doesn't change the exit code.
 
+**What an edge has to spare is clearance from the beam, and not metal. A body can't be trimmed past its opening.** If the pipe above had `outer_low=-5000 outer_high=5000 margin=1000`, each edge would have 1925 to spare, though its wall would be only 1000 thick.
+
 The beam may *spill* around a body if it arrives unbounded, or reaches below `outer_low + misalignment` or above `outer_high - misalignment`. A ray that lands just on that edge is caught. A body that only lacks margin, or that no ray reaches, fails but doesn't spill, and nor does a stop. Spilled rays aren't traced, so every body and stop that's listed after the first slit that spills fails, with the reason `the beam may spill around NAME`.
 
 **Spans, extreme rays and slits' labels describe only the rays that go through the openings.** A body never changes them, so behind a spill there may be rays outside a span, or where it says dark. If any part is listed after the first slit that spills, even at the same position, the table of spans gets a last column that warns of it. Here the mask has `outer_high=3000`, and the jaws have `low=3000 high=4000`:
@@ -182,7 +184,7 @@ The rules:
 - **Unchecked slits.** If any slit has a body, every slit has exactly one row among the bodies. A slit is `UNCHECKED` there exactly when it has no body.
 - **Nothing gets around a pass.** If a body or a stop passes, no ray can get around it, or around any body before it, however each is misaligned. This rule also counts rays that have gone around a body.
 - **Narrowing** the source, its fan or any slits never widens the exact span.
-- **Millimeters.** With `--mm`, each length in the tables of spans, bodies and stops has three places, and is less than a micrometer from the exact one, on the safe side. If you trim an edge by what it has to spare, or extend it by what it's short, it has its margin. The verdicts, the slits' labels and the exit code are the same as without `--mm`.
+- **Millimeters.** With `--mm`, each length in the tables of spans, bodies and stops has three places, and is less than a micrometer from the exact one, on the safe side. An edge clears the beam by at least its margin plus what it has to spare, and one that you extend by what it's short has its margin. That clearance may be more than the metal that's there, and a body can't be trimmed past its opening. The verdicts, the slits' labels and the exit code are the same as without `--mm`.
 - **The command.** It reads the input that you name, and parses all that it reads. If it accepts the layout, it prints that layout's report in the unit that you asked for, and nothing else. It then exits with 0 if every body and stop passes, and 1 if not. It exits with 3 instead exactly when writing the output fails. Wrong arguments get 2, and a layout that's refused or can't be read gets 2 and no report.
 - **No crashes.** No layout makes a number overflow or the command panic, and working out the report always ends.
 

@@ -22,7 +22,8 @@ pub proof fn no_ray_lands_past_a_printed_end(
 }
 
 // An edge keeps its margin at its worst shift if it's trimmed by what it's said to have to spare,
-// or extended by what it's said to be short.
+// or extended by what it's said to be short. This is only about clearance from the beam: a body may
+// have less metal than that, and can't be trimmed past its opening.
 pub proof fn a_redrawn_edge_keeps_its_margin(
   phrase: Str,
   stop: Stop,

@@ -1186,3 +1186,13 @@ test "a comment may have any script and joiners, and only numbers need grouping"
     expect run_command("", input: input) == CommandResult { stdout: printed }
   })
 }
+
+test "what a body has to spare is its clearance, even if its wall is thinner" with scenarios {
+  body = "outer_low=-5000 outer_high=5000 margin=1000"
+  input = front_end.utf8_lossy().replace("misalignment=500", "misalignment=500 {body}")
+  row = "pipe  PASS     low edge has 1925 to spare, high edge has 1925 to spare\n"
+  with_tool(() => {
+    ran = run_command("", input: input)
+    expect ran.exit_code == 0 and ran.stdout.contains(row)
+  })
+}
