@@ -28,6 +28,7 @@ None.
 - Each part is misaligned independently of the others, and only across the beam.
 - A source with no fan shines in every direction, so the beam is unbounded as far as the first slit. A stop before that slit fails, and so does that slit's body, which spills.
 - A ray that just grazes an edge passes, so a slit with `low` equal to `high` is a pinhole and not a shutter.
+- A beam that's closed as drawn, but that misalignment opens by a sliver, counts as open, so a stop behind it can pass.
 - A closed beam with no stop behind it is no failure.
 - A stop that has exactly its margin, with nothing to spare, passes.
 - Components may share a position, though not the source's. The beam meets them in the order that they're listed, so a spill fails a stop at its own position only if the stop is listed after the slit.
@@ -37,3 +38,4 @@ None.
 - A part's line with no line break is said to be cut short, whatever else is wrong with it. But a file that's cut inside a character is refused as not UTF-8, with no line number.
 - A form feed divides words as a space does, so a comment may follow one.
 - A name is one word of any length, with no `=` or control character. Names are compared byte for byte, so two can look the same.
+- Running out of memory ends the run with exit code 102.

@@ -29,6 +29,7 @@ stop   dump      at=40_000_000 low=-6000 high=4000 misalignment=250 margin=2000
 - A `#` at the start of a line, or after a space or a tab, starts a comment, in which further `#`s mean nothing. A line whose first `#` touches the word before it is refused, as in `margin=2#00` or `margin=2000# note`.
 - A comment that has an invisible direction mark is refused, since some viewers would show it as a part. Those marks are U+061C, U+200E, U+200F, U+202A to U+202E, and U+2066 to U+2069. Letters of any script, and the joiners U+200C and U+200D, are allowed.
 - A line that describes a part has to end with LF or CR LF, even if it's the last or has a comment. Otherwise it's refused, since the file may be cut short. A last line that's blank or only a comment needs none. **A file that's cut between two lines can't be noticed,** and nor can one that's cut where its last line is still blank or only a comment. The parts after the cut, stops included, are then left out.
+- **Joining two files hides a part if the first ends in a comment with no line break.** The second file's first line becomes part of that comment, even if it's a stop.
 
 ## The report
 ```
@@ -196,6 +197,6 @@ The proofs start at the bytes that the library reads, and end at the cells that 
 - That each kind of bad line is refused, with the right number and message. This includes a repeated name or key, and a comment that could hide a line or has a direction mark.
 - That lining up the columns keeps every cell. The reports of drawn layouts, with numbers of up to 18 digits, are read back in both units, and each cell is compared with a separate model.
 - That bodies and `--mm` don't change which two limits are named, where more than two would do.
-- That a layout with no fan and no body gets the same text as it did before there were such keys, and that a report without `--mm` is the same as before there was that option. Several whole reports are kept as tests.
+- The exact text of a report, and that no line of it ends in a space. Several whole reports are kept as tests, with and without fans, bodies and `--mm`.
 - That fractions are in lowest terms.
 - That a large layout can be handled. The built command is run on 100,000 slits, with and without a fan and bodies, and with `--mm`. Every row is padded to the longest name, so memory grows with that name's length times the number of parts.

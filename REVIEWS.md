@@ -1,4 +1,5 @@
 # Reviews
+The owner has since decided every gap in the two reviews below. README.md and NOTES.md say what holds now.
 
 ## 2027-01-08, at d1d5111
 **No bug found.**
