@@ -4,7 +4,7 @@ Finds every straight ray that can pass a row of slits. It reports the exact lit 
     stet build
     tmp/main examples/vertical.txt
 
-With no file, or with `-`, it reads standard input. With `--mm`, it shows the spans and clearances in millimeters. It exits with 0 if every body and stop passes (or there are none), 1 if any fails, 2 for bad input, and 3 if the output couldn't be written.
+With no file, or with `-`, it reads standard input. With `--mm`, it shows the spans and clearances in millimeters. It exits with 0 if every body and stop passes (or there are none), 1 if any fails, 2 for bad input, 3 if the output couldn't be written, and 102 if it runs out of memory.
 
 ## The layout
 A file describes one plane, so run it once for the horizontal and once for the vertical. This is examples/vertical.txt:
@@ -68,7 +68,7 @@ Nothing is rounded without `--mm`: `-2437 1/2` is -2437.5. A ray's offset is its
 
 A slit gets a plain `restricts nothing` if the span that arrives lies within `low + misalignment` to `high - misalignment`, so that it's clear of the beam wherever it sits. A ray that just grazes an edge is no hit. If the span only lies within `low - misalignment` to `high + misalignment`, the slit gets `restricts nothing, but may be hit`.
 
-Stops are checked but cast no shadow, and one that no ray reaches fails. Reflection, scattering and diffraction aren't modeled. NOTES.md has the finer rules.
+A stop casts no shadow. It's only checked, and what lies behind it is worked out as if it were withdrawn, as a shutter can be. One that no ray reaches fails. Reflection, scattering and diffraction aren't modeled. NOTES.md has the finer rules.
 
 ## Checking that each mask contains the beam
 This is examples/front_end.txt, and the end of its report:

@@ -85,7 +85,8 @@ fn source_edges(source: Source) -> (Edge, Edge) {
   )
 }
 
-// Returns what's left behind a component. Only slits cut the beam: see NOTES.md about stops.
+// Returns what's left behind a component. Only slits cut the beam. A stop casts no shadow, since it
+// may be withdrawn, as README.md says.
 fn Beam.behind(take self, beamline: Beamline, index: Size) -> Beam {
   proved require index < beamline.components.size and @is_exact(beamline, index)
   claim result.is_exact(beamline, index + 1)
