@@ -2,6 +2,8 @@
 import server/scenarios { CommandResult, run_command, write_file }
 import ./audit { audit }
 
+with scenarios
+
 const openings = "source s at=0 low=-1 high=1\nslit a at=0_010 low=0 high=0 misalignment=1 # mask\n"
 const covered = openings + "stop b at=20 low=-4 high=4 margin=1\nscreen c at=30\n"
 const uncovered = openings + "stop b at=20 low=-4 high=4 margin=2\n"
@@ -10,21 +12,42 @@ fn with_tool(scene: fn()) {
   scenarios.run(main, autostart: false, files: [("covered", covered)], scene)
 }
 
-test "reads a file or standard input, and exits with the stops' verdict" with scenarios {
-  with_tool(() => {
-    passed = CommandResult { stdout: report.report(layout.parse(covered)).text }
-    expect run_command("covered") == passed
-    expect run_command("-", input: covered) == passed
-    expect run_command("", input: uncovered)
-      == CommandResult { exit_code: 1, stdout: report.report(layout.parse(uncovered)).text }
-  })
+// Runs the command with the layout on standard input.
+fn run(input: [u8], arguments: Str = "") -> CommandResult {
+  var ran = CommandResult {}
+  with_tool(() => { ran = run_command(arguments, input: input) })
+  ran
 }
+
+// Runs the command with the layout in layout.txt, and nothing on standard input.
+fn run_on_file(input: [u8], arguments: Str) -> CommandResult {
+  var ran = CommandResult {}
+  with_tool(() => {
+    write_file("layout.txt", input)
+    ran = run_command(arguments)
+  })
+
+  ran
+}
+
+fn passed(printed: Str) -> CommandResult { CommandResult { exit_code: 0, stdout: printed } }
+
+fn failed(printed: Str) -> CommandResult { CommandResult { exit_code: 1, stdout: printed } }
 
 fn refused(message: Str) -> CommandResult {
   CommandResult { exit_code: 2, stderr: "envelope: {message}\n" }
 }
 
-test "bad input exits with 2, and prints no report" with scenarios {
+test "reads a file or standard input, and exits with the stops' verdict" {
+  with_tool(() => {
+    printed = report.report(layout.parse(covered)).text
+    expect run_command("covered") == passed(printed)
+    expect run_command("-", input: covered) == passed(printed)
+    expect run_command("", input: uncovered) == failed(report.report(layout.parse(uncovered)).text)
+  })
+}
+
+test "bad input exits with 2, and prints no report" {
   with_tool(() => {
     write_file("binary", [u8(0xff)])
     expect run_command("binary") == refused("the layout isn't UTF-8")
@@ -47,51 +70,41 @@ test "a damaged layout is refused, or gets a true report" (position: u16, new_by
 const readme: [u8] = embed "../README.md"
 const example: [u8] = embed "../examples/vertical.txt"
 
-test "README.md shows the example, and just what it prints" with scenarios {
-  with_tool(() => {
-    write_file("example", example)
-    ran = run_command("example")
-    expect ran.exit_code == 0
-    expect readme.contains(example) and readme.contains("```\n{ran.stdout}```")
-  })
+test "README.md shows the example, and just what it prints" {
+  ran = run_on_file(example, "layout.txt")
+  expect ran.exit_code == 0
+  expect readme.contains(example) and readme.contains("```\n{ran.stdout}```")
 }
 
 const front_end: [u8] = embed "../examples/front_end.txt"
 
-test "README.md shows the example with bodies, and its verdicts" with scenarios {
-  with_tool(() => {
-    write_file("example", front_end)
-    (_, some(verdicts)) =
-      run_command("example").stdout.cut_text("Slit bodies") else panic("the example has bodies")
-    expect readme.contains(front_end) and readme.contains("```\nSlit bodies{verdicts}```")
-  })
+test "README.md shows the example with bodies, and its verdicts" {
+  (_, some(verdicts)) = run_on_file(front_end, "layout.txt").stdout.cut_text("Slit bodies")
+    else panic("the example has bodies")
+  expect readme.contains(front_end) and readme.contains("```\nSlit bodies{verdicts}```")
 }
 
-test "README.md shows just what --mm prints for the example with bodies" with scenarios {
-  with_tool(() => {
-    write_file("example", front_end)
-    ran = run_command("--mm example")
-    expect ran.exit_code == 0 and readme.contains("```\n{ran.stdout}```")
-  })
+test "README.md shows just what --mm prints for the example with bodies" {
+  ran = run_on_file(front_end, "--mm layout.txt")
+  expect ran.exit_code == 0 and readme.contains("```\n{ran.stdout}```")
 }
 
-test "README.md shows the spans that are printed behind a spill" with scenarios {
+test "README.md shows the spans that are printed behind a spill" {
   input = front_end.utf8_lossy()
     .replace("outer_high=6000", "outer_high=3000")
     .replace("low=-3000 high=1000", "low=3000 high=4000")
-  with_tool(() => {
-    ran = run_command("", input: input)
-    expect ran.exit_code == 1 and readme.contains("```\n{ran.stdout.cut_text("\n\n").0}\n```")
-  })
+  ran = run(input)
+  expect ran.exit_code == 1 and readme.contains("```\n{ran.stdout.cut_text("\n\n").0}\n```")
 }
 
 // Runs the command on the example, with one piece of it retyped.
 fn run_example(typed: Str, in_place_of: Str) -> CommandResult {
-  run_command("", input: example.utf8_lossy().replace(in_place_of, typed))
+  run(example.utf8_lossy().replace(in_place_of, typed))
 }
 
-test "a stop behind jaws that close the beam fails" with scenarios {
-  printed = """
+test "a stop behind jaws that close the beam fails" {
+  input = example.utf8_lossy().replace("low=-3000 high=1000", "low=3000 high=4000")
+  expect run(input) == failed("""
     Lit spans (um)
     name       kind    position   lit from     lit to  leaves from  leaves to
     undulator  source         0                               -150        150
@@ -118,15 +131,10 @@ test "a stop behind jaws that close the beam fails" with scenarios {
     name  verdict  reason
     dump  FAIL     no ray reaches it
 
-    """
-
-  with_tool(() => {
-    expect run_example("low=3000 high=4000", in_place_of: "low=-3000 high=1000")
-      == CommandResult { exit_code: 1, stdout: printed }
-  })
+    """)
 }
 
-test "a closed beam with no stop behind it is no failure" with scenarios {
+test "a closed beam with no stop behind it is no failure" {
   input = """
     source s at=0 low=-100 high=100
     slit mask at=10_000_000 low=-500 high=500
@@ -137,7 +145,7 @@ test "a closed beam with no stop behind it is no failure" with scenarios {
 
     """
 
-  printed = """
+  expect run(input) == passed("""
     Lit spans (um)
     name     kind    position   lit from     lit to  leaves from  leaves to
     s        source         0                               -100        100
@@ -164,15 +172,13 @@ test "a closed beam with no stop behind it is no failure" with scenarios {
     name     verdict  reason
     shutter  PASS     low edge has 0 to spare, high edge has 0 to spare
 
-    """
-
-  with_tool(() => {
-    expect run_command("", input: input) == CommandResult { stdout: printed }
-  })
+    """)
 }
 
-test "a pipe that's in the beam may be hit, though it changes no span" with scenarios {
-  printed = """
+test "a pipe that's in the beam may be hit, though it changes no span" {
+  input = example.utf8_lossy()
+    .replace("low=-4000 high=4000 misalignment=500", "low=-1500 high=1500 misalignment=100")
+  expect run(input) == passed("""
     Lit spans (um)
     name       kind    position   lit from     lit to  leaves from  leaves to
     undulator  source         0                               -150        150
@@ -203,17 +209,10 @@ test "a pipe that's in the beam may be hit, though it changes no span" with scen
     name  verdict  reason
     dump  PASS     low edge has 66 2/3 to spare, high edge has 122 2/9 to spare
 
-    """
-
-  with_tool(() => {
-    expect run_example(
-      "low=-1500 high=1500 misalignment=100",
-      in_place_of: "low=-4000 high=4000 misalignment=500",
-    ) == CommandResult { stdout: printed }
-  })
+    """)
 }
 
-test "a slit may be hit by a micrometer on either side, but not by a grazing ray" with scenarios {
+test "a slit may be hit by a micrometer on either side, but not by a grazing ray" {
   input = """
     source s at=0 low=-100 high=100
     slit mask at=10_000_000 low=-500 high=500
@@ -225,7 +224,7 @@ test "a slit may be hit by a micrometer on either side, but not by a grazing ray
 
     """
 
-  printed = """
+  expect run(input) == passed("""
     Lit spans (um)
     name       kind    position   lit from     lit to  leaves from  leaves to
     s          source         0                               -100        100
@@ -260,45 +259,37 @@ test "a slit may be hit by a micrometer on either side, but not by a grazing ray
 
     Beam stops (um): none
 
-    """
-
-  with_tool(() => {
-    expect run_command("", input: input) == CommandResult { stdout: printed }
-  })
+    """)
 }
 
-test "a # that touches a number is refused" with scenarios {
-  with_tool(() => {
-    for typed in ["margin=2#00", "margin=2000# note"] {
-      expect run_example(typed, in_place_of: "margin=2000")
-        == refused("line 7: a comment needs a space before its #")
-    }
-  })
+test "a # that touches a number is refused" {
+  for typed in ["margin=2#00", "margin=2000# note"] {
+    expect run_example(typed, in_place_of: "margin=2000")
+      == refused("line 7: a comment needs a space before its #")
+  }
 }
 
 const cut_short = "the file may be cut short: this line needs a line break (LF or CR LF)"
 
-test "a part's line needs a line break, even if it's the last or has a comment" with scenarios {
+test "a part's line needs a line break, even if it's the last or has a comment" {
   commented = """
     source s at=0 low=-100 high=100
     slit mask at=10_000_000 low=-500 high=500
     stop dump at=20_000_000 low=-2000 high=2000 margin=900 # checked
     """
 
-  with_tool(() => {
-    expect run_example("margin=300", in_place_of: "margin=2000\n") == refused("line 7: {cut_short}")
-    expect run_command("", input: commented) == refused("line 3: {cut_short}")
-  })
+  expect run_example("margin=300", in_place_of: "margin=2000\n") == refused("line 7: {cut_short}")
+  expect run(commented) == refused("line 3: {cut_short}")
 }
 
-test "a last line that's only a comment needs no line break" with scenarios {
+test "a last line that's only a comment needs no line break" {
   input = "#plane#2\r\n"
     + "source s at=0 low=-100 high=100 #see#3\r\n"
     + "slit mask at=10_000_000 low=-500 high=500\t# cooled\r\n"
     + "stop dump at=20_000_000 low=-2000 high=2000 margin=900\r\n"
     + "# no line break here"
 
-  printed = """
+  expect run(input) == passed("""
     Lit spans (um)
     name  kind    position   lit from     lit to  leaves from  leaves to
     s     source         0                               -100        100
@@ -318,14 +309,10 @@ test "a last line that's only a comment needs no line break" with scenarios {
     name  verdict  reason
     dump  PASS     low edge has 0 to spare, high edge has 0 to spare
 
-    """
-
-  with_tool(() => {
-    expect run_command("", input: input) == CommandResult { stdout: printed }
-  })
+    """)
 }
 
-test "a fan bounds the beam from the source on" with scenarios {
+test "a fan bounds the beam from the source on" {
   input = """
     source undulator at=0 low=-50 high=50 misalignment=100 slope_low=-40 slope_high=120
     stop shutter at=5_000_000 low=-2000 high=2000 misalignment=250 margin=1000
@@ -335,7 +322,7 @@ test "a fan bounds the beam from the source on" with scenarios {
 
     """
 
-  printed = """
+  expect run(input) == passed("""
     Lit spans (um)
     name       kind    position  lit from    lit to  leaves from  leaves to
     undulator  source         0                             -150        150
@@ -364,14 +351,10 @@ test "a fan bounds the beam from the source on" with scenarios {
     name     verdict  reason
     shutter  PASS     low edge has 400 to spare, high edge has 0 to spare
 
-    """
-
-  with_tool(() => {
-    expect run_command("", input: input) == CommandResult { stdout: printed }
-  })
+    """)
 }
 
-test "a source with only one slope is refused" with scenarios {
+test "a source with only one slope is refused" {
   input = """
     # The vertical plane.
     source undulator at=0 low=-50 high=50 misalignment=100 slope_high=300
@@ -379,12 +362,10 @@ test "a source with only one slope is refused" with scenarios {
 
     """
 
-  with_tool(() => {
-    expect run_command("", input: input) == refused("line 2: undulator needs slope_low=")
-  })
+  expect run(input) == refused("line 2: undulator needs slope_low=")
 }
 
-test "a body that ends inside its own opening is refused" with scenarios {
+test "a body that ends inside its own opening is refused" {
   input = """
     source undulator at=0 low=-50 high=50 misalignment=100 slope_low=-300 slope_high=300
     slit mask at=12_000_000 low=-900 high=900 outer_low=-900 outer_high=900 margin=0
@@ -392,12 +373,10 @@ test "a body that ends inside its own opening is refused" with scenarios {
 
     """
 
-  with_tool(() => {
-    expect run_command("", input: input) == refused("line 3: outer_low= is above low=")
-  })
+  expect run(input) == refused("line 3: outer_low= is above low=")
 }
 
-test "bodies that contain the beam pass, in a table of their own" with scenarios {
+test "bodies that contain the beam pass, in a table of their own" {
   input = """
     source undulator at=0 low=-50 high=50 misalignment=100 slope_low=-300 slope_high=300
     slit mask at=12_000_000 low=-900 high=900 misalignment=100 outer_low=-6000 outer_high=6000 margin=2000
@@ -407,7 +386,7 @@ test "bodies that contain the beam pass, in a table of their own" with scenarios
 
     """
 
-  printed = """
+  expect run_on_file(input, "layout.txt") == passed("""
     Lit spans (um)
     name       kind    position   lit from    lit to  leaves from  leaves to
     undulator  source         0                              -150        150
@@ -443,15 +422,10 @@ test "bodies that contain the beam pass, in a table of their own" with scenarios
     name  verdict  reason
     dump  PASS     low edge has 66 2/3 to spare, high edge has 122 2/9 to spare
 
-    """
-
-  with_tool(() => {
-    write_file("front_end.txt", input)
-    expect run_command("front_end.txt") == CommandResult { stdout: printed }
-  })
+    """)
 }
 
-test "a body that only lacks margin fails, and what's behind it can pass" with scenarios {
+test "a body that only lacks margin fails, and what's behind it can pass" {
   input = """
     source undulator at=0 low=-50 high=50 misalignment=100 slope_low=-300 slope_high=300
     slit mask at=12_000_000 low=-900 high=900 misalignment=100 outer_low=-5850 outer_high=3850 margin=2000
@@ -460,7 +434,7 @@ test "a body that only lacks margin fails, and what's behind it can pass" with s
 
     """
 
-  printed = """
+  expect run(input) == failed("""
     Lit spans (um)
     name       kind    position   lit from    lit to  leaves from  leaves to
     undulator  source         0                              -150        150
@@ -491,14 +465,10 @@ test "a body that only lacks margin fails, and what's behind it can pass" with s
     name  verdict  reason
     dump  PASS     low edge has 66 2/3 to spare, high edge has 122 2/9 to spare
 
-    """
-
-  with_tool(() => {
-    expect run_command("", input: input) == CommandResult { exit_code: 1, stdout: printed }
-  })
+    """)
 }
 
-test "a fan of one slope is closed by a body that passes, and a dark body fails" with scenarios {
+test "a fan of one slope is closed by a body that passes, and a dark body fails" {
   input = """
     source undulator at=-1_250_000 low=-50 high=50 slope_low=205 slope_high=205
     stop flag at=3_000_000 low=0 high=900 margin=0
@@ -508,7 +478,7 @@ test "a fan of one slope is closed by a body that passes, and a dark body fails"
 
     """
 
-  printed = """
+  expect run(input) == failed("""
     Lit spans (um)
     name       kind    position  lit from    lit to  leaves from  leaves to
     undulator  source  -1250000                              -50         50
@@ -539,14 +509,10 @@ test "a fan of one slope is closed by a body that passes, and a dark body fails"
     flag  FAIL     low edge has 821 1/4 to spare, high edge is 21 1/4 short
     dump  FAIL     no ray reaches it
 
-    """
-
-  with_tool(() => {
-    expect run_command("", input: input) == CommandResult { exit_code: 1, stdout: printed }
-  })
+    """)
 }
 
-test "a spill of a micrometer fails every body and stop that's listed after it" with scenarios {
+test "a spill of a micrometer fails every body and stop that's listed after it" {
   input = """
     source undulator at=0 low=-50 high=50 misalignment=100 slope_low=-300 slope_high=300
     stop shutter at=12_000_000 low=-6000 high=6000 margin=2000
@@ -557,7 +523,7 @@ test "a spill of a micrometer fails every body and stop that's listed after it" 
 
     """
 
-  printed = """
+  expect run(input) == failed("""
     Lit spans (um)
     name       kind    position   lit from    lit to  leaves from  leaves to  warning
     undulator  source         0                              -150        150
@@ -597,14 +563,10 @@ test "a spill of a micrometer fails every body and stop that's listed after it" 
     shutter  PASS     low edge has 250 to spare, high edge has 250 to spare
     dump     FAIL     the beam may spill around mask
 
-    """
-
-  with_tool(() => {
-    expect run_command("", input: input) == CommandResult { exit_code: 1, stdout: printed }
-  })
+    """)
 }
 
-test "an unbounded beam spills, which replaces the reason of a stop in the dark" with scenarios {
+test "an unbounded beam spills, which replaces the reason of a stop in the dark" {
   input = """
     source undulator at=0 low=-50 high=50 misalignment=100
     slit mask at=12_000_000 low=-900 high=900 misalignment=100 outer_low=-60000 outer_high=60000 margin=2000
@@ -613,7 +575,7 @@ test "an unbounded beam spills, which replaces the reason of a stop in the dark"
 
     """
 
-  printed = """
+  expect run(input) == failed("""
     Lit spans (um)
     name       kind    position   lit from     lit to  leaves from  leaves to  warning
     undulator  source         0                               -150        150
@@ -640,14 +602,10 @@ test "an unbounded beam spills, which replaces the reason of a stop in the dark"
     name  verdict  reason
     dump  FAIL     the beam may spill around mask
 
-    """
-
-  with_tool(() => {
-    expect run_command("", input: input) == CommandResult { exit_code: 1, stdout: printed }
-  })
+    """)
 }
 
-test "--mm shows the spans, bodies and stops in millimeters" with scenarios {
+test "--mm shows the spans, bodies and stops in millimeters" {
   input = """
     source undulator at=0 low=-50 high=50 misalignment=100 slope_low=-300 slope_high=300
     slit mask at=12_000_000 low=-900 high=900 misalignment=100 outer_low=-6000 outer_high=6000 margin=2000
@@ -656,7 +614,7 @@ test "--mm shows the spans, bodies and stops in millimeters" with scenarios {
 
     """
 
-  printed = """
+  expect run_on_file(input, "--mm layout.txt") == passed("""
     Lit spans (mm)
     name       kind     position  lit from  lit to  leaves from  leaves to
     undulator  source      0.000                         -0.150      0.150
@@ -687,15 +645,10 @@ test "--mm shows the spans, bodies and stops in millimeters" with scenarios {
     name  verdict  reason
     dump  PASS     low edge has 0.833 to spare, high edge has 0.333 to spare
 
-    """
-
-  with_tool(() => {
-    write_file("front_end.txt", input)
-    expect run_command("--mm front_end.txt") == CommandResult { stdout: printed }
-  })
+    """)
 }
 
-test "--mm may follow the file's name, and leaves the extreme rays exact" with scenarios {
+test "--mm may follow the file's name, and leaves the extreme rays exact" {
   input = """
     source id at=0 low=-1100 high=1100 misalignment=500
     slit fm3 at=25_313_700 low=-1500 high=1500 misalignment=250
@@ -703,7 +656,7 @@ test "--mm may follow the file's name, and leaves the extreme rays exact" with s
 
     """
 
-  printed = """
+  expect run_on_file(input, "layout.txt --mm") == failed("""
     Lit spans (mm)
     name    kind     position   lit from     lit to  leaves from  leaves to
     id      source      0.000                             -1.600      1.600
@@ -723,15 +676,10 @@ test "--mm may follow the file's name, and leaves the extreme rays exact" with s
     name    verdict  reason
     wbstop  FAIL     low edge has 1.467 to spare, high edge is 0.533 short
 
-    """
-
-  with_tool(() => {
-    write_file("layout.txt", input)
-    expect run_command("layout.txt --mm") == CommandResult { exit_code: 1, stdout: printed }
-  })
+    """)
 }
 
-test "--mm leaves names and words as they are" with scenarios {
+test "--mm leaves names and words as they are" {
   input = """
     source s at=-1_250_500 low=-5 high=5
     screen 1500 at=-7
@@ -741,7 +689,7 @@ test "--mm leaves names and words as they are" with scenarios {
 
     """
 
-  printed = """
+  expect run(input, "--mm") == passed("""
     Lit spans (mm)
     name  kind     position   lit from     lit to  leaves from  leaves to
     s     source  -1250.500                             -0.005      0.005
@@ -762,14 +710,10 @@ test "--mm leaves names and words as they are" with scenarios {
 
     Beam stops (mm): none
 
-    """
-
-  with_tool(() => {
-    expect run_command("--mm", input: input) == CommandResult { stdout: printed }
-  })
+    """)
 }
 
-test "--mm works with - for standard input, and keeps a spill's verdicts" with scenarios {
+test "--mm works with - for standard input, and keeps a spill's verdicts" {
   input = """
     source s at=0 low=-100 high=100 slope_low=-200 slope_high=200
     slit m1 at=10_000_000 low=-1000 high=1000 outer_low=-3100 outer_high=3250 margin=1000
@@ -778,7 +722,7 @@ test "--mm works with - for standard input, and keeps a spill's verdicts" with s
 
     """
 
-  printed = """
+  expect run(input, "--mm -") == failed("""
     Lit spans (mm)
     name  kind     position  lit from  lit to  leaves from  leaves to  warning
     s     source      0.000                         -0.100      0.100
@@ -809,14 +753,10 @@ test "--mm works with - for standard input, and keeps a spill's verdicts" with s
     name  verdict  reason
     dump  FAIL     the beam may spill around m2
 
-    """
-
-  with_tool(() => {
-    expect run_command("--mm -", input: input) == CommandResult { exit_code: 1, stdout: printed }
-  })
+    """)
 }
 
-test "--mm writes zero with no sign" with scenarios {
+test "--mm writes zero with no sign" {
   input = """
     source s at=0 low=-3 high=-1 slope_low=1 slope_high=4
     screen near at=200_000
@@ -824,7 +764,7 @@ test "--mm writes zero with no sign" with scenarios {
 
     """
 
-  printed = """
+  expect run(input, "--mm") == passed("""
     Lit spans (mm)
     name  kind    position  lit from  lit to  leaves from  leaves to
     s     source     0.000                         -0.003     -0.001
@@ -842,21 +782,17 @@ test "--mm writes zero with no sign" with scenarios {
 
     Beam stops (mm): none
 
-    """
-
-  with_tool(() => {
-    expect run_command("--mm", input: input) == CommandResult { stdout: printed }
-  })
+    """)
 }
 
-test "--mm writes every digit of a huge length" with scenarios {
+test "--mm writes every digit of a huge length" {
   input = """
     source s at=0 low=-1 high=1 slope_low=-999999999999999999 slope_high=999999999999999999
     screen far at=999_999_999_999_000_000
 
     """
 
-  printed = """
+  expect run(input, "--mm") == passed("""
     Lit spans (mm)
     name  kind               position                          lit from                           lit to  leaves from  leaves to
     s     source                0.000                                                                          -0.001      0.001
@@ -871,14 +807,10 @@ test "--mm writes every digit of a huge length" with scenarios {
 
     Beam stops (mm): none
 
-    """
-
-  with_tool(() => {
-    expect run_command("--mm", input: input) == CommandResult { stdout: printed }
-  })
+    """)
 }
 
-test "without --mm, a long fraction stays exact" with scenarios {
+test "without --mm, a long fraction stays exact" {
   input = """
     source id at=0 low=-1100 high=1100 misalignment=500
     slit fm3 at=25_313_700 low=-1500 high=1500 misalignment=250
@@ -886,7 +818,7 @@ test "without --mm, a long fraction stays exact" with scenarios {
 
     """
 
-  printed = """
+  expect run(input) == failed("""
     Lit spans (um)
     name    kind    position             lit from              lit to  leaves from  leaves to
     id      source         0                                                 -1600       1600
@@ -906,44 +838,34 @@ test "without --mm, a long fraction stays exact" with scenarios {
     name    verdict  reason
     wbstop  FAIL     low edge has 1467 67366/253137 to spare, high edge is 532 185771/253137 short
 
-    """
-
-  with_tool(() => {
-    expect run_command("", input: input) == CommandResult { exit_code: 1, stdout: printed }
-  })
+    """)
 }
 
-test "--mm doesn't let the layout be written in millimeters" with scenarios {
+test "--mm doesn't let the layout be written in millimeters" {
   input = """
     source s at=0 low=-50 high=50
     slit a at=12_000_000 low=-0.900 high=0.900
 
     """
 
-  with_tool(() => {
-    expect run_command("--mm", input: input)
-      == refused("line 2: low=-0.900 isn't a whole number of micrometers, of up to 18 digits")
-  })
+  expect run(input, "--mm")
+    == refused("line 2: low=-0.900 isn't a whole number of micrometers, of up to 18 digits")
 }
 
-test "a dropped digit can't pass a stop that's too short" with scenarios {
+test "a dropped digit can't pass a stop that's too short" {
   dump = "high=4000 misalignment=250 margin=2000"
-  with_tool(() => {
-    meant = run_example("high=3000 misalignment=250 margin=2_000", in_place_of: dump)
-    expect meant.exit_code == 1 and meant.stdout.ends_with("high edge is 877 7/9 short\n")
-    expect run_example("high=3000 misalignment=250 margin=2_00", in_place_of: dump)
-      == refused("line 7: margin=2_00 may be mistyped: digits are grouped in threes")
-  })
+  meant = run_example("high=3000 misalignment=250 margin=2_000", in_place_of: dump)
+  expect meant.exit_code == 1 and meant.stdout.ends_with("high edge is 877 7/9 short\n")
+  expect run_example("high=3000 misalignment=250 margin=2_00", in_place_of: dump)
+    == refused("line 7: margin=2_00 may be mistyped: digits are grouped in threes")
 }
 
-test "a position whose first group is too long is refused" with scenarios {
-  with_tool(() => {
-    expect run_example("at=12000_000", in_place_of: "at=12_000_000")
-      == refused("line 3: at=12000_000 may be mistyped: digits are grouped in threes")
-  })
+test "a position whose first group is too long is refused" {
+  expect run_example("at=12000_000", in_place_of: "at=12_000_000")
+    == refused("line 3: at=12000_000 may be mistyped: digits are grouped in threes")
 }
 
-test "a mask whose body was left out is shown as unchecked, and is no failure" with scenarios {
+test "a mask whose body was left out is shown as unchecked, and is no failure" {
   input = """
     source undulator at=0          low=-50   high=50   misalignment=100 slope_low=-300 slope_high=300
     slit   mask      at=12_000_000 low=-900  high=900  misalignment=100
@@ -953,7 +875,7 @@ test "a mask whose body was left out is shown as unchecked, and is no failure" w
 
     """
 
-  printed = """
+  expect run(input) == passed("""
     Lit spans (um)
     name       kind    position   lit from    lit to  leaves from  leaves to
     undulator  source         0                              -150        150
@@ -989,14 +911,10 @@ test "a mask whose body was left out is shown as unchecked, and is no failure" w
     name  verdict  reason
     dump  PASS     low edge has 66 2/3 to spare, high edge has 122 2/9 to spare
 
-    """
-
-  with_tool(() => {
-    expect run_command("", input: input) == CommandResult { stdout: printed }
-  })
+    """)
 }
 
-test "a dark row behind a spill has a warning" with scenarios {
+test "a dark row behind a spill has a warning" {
   input = """
     source undulator at=0          low=-50   high=50   misalignment=100 slope_low=-300 slope_high=300
     slit   mask      at=12_000_000 low=-900  high=900  misalignment=100 outer_low=-6000 outer_high=3000 margin=2000
@@ -1006,7 +924,7 @@ test "a dark row behind a spill has a warning" with scenarios {
 
     """
 
-  printed = """
+  expect run(input) == failed("""
     Lit spans (um)
     name       kind    position   lit from    lit to  leaves from  leaves to  warning
     undulator  source         0                              -150        150
@@ -1040,14 +958,10 @@ test "a dark row behind a spill has a warning" with scenarios {
     name  verdict  reason
     dump  FAIL     the beam may spill around mask
 
-    """
-
-  with_tool(() => {
-    expect run_command("", input: input) == CommandResult { exit_code: 1, stdout: printed }
-  })
+    """)
 }
 
-test "--mm warns of the first spill, and only in the rows after it" with scenarios {
+test "--mm warns of the first spill, and only in the rows after it" {
   input = """
     source s at=0 low=-100 high=100 slope_low=-200 slope_high=200
     screen before at=10_000_000
@@ -1058,7 +972,7 @@ test "--mm warns of the first spill, and only in the rows after it" with scenari
 
     """
 
-  printed = """
+  expect run(input, "--mm") == failed("""
     Lit spans (mm)
     name    kind     position  lit from  lit to  leaves from  leaves to  warning
     s       source      0.000                         -0.100      0.100
@@ -1093,14 +1007,10 @@ test "--mm warns of the first spill, and only in the rows after it" with scenari
 
     Beam stops (mm): none
 
-    """
-
-  with_tool(() => {
-    expect run_command("--mm", input: input) == CommandResult { exit_code: 1, stdout: printed }
-  })
+    """)
 }
 
-test "a spill around the last part adds no column of warnings" with scenarios {
+test "a spill around the last part adds no column of warnings" {
   input = """
     source s at=0 low=-100 high=100 slope_low=-200 slope_high=200
     slit m1 at=10_000_000 low=-1000 high=1000 outer_low=-3100 outer_high=2100 margin=1000
@@ -1108,7 +1018,7 @@ test "a spill around the last part adds no column of warnings" with scenarios {
 
     """
 
-  printed = """
+  expect run(input) == failed("""
     Lit spans (um)
     name  kind    position  lit from  lit to  leaves from  leaves to
     s     source         0                           -100        100
@@ -1134,22 +1044,16 @@ test "a spill around the last part adds no column of warnings" with scenarios {
 
     Beam stops (um): none
 
-    """
-
-  with_tool(() => {
-    expect run_command("", input: input) == CommandResult { exit_code: 1, stdout: printed }
-  })
+    """)
 }
 
-test "a direction mark can't make a comment look like a stop" with scenarios {
+test "a direction mark can't make a comment look like a stop" {
   input = example.utf8_lossy().replace("-6000 high=4000", "-6000 high=3000")
-  with_tool(() => {
-    expect run_command("", input: input.replace("stop ", "#\u{200f} stop "))
-      == refused("line 7: the comment has an invisible direction mark")
-  })
+  expect run(input.replace("stop ", "#\u{200f} stop "))
+    == refused("line 7: the comment has an invisible direction mark")
 }
 
-test "a comment may have any script and joiners, and only numbers need grouping" with scenarios {
+test "a comment may have any script and joiners, and only numbers need grouping" {
   hebrew = "\u{5d0}\u{5dc}\u{5d5}\u{5de}\u{5d4}"
   persian = "\u{645}\u{6cc}\u{200c}\u{631}\u{648}\u{62f}"
   input = """
@@ -1160,7 +1064,7 @@ test "a comment may have any script and joiners, and only numbers need grouping"
 
     """
 
-  printed = """
+  expect run(input) == passed("""
     Lit spans (um)
     name    kind    position   lit from     lit to  leaves from  leaves to
     s       source   -250000                               -100        100
@@ -1180,19 +1084,13 @@ test "a comment may have any script and joiners, and only numbers need grouping"
     name  verdict  reason
     dump  PASS     low edge has 120456 to spare, high edge has 0 to spare
 
-    """
-
-  with_tool(() => {
-    expect run_command("", input: input) == CommandResult { stdout: printed }
-  })
+    """)
 }
 
-test "what a body has to spare is its clearance, even if its wall is thinner" with scenarios {
+test "what a body has to spare is its clearance, even if its wall is thinner" {
   body = "outer_low=-5000 outer_high=5000 margin=1000"
   input = front_end.utf8_lossy().replace("misalignment=500", "misalignment=500 {body}")
   row = "pipe  PASS     low edge has 1925 to spare, high edge has 1925 to spare\n"
-  with_tool(() => {
-    ran = run_command("", input: input)
-    expect ran.exit_code == 0 and ran.stdout.contains(row)
-  })
+  ran = run(input)
+  expect ran.exit_code == 0 and ran.stdout.contains(row)
 }
