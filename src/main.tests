@@ -1,6 +1,7 @@
 // These tests run the real main on a simulated machine.
 import server/scenarios { CommandResult, run_command, write_file }
 import ./audit { audit }
+import ./examples { front_end, vertical }
 
 with scenarios
 
@@ -68,43 +69,33 @@ test "a damaged layout is refused, or gets a true report" (position: u16, new_by
 }
 
 const readme: [u8] = embed "../README.md"
-const example: [u8] = embed "../examples/vertical.txt"
 
 test "README.md shows the example, and just what it prints" {
-  ran = run_on_file(example, "layout.txt")
+  ran = run_on_file(vertical.text, "layout.txt")
   expect ran.exit_code == 0
-  expect readme.contains(example) and readme.contains("```\n{ran.stdout}```")
+  expect readme.contains(vertical.text) and readme.contains("```\n{ran.stdout}```")
 }
 
-const front_end: [u8] = embed "../examples/front_end.txt"
-
 test "README.md shows the example with bodies, and its verdicts" {
-  (_, some(verdicts)) = run_on_file(front_end, "layout.txt").stdout.cut_text("Slit bodies")
+  (_, some(verdicts)) = run_on_file(front_end.text, "layout.txt").stdout.cut_text("Slit bodies")
     else panic("the example has bodies")
-  expect readme.contains(front_end) and readme.contains("```\nSlit bodies{verdicts}```")
+  expect readme.contains(front_end.text) and readme.contains("```\nSlit bodies{verdicts}```")
 }
 
 test "README.md shows just what --mm prints for the example with bodies" {
-  ran = run_on_file(front_end, "--mm layout.txt")
+  ran = run_on_file(front_end.text, "--mm layout.txt")
   expect ran.exit_code == 0 and readme.contains("```\n{ran.stdout}```")
 }
 
 test "README.md shows the spans that are printed behind a spill" {
-  input = front_end.utf8_lossy()
-    .replace("outer_high=6000", "outer_high=3000")
-    .replace("low=-3000 high=1000", "low=3000 high=4000")
-  ran = run(input)
+  input = front_end.set("mask", "outer_high=3000").set("jaws", "low=3000 high=4000")
+  ran = run(input.text)
   expect ran.exit_code == 1 and readme.contains("```\n{ran.stdout.cut_text("\n\n").0}\n```")
 }
 
-// Runs the command on the example, with one piece of it retyped.
-fn run_example(typed: Str, in_place_of: Str) -> CommandResult {
-  run(example.utf8_lossy().replace(in_place_of, typed))
-}
-
 test "a stop behind jaws that close the beam fails" {
-  input = example.utf8_lossy().replace("low=-3000 high=1000", "low=3000 high=4000")
-  expect run(input) == failed("""
+  input = vertical.set("jaws", "low=3000 high=4000")
+  expect run(input.text) == failed("""
     Lit spans (um)
     name       kind    position   lit from     lit to  leaves from  leaves to
     undulator  source         0                               -150        150
@@ -176,9 +167,8 @@ test "a closed beam with no stop behind it is no failure" {
 }
 
 test "a pipe that's in the beam may be hit, though it changes no span" {
-  input = example.utf8_lossy()
-    .replace("low=-4000 high=4000 misalignment=500", "low=-1500 high=1500 misalignment=100")
-  expect run(input) == passed("""
+  input = vertical.set("pipe", "low=-1500 high=1500 misalignment=100")
+  expect run(input.text) == passed("""
     Lit spans (um)
     name       kind    position   lit from     lit to  leaves from  leaves to
     undulator  source         0                               -150        150
@@ -264,7 +254,7 @@ test "a slit may be hit by a micrometer on either side, but not by a grazing ray
 
 test "a # that touches a number is refused" {
   for typed in ["margin=2#00", "margin=2000# note"] {
-    expect run_example(typed, in_place_of: "margin=2000")
+    expect run(vertical.retype("margin=2000", typed).text)
       == refused("line 7: a comment needs a space before its #")
   }
 }
@@ -278,7 +268,7 @@ test "a part's line needs a line break, even if it's the last or has a comment" 
     stop dump at=20_000_000 low=-2000 high=2000 margin=900 # checked
     """
 
-  expect run_example("margin=300", in_place_of: "margin=2000\n") == refused("line 7: {cut_short}")
+  expect run(vertical.retype("margin=2000\n", "margin=300").text) == refused("line 7: {cut_short}")
   expect run(commented) == refused("line 3: {cut_short}")
 }
 
@@ -377,16 +367,7 @@ test "a body that ends inside its own opening is refused" {
 }
 
 test "bodies that contain the beam pass, in a table of their own" {
-  input = """
-    source undulator at=0 low=-50 high=50 misalignment=100 slope_low=-300 slope_high=300
-    slit mask at=12_000_000 low=-900 high=900 misalignment=100 outer_low=-6000 outer_high=6000 margin=2000
-    slit pipe at=18_000_000 low=-4000 high=4000 misalignment=500
-    slit jaws at=27_000_000 low=-3000 high=1000 misalignment=50 outer_low=-5000 outer_high=4500 margin=2000
-    stop dump at=40_000_000 low=-6000 high=4000 misalignment=250 margin=2000
-
-    """
-
-  expect run_on_file(input, "layout.txt") == passed("""
+  expect run_on_file(front_end.text, "layout.txt") == passed("""
     Lit spans (um)
     name       kind    position   lit from    lit to  leaves from  leaves to
     undulator  source         0                              -150        150
@@ -426,15 +407,10 @@ test "bodies that contain the beam pass, in a table of their own" {
 }
 
 test "a body that only lacks margin fails, and what's behind it can pass" {
-  input = """
-    source undulator at=0 low=-50 high=50 misalignment=100 slope_low=-300 slope_high=300
-    slit mask at=12_000_000 low=-900 high=900 misalignment=100 outer_low=-5850 outer_high=3850 margin=2000
-    slit jaws at=27_000_000 low=-3000 high=1000 misalignment=50 outer_low=-3000 outer_high=4500 margin=500
-    stop dump at=40_000_000 low=-6000 high=4000 misalignment=250 margin=2000
-
-    """
-
-  expect run(input) == failed("""
+  input = front_end.without("pipe")
+    .set("mask", "outer_low=-5850 outer_high=3850")
+    .set("jaws", "outer_low=-3000 margin=500")
+  expect run(input.text) == failed("""
     Lit spans (um)
     name       kind    position   lit from    lit to  leaves from  leaves to
     undulator  source         0                              -150        150
@@ -513,17 +489,13 @@ test "a fan of one slope is closed by a body that passes, and a dark body fails"
 }
 
 test "a spill of a micrometer fails every body and stop that's listed after it" {
-  input = """
-    source undulator at=0 low=-50 high=50 misalignment=100 slope_low=-300 slope_high=300
-    stop shutter at=12_000_000 low=-6000 high=6000 margin=2000
-    slit mask at=12_000_000 low=-900 high=900 misalignment=100 outer_low=-5850 outer_high=3849 margin=2000
-    slit pipe at=18_000_000 low=-4000 high=4000 misalignment=500
-    slit jaws at=27_000_000 low=-3000 high=1000 misalignment=50 outer_low=-3000 outer_high=1500 margin=0
-    stop dump at=40_000_000 low=-6000 high=4000 misalignment=250 margin=2000
-
-    """
-
-  expect run(input) == failed("""
+  input = front_end.insert(
+    "stop shutter at=12_000_000 low=-6000 high=6000 margin=2000",
+    before: "mask",
+  )
+    .set("mask", "outer_low=-5850 outer_high=3849")
+    .set("jaws", "outer_low=-3000 outer_high=1500 margin=0")
+  expect run(input.text) == failed("""
     Lit spans (um)
     name       kind    position   lit from    lit to  leaves from  leaves to  warning
     undulator  source         0                              -150        150
@@ -567,15 +539,12 @@ test "a spill of a micrometer fails every body and stop that's listed after it" 
 }
 
 test "an unbounded beam spills, which replaces the reason of a stop in the dark" {
-  input = """
-    source undulator at=0 low=-50 high=50 misalignment=100
-    slit mask at=12_000_000 low=-900 high=900 misalignment=100 outer_low=-60000 outer_high=60000 margin=2000
-    slit jaws at=27_000_000 low=3000 high=4000 misalignment=50
-    stop dump at=40_000_000 low=-6000 high=4000 misalignment=250 margin=2000
-
-    """
-
-  expect run(input) == failed("""
+  input = vertical
+    .without("pipe")
+    .without("sample")
+    .set("mask", "outer_low=-60000 outer_high=60000 margin=2000")
+    .set("jaws", "low=3000 high=4000")
+  expect run(input.text) == failed("""
     Lit spans (um)
     name       kind    position   lit from     lit to  leaves from  leaves to  warning
     undulator  source         0                               -150        150
@@ -606,15 +575,8 @@ test "an unbounded beam spills, which replaces the reason of a stop in the dark"
 }
 
 test "--mm shows the spans, bodies and stops in millimeters" {
-  input = """
-    source undulator at=0 low=-50 high=50 misalignment=100 slope_low=-300 slope_high=300
-    slit mask at=12_000_000 low=-900 high=900 misalignment=100 outer_low=-6000 outer_high=6000 margin=2000
-    slit pipe at=18_000_000 low=-4000 high=4000 misalignment=500
-    stop dump at=32_000_000 low=-6000 high=5500 misalignment=250 margin=2000
-
-    """
-
-  expect run_on_file(input, "--mm layout.txt") == passed("""
+  input = front_end.without("jaws").set("dump", "at=32_000_000 high=5500")
+  expect run_on_file(input.text, "--mm layout.txt") == passed("""
     Lit spans (mm)
     name       kind     position  lit from  lit to  leaves from  leaves to
     undulator  source      0.000                         -0.150      0.150
@@ -853,29 +815,20 @@ test "--mm doesn't let the layout be written in millimeters" {
 }
 
 test "a dropped digit can't pass a stop that's too short" {
-  dump = "high=4000 misalignment=250 margin=2000"
-  meant = run_example("high=3000 misalignment=250 margin=2_000", in_place_of: dump)
+  meant = run(vertical.set("dump", "high=3000 margin=2_000").text)
   expect meant.exit_code == 1 and meant.stdout.ends_with("high edge is 877 7/9 short\n")
-  expect run_example("high=3000 misalignment=250 margin=2_00", in_place_of: dump)
+  expect run(vertical.set("dump", "high=3000 margin=2_00").text)
     == refused("line 7: margin=2_00 may be mistyped: digits are grouped in threes")
 }
 
 test "a position whose first group is too long is refused" {
-  expect run_example("at=12000_000", in_place_of: "at=12_000_000")
+  expect run(vertical.set("mask", "at=12000_000").text)
     == refused("line 3: at=12000_000 may be mistyped: digits are grouped in threes")
 }
 
 test "a mask whose body was left out is shown as unchecked, and is no failure" {
-  input = """
-    source undulator at=0          low=-50   high=50   misalignment=100 slope_low=-300 slope_high=300
-    slit   mask      at=12_000_000 low=-900  high=900  misalignment=100
-    slit   pipe      at=18_000_000 low=-4000 high=4000 misalignment=500
-    slit   jaws      at=27_000_000 low=-3000 high=1000 misalignment=50  outer_low=-5000 outer_high=4500 margin=2000
-    stop   dump      at=40_000_000 low=-6000 high=4000 misalignment=250 margin=2000
-
-    """
-
-  expect run(input) == passed("""
+  input = front_end.retype(" outer_low=-6000 outer_high=6000 margin=2000", "")
+  expect run(input.text) == passed("""
     Lit spans (um)
     name       kind    position   lit from    lit to  leaves from  leaves to
     undulator  source         0                              -150        150
@@ -915,16 +868,8 @@ test "a mask whose body was left out is shown as unchecked, and is no failure" {
 }
 
 test "a dark row behind a spill has a warning" {
-  input = """
-    source undulator at=0          low=-50   high=50   misalignment=100 slope_low=-300 slope_high=300
-    slit   mask      at=12_000_000 low=-900  high=900  misalignment=100 outer_low=-6000 outer_high=3000 margin=2000
-    slit   pipe      at=18_000_000 low=-4000 high=4000 misalignment=500
-    slit   jaws      at=27_000_000 low=3000 high=4000 misalignment=50  outer_low=-5000 outer_high=4500 margin=2000
-    stop   dump      at=40_000_000 low=-6000 high=4000 misalignment=250 margin=2000
-
-    """
-
-  expect run(input) == failed("""
+  input = front_end.set("mask", "outer_high=3000").set("jaws", "low=3000 high=4000")
+  expect run(input.text) == failed("""
     Lit spans (um)
     name       kind    position   lit from    lit to  leaves from  leaves to  warning
     undulator  source         0                              -150        150
@@ -1048,9 +993,8 @@ test "a spill around the last part adds no column of warnings" {
 }
 
 test "a direction mark can't make a comment look like a stop" {
-  input = example.utf8_lossy().replace("-6000 high=4000", "-6000 high=3000")
-  expect run(input.replace("stop ", "#\u{200f} stop "))
-    == refused("line 7: the comment has an invisible direction mark")
+  input = vertical.set("dump", "high=3000").retype("stop ", "#\u{200f} stop ")
+  expect run(input.text) == refused("line 7: the comment has an invisible direction mark")
 }
 
 test "a comment may have any script and joiners, and only numbers need grouping" {
@@ -1088,9 +1032,7 @@ test "a comment may have any script and joiners, and only numbers need grouping"
 }
 
 test "what a body has to spare is its clearance, even if its wall is thinner" {
-  body = "outer_low=-5000 outer_high=5000 margin=1000"
-  input = front_end.utf8_lossy().replace("misalignment=500", "misalignment=500 {body}")
+  ran = run(front_end.set("pipe", "outer_low=-5000 outer_high=5000 margin=1000").text)
   row = "pipe  PASS     low edge has 1925 to spare, high edge has 1925 to spare\n"
-  ran = run(input)
   expect ran.exit_code == 0 and ran.stdout.contains(row)
 }
