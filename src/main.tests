@@ -14,14 +14,14 @@ fn with_tool(scene: fn()) {
 }
 
 // Runs the command with the layout on standard input.
-fn run(input: [u8], arguments: Str = "") -> CommandResult {
+pub fn run(input: [u8], arguments: Str = "") -> CommandResult {
   var ran = CommandResult {}
   with_tool(() => { ran = run_command(arguments, input: input) })
   ran
 }
 
 // Runs the command with the layout in layout.txt, and nothing on standard input.
-fn run_on_file(input: [u8], arguments: Str) -> CommandResult {
+pub fn run_on_file(input: [u8], arguments: Str) -> CommandResult {
   var ran = CommandResult {}
   with_tool(() => {
     write_file("layout.txt", input)
@@ -31,11 +31,11 @@ fn run_on_file(input: [u8], arguments: Str) -> CommandResult {
   ran
 }
 
-fn passed(printed: Str) -> CommandResult { CommandResult { exit_code: 0, stdout: printed } }
+pub fn passed(printed: Str) -> CommandResult { CommandResult { exit_code: 0, stdout: printed } }
 
-fn failed(printed: Str) -> CommandResult { CommandResult { exit_code: 1, stdout: printed } }
+pub fn failed(printed: Str) -> CommandResult { CommandResult { exit_code: 1, stdout: printed } }
 
-fn refused(message: Str) -> CommandResult {
+pub fn refused(message: Str) -> CommandResult {
   CommandResult { exit_code: 2, stderr: "envelope: {message}\n" }
 }
 
@@ -66,31 +66,6 @@ test "a damaged layout is refused, or gets a true report" (position: u16, new_by
   beamline = layout.parse(input.utf8_lossy()) catch _ { return }
   found = report.report(beamline)
   expect audit(beamline, found.text) == found.all_pass
-}
-
-const readme: [u8] = embed "../README.md"
-
-test "README.md shows the example, and just what it prints" {
-  ran = run_on_file(vertical.text, "layout.txt")
-  expect ran.exit_code == 0
-  expect readme.contains(vertical.text) and readme.contains("```\n{ran.stdout}```")
-}
-
-test "README.md shows the example with bodies, and its verdicts" {
-  (_, some(verdicts)) = run_on_file(front_end.text, "layout.txt").stdout.cut_text("Slit bodies")
-    else panic("the example has bodies")
-  expect readme.contains(front_end.text) and readme.contains("```\nSlit bodies{verdicts}```")
-}
-
-test "README.md shows just what --mm prints for the example with bodies" {
-  ran = run_on_file(front_end.text, "--mm layout.txt")
-  expect ran.exit_code == 0 and readme.contains("```\n{ran.stdout}```")
-}
-
-test "README.md shows the spans that are printed behind a spill" {
-  input = front_end.set("mask", "outer_high=3000").set("jaws", "low=3000 high=4000")
-  ran = run(input.text)
-  expect ran.exit_code == 1 and readme.contains("```\n{ran.stdout.cut_text("\n\n").0}\n```")
 }
 
 test "a stop behind jaws that close the beam fails" {
@@ -252,56 +227,6 @@ test "a slit may be hit by a micrometer on either side, but not by a grazing ray
     """)
 }
 
-test "a # that touches a number is refused" {
-  for typed in ["margin=2#00", "margin=2000# note"] {
-    expect run(vertical.retype("margin=2000", typed).text)
-      == refused("line 7: a comment needs a space before its #")
-  }
-}
-
-const cut_short = "the file may be cut short: this line needs a line break (LF or CR LF)"
-
-test "a part's line needs a line break, even if it's the last or has a comment" {
-  commented = """
-    source s at=0 low=-100 high=100
-    slit mask at=10_000_000 low=-500 high=500
-    stop dump at=20_000_000 low=-2000 high=2000 margin=900 # checked
-    """
-
-  expect run(vertical.retype("margin=2000\n", "margin=300").text) == refused("line 7: {cut_short}")
-  expect run(commented) == refused("line 3: {cut_short}")
-}
-
-test "a last line that's only a comment needs no line break" {
-  input = "#plane#2\r\n"
-    + "source s at=0 low=-100 high=100 #see#3\r\n"
-    + "slit mask at=10_000_000 low=-500 high=500\t# cooled\r\n"
-    + "stop dump at=20_000_000 low=-2000 high=2000 margin=900\r\n"
-    + "# no line break here"
-
-  expect run(input) == passed("""
-    Lit spans (um)
-    name  kind    position   lit from     lit to  leaves from  leaves to
-    s     source         0                               -100        100
-    mask  slit    10000000  unbounded  unbounded         -500        500
-    dump  stop    20000000      -1100       1100
-
-    Extreme rays (um, slopes in um/m)
-    name  ray      lands at  offset  slope  limited by
-    dump  lowest      -1100     100    -60  s high, mask low
-    dump  highest      1100    -100     60  s low, mask high
-
-    Slits
-    name  effect
-    mask  cuts both sides
-
-    Beam stops (um)
-    name  verdict  reason
-    dump  PASS     low edge has 0 to spare, high edge has 0 to spare
-
-    """)
-}
-
 test "a fan bounds the beam from the source on" {
   input = """
     source undulator at=0 low=-50 high=50 misalignment=100 slope_low=-40 slope_high=120
@@ -342,28 +267,6 @@ test "a fan bounds the beam from the source on" {
     shutter  PASS     low edge has 400 to spare, high edge has 0 to spare
 
     """)
-}
-
-test "a source with only one slope is refused" {
-  input = """
-    # The vertical plane.
-    source undulator at=0 low=-50 high=50 misalignment=100 slope_high=300
-    slit mask at=12_000_000 low=-900 high=900
-
-    """
-
-  expect run(input) == refused("line 2: undulator needs slope_low=")
-}
-
-test "a body that ends inside its own opening is refused" {
-  input = """
-    source undulator at=0 low=-50 high=50 misalignment=100 slope_low=-300 slope_high=300
-    slit mask at=12_000_000 low=-900 high=900 outer_low=-900 outer_high=900 margin=0
-    slit jaws at=27_000_000 low=-3000 high=1000 outer_low=-2999 outer_high=4500 margin=2000
-
-    """
-
-  expect run(input) == refused("line 3: outer_low= is above low=")
 }
 
 test "bodies that contain the beam pass, in a table of their own" {
@@ -814,18 +717,6 @@ test "--mm doesn't let the layout be written in millimeters" {
     == refused("line 2: low=-0.900 isn't a whole number of micrometers, of up to 18 digits")
 }
 
-test "a dropped digit can't pass a stop that's too short" {
-  meant = run(vertical.set("dump", "high=3000 margin=2_000").text)
-  expect meant.exit_code == 1 and meant.stdout.ends_with("high edge is 877 7/9 short\n")
-  expect run(vertical.set("dump", "high=3000 margin=2_00").text)
-    == refused("line 7: margin=2_00 may be mistyped: digits are grouped in threes")
-}
-
-test "a position whose first group is too long is refused" {
-  expect run(vertical.set("mask", "at=12000_000").text)
-    == refused("line 3: at=12000_000 may be mistyped: digits are grouped in threes")
-}
-
 test "a mask whose body was left out is shown as unchecked, and is no failure" {
   input = front_end.retype(" outer_low=-6000 outer_high=6000 margin=2000", "")
   expect run(input.text) == passed("""
@@ -988,45 +879,6 @@ test "a spill around the last part adds no column of warnings" {
     m2    FAIL     low edge is 1500 short, high edge is 1500 short
 
     Beam stops (um): none
-
-    """)
-}
-
-test "a direction mark can't make a comment look like a stop" {
-  input = vertical.set("dump", "high=3000").retype("stop ", "#\u{200f} stop ")
-  expect run(input.text) == refused("line 7: the comment has an invisible direction mark")
-}
-
-test "a comment may have any script and joiners, and only numbers need grouping" {
-  hebrew = "\u{5d0}\u{5dc}\u{5d5}\u{5de}\u{5d4}"
-  persian = "\u{645}\u{6cc}\u{200c}\u{631}\u{648}\u{62f}"
-  input = """
-    # {hebrew} {persian} a\u{200d}b, drawing 2_00
-    source s at=-250_000 low=-100 high=100
-    slit mask_1 at=9_750_000 low=-1_000 high=+1_000
-    stop dump at=19750000 low=-123_456 high=3_000 margin=900
-
-    """
-
-  expect run(input) == passed("""
-    Lit spans (um)
-    name    kind    position   lit from     lit to  leaves from  leaves to
-    s       source   -250000                               -100        100
-    mask_1  slit     9750000  unbounded  unbounded        -1000       1000
-    dump    stop    19750000      -2100       2100
-
-    Extreme rays (um, slopes in um/m)
-    name  ray      lands at  offset  slope  limited by
-    dump  lowest      -2100     100   -110  s high, mask_1 low
-    dump  highest      2100    -100    110  s low, mask_1 high
-
-    Slits
-    name    effect
-    mask_1  cuts both sides
-
-    Beam stops (um)
-    name  verdict  reason
-    dump  PASS     low edge has 120456 to spare, high edge has 0 to spare
 
     """)
 }
