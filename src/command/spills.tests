@@ -1,4 +1,4 @@
-// What a spill does to the rows after it.
+// What a spill does to the rows after it. For spills with --mm, see millimeters.tests.
 import server/scenarios
 import /src/examples { front_end, vertical }
 import /src/main { failed, run }
