@@ -214,6 +214,21 @@ test "a comment's direction mark is given as the reason, even with no line break
   }
 }
 
+test "the worse of a comment's two hazards is given as the reason, whichever comes first" {
+  worst_first = [
+    (each("\r", "\u{b}", "\u{85}", "\u{2028}"), "lines have to end with LF or CR LF"),
+    ("\u{1b}", "the comment has a control character"),
+    ("\u{200f}", "the comment has an invisible direction mark"),
+  ]
+
+  for rank, (worse, reason) in worst_first {
+    for (other, _) in worst_first[rank..] {
+      expect refusal("screen a at=20#{worse}{other}") == reason
+      expect refusal("screen a at=20#{other}{worse}") == reason
+    }
+  }
+}
+
 test "a form feed can still start a new page" { expect refusal("\u{c}# second hutch") is none }
 
 // One part as a person would write it down. This shares nothing with the parser.

@@ -262,3 +262,39 @@ test "--mm doesn't let the layout be written in millimeters" {
   expect run(input, "--mm")
     == refused("line 2: low=-0.900 isn't a whole number of micrometers, of up to 18 digits")
 }
+
+test "--mm shows a sliver that only misalignment opens, and its stop passes" {
+  input = """
+    source s at=0 low=-100 high=100
+    slit mask at=10_000_000 low=-500 high=500
+    slit jaws at=20_000_000 low=1120 high=2000 misalignment=25
+    stop dump at=25_000_000 low=0 high=2500 margin=1000
+
+    """
+
+  expect run(input, "--mm") == passed("""
+    Lit spans (mm)
+    name  kind     position   lit from     lit to  leaves from  leaves to
+    s     source      0.000                             -0.100      0.100
+    mask  slit    10000.000  unbounded  unbounded       -0.500      0.500
+    jaws  slit    20000.000     -1.100      1.100        1.095      1.100
+    dump  stop    25000.000      1.392      1.400
+
+    Extreme rays (um, slopes in um/m)
+    name  ray      lands at  offset   slope  limited by
+    jaws  lowest      -1100     100     -60  s high, mask low
+    jaws  highest      1100    -100      60  s low, mask high
+    dump  lowest   1392 1/2     -95  59 1/2  mask high, jaws low
+    dump  highest      1400    -100      60  s low, mask high
+
+    Slits
+    name  effect
+    mask  cuts both sides
+    jaws  cuts the low side
+
+    Beam stops (mm)
+    name  verdict  reason
+    dump  PASS     low edge has 0.392 to spare, high edge has 0.100 to spare
+
+    """)
+}

@@ -63,3 +63,28 @@ test "a body that ends inside its own opening is refused" {
 
   expect run(input) == refused("line 3: outer_low= is above low=")
 }
+
+test "a part that's out of order is refused, and not sorted" {
+  input = """
+    source s at=0 low=-100 high=100
+    slit mask at=12_000_000 low=-500 high=500
+    stop dump at=4_000_000 low=-2000 high=2000 margin=900
+
+    """
+
+  expect run(input) == refused("line 3: dump is upstream of the component that's listed before it")
+}
+
+test "a comment's control character is blamed before its direction mark or its #" {
+  input = """
+    source s at=0 low=-100 high=100
+    screen sample at=30_000_000# one\u{200f} two\u{1b}
+
+    """
+
+  expect run(input) == refused("line 2: the comment has a control character")
+}
+
+test "a layout of only comments has no source" {
+  expect run("# The horizontal plane.\n\n") == refused("the layout has no source")
+}

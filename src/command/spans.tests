@@ -236,3 +236,57 @@ test "a closed beam with no stop behind it is no failure" {
 
     """)
 }
+
+test "a stop in an unbounded beam fails, and one behind a pinhole can still pass" {
+  input = """
+    source s at=0 low=-100 high=100
+    stop early at=5_000_000 low=-90_000 high=90_000 margin=0
+    slit pinhole at=10_000_000 low=20 high=20
+    stop dump at=30_000_000 low=-1000 high=1000 margin=500
+
+    """
+
+  expect run(input) == failed("""
+    Lit spans (um)
+    name     kind    position   lit from     lit to  leaves from  leaves to
+    s        source         0                               -100        100
+    early    stop     5000000  unbounded  unbounded
+    pinhole  slit    10000000  unbounded  unbounded           20         20
+    dump     stop    30000000       -140        260
+
+    Extreme rays (um, slopes in um/m)
+    name  ray      lands at  offset  slope  limited by
+    dump  lowest       -140     100     -8  s high, pinhole low
+    dump  highest       260    -100     12  s low, pinhole high
+
+    Slits
+    name     effect
+    pinhole  cuts both sides
+
+    Beam stops (um)
+    name   verdict  reason
+    early  FAIL     no slit bounds the beam before it
+    dump   PASS     low edge has 360 to spare, high edge has 240 to spare
+
+    """)
+}
+
+test "a source alone gets a report" {
+  input = """
+    source s at=0 low=-100 high=100 misalignment=20
+
+    """
+
+  expect run(input) == passed("""
+    Lit spans (um)
+    name  kind    position  lit from  lit to  leaves from  leaves to
+    s     source         0                           -120        120
+
+    Extreme rays (um, slopes in um/m): none
+
+    Slits: none
+
+    Beam stops (um): none
+
+    """)
+}

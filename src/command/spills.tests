@@ -166,3 +166,43 @@ test "a spill around the last part adds no column of warnings" {
 
     """)
 }
+
+test "at a spill's own position, just the stop that's listed after it fails" {
+  input = """
+    source s at=0 low=-100 high=100 slope_low=-200 slope_high=200
+    stop before at=10_000_000 low=-4000 high=4000 margin=1000
+    slit mask at=10_000_000 low=2500 high=3000 outer_low=-2099 outer_high=4000 margin=0
+    stop after at=10_000_000 low=-4000 high=4000 margin=1000
+
+    """
+
+  expect run(input) == failed("""
+    Lit spans (um)
+    name    kind    position  lit from  lit to  leaves from  leaves to  warning
+    s       source         0                           -100        100
+    before  stop    10000000     -2100    2100
+    mask    slit    10000000     -2100    2100         dark       dark
+    after   stop    10000000      dark    dark                          the beam may spill around mask
+
+    Extreme rays (um, slopes in um/m)
+    name    ray      lands at  offset  slope  limited by
+    before  lowest      -2100    -100   -200  s slope_low, s low
+    before  highest      2100     100    200  s slope_high, s high
+    mask    lowest      -2100    -100   -200  s slope_low, s low
+    mask    highest      2100     100    200  s slope_high, s high
+
+    Slits
+    name  effect
+    mask  closes the beam
+
+    Slit bodies (um)
+    name  verdict  reason
+    mask  FAIL     low edge is 1 short, high edge has 1900 to spare
+
+    Beam stops (um)
+    name    verdict  reason
+    before  PASS     low edge has 900 to spare, high edge has 900 to spare
+    after   FAIL     the beam may spill around mask
+
+    """)
+}

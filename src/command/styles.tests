@@ -67,3 +67,38 @@ test "a comment may have any script and joiners, and only numbers need grouping"
 
     """)
 }
+
+test "a layout may have a byte-order mark, a form feed, and its keys in any order" {
+  input = """
+    \u{feff}source s at=0 low=-100 high=100
+    slit mask at=10_000_000 low=-500 high=500
+    \u{c}# second hutch
+    slit jaws high=2000 low=-300 at=20_000_000
+    screen sample at=30_000_000
+
+    """
+
+  expect run(input) == passed("""
+    Lit spans (um)
+    name    kind    position   lit from     lit to  leaves from  leaves to
+    s       source         0                               -100        100
+    mask    slit    10000000  unbounded  unbounded         -500        500
+    jaws    slit    20000000      -1100       1100         -300       1100
+    sample  screen  30000000       -500       1700
+
+    Extreme rays (um, slopes in um/m)
+    name    ray      lands at  offset  slope  limited by
+    jaws    lowest      -1100     100    -60  s high, mask low
+    jaws    highest      1100    -100     60  s low, mask high
+    sample  lowest       -500     100    -20  s high, jaws low
+    sample  highest      1700    -100     60  s low, mask high
+
+    Slits
+    name  effect
+    mask  cuts both sides
+    jaws  cuts the low side
+
+    Beam stops (um): none
+
+    """)
+}
