@@ -1,6 +1,6 @@
 // Reads a printed report as an engineer would, and checks every cell against the model. It sees
 // only the layout and the text, and calls none of the code that made the report.
-import ./beamline { Beamline, Extent, Slit, Source, Stop }
+import ./beamline { Beamline, Extent, Slit, Source, Barrier }
 import ./model { Gate, Lit, Ratio, gate, lit_behind, ratio, whole }
 import ./units { Unit }
 
@@ -259,7 +259,7 @@ fn audit_verdicts(
   var all_pass = true
   for index, component in beamline.components {
     (row, low, high, misalignment, margin) = match component.kind {
-      :stop(Stop { extent, margin }) =>
+      :stop(Barrier { extent, margin }) =>
         (stops.remove(0), extent.low, extent.high, extent.misalignment, margin)
       :slit(Slit { opening, body: some(body) }) =>
         (bodies.remove(0), body.low, body.high, opening.misalignment, body.margin)

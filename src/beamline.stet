@@ -11,7 +11,8 @@ pub type Slope = Micrometers  // per meter along the beam
 pub data Extent { low: Micrometers, high: Micrometers, misalignment: Allowance = 0 }
   where low <= high
 
-pub data Stop { extent: Extent, margin: Allowance }
+// Metal that has to catch the beam, which is either a beam stop or a slit's body.
+pub data Barrier { extent: Extent, margin: Allowance }
 
 // The outer edges of a slit's metal, and how far they have to reach past the beam that arrives.
 pub data Body { low: Micrometers, high: Micrometers, margin: Allowance }
@@ -20,7 +21,7 @@ pub data Body { low: Micrometers, high: Micrometers, margin: Allowance }
 pub data Slit { opening: Extent, body: Body? = none }
   where if body is some(metal) { metal.low <= opening.low and opening.high <= metal.high }
 
-pub type Kind = slit(Slit) | stop(Stop) | screen
+pub type Kind = slit(Slit) | stop(Barrier) | screen
 
 // Every point of the source shines at just these slopes, both included, however it's misaligned.
 pub data Fan { low: Slope, high: Slope } where low <= high

@@ -1,6 +1,6 @@
 // A length in millimeters is safe to copy onto a drawing, just as it's printed. Unlike the report's
 // claims, these don't say how anything is rounded.
-import ./beamline { Beamline, Extent, Stop }
+import ./beamline { Beamline, Extent, Barrier }
 import ./passing { gets_past, is_extreme }
 import ./rays { Line, Side }
 import ./true_report { is_span_end, tells_amount, tells_spare }
@@ -26,28 +26,28 @@ pub proof fn no_ray_lands_past_a_printed_end(
 // have less metal than that, and can't be trimmed past its opening.
 pub proof fn a_redrawn_edge_keeps_its_margin(
   phrase: Str,
-  stop: Stop,
+  barrier: Barrier,
   side: Side,
   beamline: Beamline,
   index: Size,
 ) {
-  require index < beamline.components.size, tells_spare(phrase, stop, side, beamline, index, :mm)
-  claim is_safe_to_follow(phrase, stop, side, beamline, index)
+  require index < beamline.components.size, tells_spare(phrase, barrier, side, beamline, index, :mm)
+  claim is_safe_to_follow(phrase, barrier, side, beamline, index)
 
   spec position = beamline.components[index].position
   prove every line: Line {
     if is_extreme(line, side, beamline, index, position)
-        and tells_amount(phrase, spare(line, stop, side, position), line.run, :mm) {
-      is_safe_to_follow(phrase, stop, side, beamline, index)
+        and tells_amount(phrase, spare(line, barrier, side, position), line.run, :mm) {
+      is_safe_to_follow(phrase, barrier, side, beamline, index)
     }
   } by {
-    extreme_ray_decides(phrase, line, stop, side, beamline, index)
+    extreme_ray_decides(phrase, line, barrier, side, beamline, index)
   }
 }
 
 pub spec fn is_safe_to_follow(
   phrase: Str,
-  stop: Stop,
+  barrier: Barrier,
   side: Side,
   beamline: Beamline,
   index: Int,
@@ -56,19 +56,25 @@ pub spec fn is_safe_to_follow(
 
   any amount: Millimeters {
     if phrase == "has " + amount.written() + " to spare" {
-      may_trim(amount.thousandths, stop, side, beamline, index)
+      may_trim(amount.thousandths, barrier, side, beamline, index)
     } else {
       phrase == "is " + amount.written() + " short"
-        and may_trim(-amount.thousandths, stop, side, beamline, index)
+        and may_trim(-amount.thousandths, barrier, side, beamline, index)
     }
   }
 }
 
-pub spec fn may_trim(length: Int, stop: Stop, side: Side, beamline: Beamline, index: Int) -> Bool {
+pub spec fn may_trim(
+  length: Int,
+  barrier: Barrier,
+  side: Side,
+  beamline: Beamline,
+  index: Int,
+) -> Bool {
   require 0 <= index < beamline.components.size
 
-  inset = length + stop.extent.misalignment + stop.margin
-  height = if side == :low { stop.extent.low + inset } else { stop.extent.high - inset }
+  inset = length + barrier.extent.misalignment + barrier.margin
+  height = if side == :low { barrier.extent.low + inset } else { barrier.extent.high - inset }
   holds_beam(height, side, beamline, index, beamline.components[index].position)
 }
 

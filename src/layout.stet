@@ -2,7 +2,7 @@
 // each part. A malformed line is refused, since a guess could change a stop's verdict.
 import unicode
 import ./beamline {
-  Allowance, Beamline, Body, Component, Extent, Fan, Kind, Micrometers, Slit, Source, Stop,
+  Allowance, Beamline, Body, Component, Extent, Fan, Kind, Micrometers, Slit, Source, Barrier,
 }
 import ./true_layout {
   Key, Part, are_parts_of, component_part, describes, gives, has_whole_lines, has_whole_words,
@@ -124,7 +124,7 @@ fn add_entry(edit beamline: Beamline?, edit names: Set<Text>, entry: Entry) {
       return
     }
     :slit => :slit(entry.slit())
-    :stop => :stop(Stop { extent: entry.extent(), margin: entry.allowance(:margin) })
+    :stop => :stop(Barrier { extent: entry.extent(), margin: entry.allowance(:margin) })
     :screen => :screen
   }
 

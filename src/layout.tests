@@ -9,7 +9,7 @@ test "reads each kind of line, around comments and blank lines" {
       + "  slit\tä high=5 low=5 at=1_000  # closed to a point\n"
       + "stop b at=1000 low=-7 high=8 misalignment=9 margin=10\nscreen c at=2000\n"
   )
-  stop = Stop { extent: Extent { low: -7, high: 8, misalignment: 9 }, margin: 10 }
+  stop = Barrier { extent: Extent { low: -7, high: 8, misalignment: 9 }, margin: 10 }
   expect beamline.source
     == Source { name: "s", position: -5, extent: Extent { low: -1, high: 2, misalignment: 3 } }
   expect beamline.components == [

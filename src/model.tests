@@ -1,7 +1,7 @@
 // A slow model of the lit span, which has no polygon and shares no arithmetic with the program, and
 // the beamlines that tests generate for it.
 import big { Integer }
-import ./beamline { Beamline, Body, Component, Extent, Fan, Kind, Slit, Source, Stop }
+import ./beamline { Beamline, Body, Component, Extent, Fan, Kind, Slit, Source, Barrier }
 
 // `below` is positive. Both parts can have any size, so the model can follow the largest layouts.
 pub data Ratio { above: Integer, below: Integer }
@@ -144,7 +144,7 @@ pub fn mixed_row(source: Part, steps: [Step], fan: Fan? = none) -> Beamline {
     kind: Kind = match step.choice {
       0 | 1 => :slit(Slit { opening: step.part.extent() })
       2 => :screen
-      else => :stop(Stop { extent: step.part.extent(), margin: step.margin })
+      else => :stop(Barrier { extent: step.part.extent(), margin: step.margin })
     }
 
     components.push(Component { name: "", position, kind })

@@ -1,6 +1,6 @@
 // What it means for a ray to pass the openings. The claims are stated in these terms, which are
 // written from the spec and call none of the code that they judge.
-import ./beamline { Beamline, Component, Extent, Kind, Slit, Source, Stop }
+import ./beamline { Beamline, Component, Extent, Kind, Slit, Source, Barrier }
 import ./rays { Edge, Limit, Line, Ray, Side }
 
 pub spec fn passes_opening(line: Line, position: Int, opening: Extent) -> Bool {
@@ -136,30 +136,30 @@ pub spec fn passes_shifted(line: Line, position: Int, opening: Extent, shift: In
   line.above(position, opening.low + shift) >= 0 and line.above(position, opening.high + shift) <= 0
 }
 
-// The line hits the shifted stop, with at least the margin between it and each edge.
-pub spec fn is_caught(line: Line, position: Int, stop: Stop, shift: Int) -> Bool {
-  line.above(position, stop.extent.low + shift + stop.margin) >= 0
-    and line.above(position, stop.extent.high + shift - stop.margin) <= 0
+// The line hits the shifted barrier, with at least the margin between it and each edge.
+pub spec fn is_caught(line: Line, position: Int, barrier: Barrier, shift: Int) -> Bool {
+  line.above(position, barrier.extent.low + shift + barrier.margin) >= 0
+    and line.above(position, barrier.extent.high + shift - barrier.margin) <= 0
 }
 
-// Some ray reaches this component, and the stop catches every one, however it's misaligned.
-pub spec fn is_safe_stop(stop: Stop, beamline: Beamline, index: Int) -> Bool {
+// Some ray reaches this component, and the barrier catches every one, however it's misaligned.
+pub spec fn covers_beam(barrier: Barrier, beamline: Beamline, index: Int) -> Bool {
   require 0 <= index < beamline.components.size
 
   not is_dark(beamline, index) and every line: Line {
-    every shift in -stop.extent.misalignment..=stop.extent.misalignment {
+    every shift in -barrier.extent.misalignment..=barrier.extent.misalignment {
       if gets_past(line, beamline, index) {
-        is_caught(line, beamline.components[index].position, stop, shift)
+        is_caught(line, beamline.components[index].position, barrier, shift)
       }
     }
   }
 }
 
-// The metal that has to catch the beam. A body counts as a stop with its slit's misalignment.
-pub spec fn stop_or_body(kind: Kind) -> Stop? {
-  if kind is :stop(stop) { return stop }
+// The metal that has to catch the beam. A body has its slit's misalignment.
+pub spec fn stop_or_body(kind: Kind) -> Barrier? {
+  if kind is :stop(barrier) { return barrier }
   :slit(Slit { opening, body: some(body) }) = kind else return none
-  Stop {
+  Barrier {
     extent: Extent { low: body.low, high: body.high, misalignment: opening.misalignment },
     margin: body.margin,
   }
@@ -182,18 +182,18 @@ pub spec fn is_first_spill(beamline: Beamline, index: Int) -> Bool {
   spills(beamline, index) and none_spill(beamline, index)
 }
 
-// The body or the stop is safe, and no ray gets around a body before it.
-pub spec fn deserves_pass(stop: Stop, beamline: Beamline, index: Int) -> Bool {
+// The barrier covers the beam, and no ray gets around a body before it.
+pub spec fn deserves_pass(barrier: Barrier, beamline: Beamline, index: Int) -> Bool {
   require 0 <= index < beamline.components.size
 
-  none_spill(beamline, index) and is_safe_stop(stop, beamline, index)
+  none_spill(beamline, index) and covers_beam(barrier, beamline, index)
 }
 
 // Every body and stop among the first `count` components deserves to pass.
 pub spec fn all_are_safe(beamline: Beamline, count: Int) -> Bool {
   every index, component in beamline.components {
-    if index < count and stop_or_body(component.kind) is some(stop) {
-      deserves_pass(stop, beamline, index)
+    if index < count and stop_or_body(component.kind) is some(barrier) {
+      deserves_pass(barrier, beamline, index)
     }
   }
 }

@@ -1,6 +1,6 @@
 // Puts the spans, the extreme rays and the verdicts into tables.
 import unicode { Align }
-import ./beamline { Beamline, Component, Extent, Kind, Micrometers, Stop }
+import ./beamline { Beamline, Component, Extent, Kind, Micrometers, Barrier }
 import ./envelope { Light, Station, are_exact, trace_beam, unbounded_without_limits }
 import ./fraction { Fraction }
 import ./passing {
@@ -16,8 +16,8 @@ import ./true_report {
 }
 import ./units { Unit }
 import ./verdicts {
-  Cover, Cut, a_side_is_cut_just_if_it_stops_a_ray, cover, cut, judged_as, may_be_hit,
-  may_be_hit_just_if_a_shift_stops_a_ray, may_spill, stop_passes_just_if_safe,
+  Cover, Cut, a_side_is_cut_just_if_it_stops_a_ray, cover, cut, barrier_of, may_be_hit,
+  may_be_hit_just_if_a_shift_stops_a_ray, may_spill, passes_just_if_beam_is_covered,
 }
 
 part proofs/report
@@ -255,12 +255,12 @@ fn judge_all(beamline: Beamline, stations: [Station], unit: Unit) -> Verdicts {
     // A later spill never takes the place of the first.
     invariant is_spill_before(first_spill, beamline, index)
 
-    stop = judged_as(component.kind) else {
+    barrier = barrier_of(component.kind) else {
       if shows_bodies and component.kind is :slit(_) { bodies.push(unchecked_row(component.name)) }
       continue
     }
 
-    (row, passes) = judge(beamline, index, stop, stations[index], first_spill, unit)
+    (row, passes) = judge(beamline, index, barrier, stations[index], first_spill, unit)
     if not passes { all_pass = false }
     if component.kind is :stop(_) {
       stops.push(row)
@@ -269,8 +269,10 @@ fn judge_all(beamline: Beamline, stations: [Station], unit: Unit) -> Verdicts {
 
     bodies.push(row)
     arriving = stations[index].arriving
-    proof may_be_hit_just_if_a_shift_stops_a_ray(beamline, index, stop.extent, arriving)
-    if first_spill is none and may_spill(stop, component.position, arriving) { first_spill = index }
+    proof may_be_hit_just_if_a_shift_stops_a_ray(beamline, index, barrier.extent, arriving)
+    if first_spill is none and may_spill(barrier, component.position, arriving) {
+      first_spill = index
+    }
   }
 
   Verdicts { bodies, stops, all_pass, first_spill }
@@ -288,16 +290,16 @@ fn verdicts_section(title: Str, take rows: List<Row>) -> Text {
 fn judge(
   beamline: Beamline,
   index: Size,
-  stop: Stop,
+  barrier: Barrier,
   station: Station,
   first_spill: Size?,
   unit: Unit,
 ) -> (Row, Bool) {
   proved require index < beamline.components.size and station.is_exact(beamline, index)
-  proved require stop_or_body(beamline.components[index].kind) == stop
+  proved require stop_or_body(beamline.components[index].kind) == barrier
   proved require is_spill_before(first_spill, beamline, index)
   claim is_verdict_row(result.0, beamline, index, unit)
-  claim result.1 == deserves_pass(stop, beamline, index)
+  claim result.1 == deserves_pass(barrier, beamline, index)
 
   component = beamline.components[index]
 
@@ -306,11 +308,11 @@ fn judge(
     return ([component.name, "FAIL", spill_warning(beamline.components[slit].name)], false)
   }
 
-  proof stop_passes_just_if_safe(beamline, index, stop, station.arriving)
-  found = cover(stop, component.position, station.arriving)
+  proof passes_just_if_beam_is_covered(beamline, index, barrier, station.arriving)
+  found = cover(barrier, component.position, station.arriving)
   verdict = if found.passes() { "PASS" } else { "FAIL" }
   reason = cover_reason(found, unit)
-  proof reason_is_true(beamline, index, stop, station.arriving, reason, unit)
+  proof reason_is_true(beamline, index, barrier, station.arriving, reason, unit)
   ([component.name, verdict, reason], found.passes())
 }
 

@@ -1,7 +1,7 @@
 // What a report has to say to be true of a beamline, down to the text of each cell. It's stated in
 // terms of rays, and calls none of the code that makes the report.
 import unicode { Align }
-import ./beamline { Beamline, Extent, Source, Stop }
+import ./beamline { Beamline, Extent, Source, Barrier }
 import ./fraction { spells }
 import ./passing {
   is_unbounded, is_dark, is_extreme, is_limited, is_never_hit, is_real_ray, deserves_pass,
@@ -281,13 +281,13 @@ pub spec fn are_stop_rows(rows: [Row], beamline: Beamline, count: Int, unit: Uni
 
 pub spec fn is_verdict_row(row: [Text], beamline: Beamline, index: Int, unit: Unit) -> Bool {
   component = beamline.components.get(index) else return false
-  stop = stop_or_body(component.kind) else return false
-  verdict = if deserves_pass(stop, beamline, index) { "PASS" } else { "FAIL" }
+  barrier = stop_or_body(component.kind) else return false
+  verdict = if deserves_pass(barrier, beamline, index) { "PASS" } else { "FAIL" }
   row.size == 3
     and row[0] == component.name
     and row[1] == verdict
     and if none_spill(beamline, index) {
-      is_reason(row[2], stop, beamline, index, unit)
+      is_reason(row[2], barrier, beamline, index, unit)
     } else {
       blames_first_spill(row[2], beamline)
     }
@@ -299,7 +299,13 @@ pub spec fn blames_first_spill(cell: Str, beamline: Beamline) -> Bool {
   }
 }
 
-pub spec fn is_reason(cell: Str, stop: Stop, beamline: Beamline, index: Int, unit: Unit) -> Bool {
+pub spec fn is_reason(
+  cell: Str,
+  barrier: Barrier,
+  beamline: Beamline,
+  index: Int,
+  unit: Unit,
+) -> Bool {
   require 0 <= index < beamline.components.size
 
   if is_unbounded(beamline, index) { return cell == "no slit bounds the beam before it" }
@@ -307,16 +313,16 @@ pub spec fn is_reason(cell: Str, stop: Stop, beamline: Beamline, index: Int, uni
   any low: Text {
     any high: Text {
       cell == "low edge {low}, high edge {high}"
-        and tells_spare(low, stop, :low, beamline, index, unit)
-        and tells_spare(high, stop, :high, beamline, index, unit)
+        and tells_spare(low, barrier, :low, beamline, index, unit)
+        and tells_spare(high, barrier, :high, beamline, index, unit)
     }
   }
 }
 
-// What's spare is how far the outermost ray lands inside the margin, at the stop's worst shift.
+// What's spare is how far the outermost ray lands inside the margin, at the barrier's worst shift.
 pub spec fn tells_spare(
   phrase: Str,
-  stop: Stop,
+  barrier: Barrier,
   side: Side,
   beamline: Beamline,
   index: Int,
@@ -325,14 +331,18 @@ pub spec fn tells_spare(
   require 0 <= index < beamline.components.size
 
   position = beamline.components[index].position
-  Extent { low, high, misalignment } = stop.extent
+  Extent { low, high, misalignment } = barrier.extent
   any line: Line {
     is_extreme(line, side, beamline, index, position) and match side {
-      :low =>
-        tells_amount(phrase, line.above(position, low + misalignment + stop.margin), line.run, unit)
+      :low => tells_amount(
+        phrase,
+        line.above(position, low + misalignment + barrier.margin),
+        line.run,
+        unit,
+      )
       :high => tells_amount(
         phrase,
-        -line.above(position, high - misalignment - stop.margin),
+        -line.above(position, high - misalignment - barrier.margin),
         line.run,
         unit,
       )

@@ -1,9 +1,9 @@
 // Judges a stop, a slit or a slit's body by the light that arrives at it.
-import ./beamline { Beamline, Extent, Kind, Micrometers, Stop }
+import ./beamline { Beamline, Extent, Kind, Micrometers, Barrier }
 import ./envelope { Light, ray_toward }
 import ./fraction { Fraction }
 import ./passing {
-  gets_past, is_caught, is_dark, is_never_hit, passes_shifted, is_safe_stop, passes_opening,
+  gets_past, is_caught, is_dark, is_never_hit, passes_shifted, covers_beam, passes_opening,
   stop_or_body, stops_a_ray,
 }
 import ./proofs/lines { stays_above }
@@ -11,39 +11,39 @@ import ./rays { Line }
 
 part proofs/verdicts
 
-// Returns the stop that a part is judged as. A slit's misalignment shifts its body too.
-pub fn judged_as(kind: Kind) -> Stop? {
+// Returns a stop, or a slit's body. A slit's misalignment shifts its body too.
+pub fn barrier_of(kind: Kind) -> Barrier? {
   claim result == stop_or_body(kind)
 
   match kind {
-    :stop(stop) => stop
+    :stop(barrier) => barrier
     :slit(slit) => {
       body = try slit.body
       extent = Extent { ..slit.opening, low: body.low, high: body.high }
-      Stop { extent, margin: body.margin }
+      Barrier { extent, margin: body.margin }
     }
     :screen => none
   }
 }
 
-// How much of a stop is left over at each edge, beyond the beam, the margin and its misalignment.
-// It's negative where the stop falls short.
+// How much of a barrier is left over at each edge, beyond the beam, the margin and its
+// misalignment. It's negative where the barrier falls short.
 pub type Cover = unbounded_beam | no_beam | spare(low: Fraction, high: Fraction)
 
-pub fn cover(stop: Stop, position: Micrometers, arriving: Light) -> Cover {
+pub fn cover(barrier: Barrier, position: Micrometers, arriving: Light) -> Cover {
   match arriving {
     :unbounded => :unbounded_beam
     :dark => :no_beam
     :between(span) => {
-      inset = stop.extent.misalignment + stop.margin
-      low = span.lowest.height_at(position).minus(stop.extent.low + inset)
-      high = span.highest.height_at(position).minus(stop.extent.high - inset).negated()
+      inset = barrier.extent.misalignment + barrier.margin
+      low = span.lowest.height_at(position).minus(barrier.extent.low + inset)
+      high = span.highest.height_at(position).minus(barrier.extent.high - inset).negated()
       :spare(low, high)
     }
   }
 }
 
-// A stop that no ray reaches hasn't been checked, and a mistyped slit may be the cause.
+// A barrier that no ray reaches hasn't been checked, and a mistyped slit may be the cause.
 pub fn Cover.passes(self) -> Bool {
   match self {
     :unbounded_beam | :no_beam => false
@@ -51,20 +51,26 @@ pub fn Cover.passes(self) -> Bool {
   }
 }
 
-pub proof fn stop_passes_just_if_safe(
+pub proof fn passes_just_if_beam_is_covered(
   beamline: Beamline,
   index: Size,
-  stop: Stop,
+  barrier: Barrier,
   arriving: Light,
 ) {
   require index < beamline.components.size
   require arriving.is_exact(beamline, index, beamline.components[index].position)
-  claim cover(stop, beamline.components[index].position, arriving).passes()
-    == is_safe_stop(stop, beamline, index)
+  claim cover(barrier, beamline.components[index].position, arriving).passes()
+    == covers_beam(barrier, beamline, index)
 
-  inset = stop.extent.misalignment + stop.margin
-  extremes_decide(beamline, index, arriving, stop.extent.low + inset, stop.extent.high - inset)
-  worst_shifts_decide(beamline, index, stop)
+  inset = barrier.extent.misalignment + barrier.margin
+  extremes_decide(
+    beamline,
+    index,
+    arriving,
+    barrier.extent.low + inset,
+    barrier.extent.high - inset,
+  )
+  worst_shifts_decide(beamline, index, barrier)
 }
 
 // Which of a slit's edges stop some ray, even when they're as far out as its misalignment allows.
@@ -164,6 +170,6 @@ pub proof fn may_be_hit_just_if_a_shift_stops_a_ray(
 
 // A ray gets around a body just if it would hit a slit with the body's outer edges. The margin
 // plays no part.
-pub fn may_spill(body: Stop, position: Micrometers, arriving: Light) -> Bool {
+pub fn may_spill(body: Barrier, position: Micrometers, arriving: Light) -> Bool {
   may_be_hit(body.extent, position, arriving)
 }

@@ -11,7 +11,7 @@ fn sample_light() -> Light {
 }
 
 fn stop_passes(position: Int, low: Int, high: Int, misalignment: Int = 0, margin: Int = 0) -> Bool {
-  stop = Stop { extent: Extent { low, high, misalignment }, margin }
+  stop = Barrier { extent: Extent { low, high, misalignment }, margin }
   cover(stop, position, sample_light()).passes()
 }
 
@@ -27,7 +27,7 @@ test "a stop's margin and misalignment both count against it" {
   expect not stop_passes(6, -8, 8, misalignment: 100)
 }
 
-test "no stop covers an unbounded beam or a dark one" (stop: Stop) {
+test "no stop covers an unbounded beam or a dark one" (stop: Barrier) {
   expect not cover(stop, 1, :unbounded).passes() and not cover(stop, 1, :dark).passes()
 }
 
@@ -49,7 +49,7 @@ test "a slit may be hit by two thirds of a micrometer, or if its misalignment le
 }
 
 test "a stop's verdict matches the model" (parts: [Part; 5], gap: Small, margin: Small) {
-  stop = Stop { extent: parts[4].extent(), margin }
+  stop = Barrier { extent: parts[4].extent(), margin }
   beamline = row(parts[0], parts[1..4], gap, :stop(stop))
   position = beamline.components[3].position
   expected = match lit_behind(beamline, 3, position) {

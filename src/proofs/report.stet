@@ -22,7 +22,7 @@ proof fn span_is_true(
 proof fn reason_is_true(
   beamline: Beamline,
   index: Size,
-  stop: Stop,
+  barrier: Barrier,
   light: Light,
   reason: Str,
   unit: Unit,
@@ -32,16 +32,16 @@ proof fn reason_is_true(
   spec position = beamline.components[index].position
 
   require light.is_exact(beamline, index, position)
-  require reason == cover_reason(cover(stop, position, light), unit)
+  require reason == cover_reason(cover(barrier, position, light), unit)
 
-  claim is_reason(reason, stop, beamline, index, unit)
+  claim is_reason(reason, barrier, beamline, index, unit)
 
   unbounded_without_limits(light, beamline, index, position)
-  if light is :between(span) and cover(stop, position, light) is :spare(low, high) {
+  if light is :between(span) and cover(barrier, position, light) is :spare(low, high) {
     prove is_extreme(span.lowest.line(), :low, beamline, index, position)
     prove is_extreme(span.highest.line(), :high, beamline, index, position)
-    prove tells_spare(spare_text(low, unit), stop, :low, beamline, index, unit)
-    prove tells_spare(spare_text(high, unit), stop, :high, beamline, index, unit)
+    prove tells_spare(spare_text(low, unit), barrier, :low, beamline, index, unit)
+    prove tells_spare(spare_text(high, unit), barrier, :high, beamline, index, unit)
   }
 }
 

@@ -56,13 +56,13 @@ proof fn extremes_decide(beamline: Beamline, index: Size, light: Light, low: Int
   }
 }
 
-proof fn worst_shifts_decide(beamline: Beamline, index: Size, stop: Stop) {
+proof fn worst_shifts_decide(beamline: Beamline, index: Size, barrier: Barrier) {
   require index < beamline.components.size
 
-  spec most = stop.extent.misalignment
-  spec low = stop.extent.low + most + stop.margin
-  spec high = stop.extent.high - most - stop.margin
-  claim is_safe_stop(stop, beamline, index)
+  spec most = barrier.extent.misalignment
+  spec low = barrier.extent.low + most + barrier.margin
+  spec high = barrier.extent.high - most - barrier.margin
+  claim covers_beam(barrier, beamline, index)
     == (not is_dark(beamline, index)
       and none_land_below(beamline, index, low)
       and none_land_above(beamline, index, high))
