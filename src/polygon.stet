@@ -16,7 +16,7 @@ pub spec fn Polygon.contains(self, line: Line) -> Bool {
   is_inside(line, @lows.items(), @highs.items())
 }
 
-pub spec fn Polygon.has_side(self, limit: Limit) -> Bool {
+pub spec fn Polygon.has_limit(self, limit: Limit) -> Bool {
   @lows.items().has(limit) or @highs.items().has(limit)
 }
 
@@ -37,9 +37,9 @@ pub fn Polygon.new(
         and line.clears(:edge(next_high)))
   }
 
-  claim every side: Limit {
-    if result.has_side(side) {
-      [first_low, first_high, :edge(next_low), :edge(next_high)].has(side)
+  claim every limit: Limit {
+    if result.has_limit(limit) {
+      [first_low, first_high, :edge(next_low), :edge(next_high)].has(limit)
     }
   }
 
@@ -60,14 +60,14 @@ pub spec fn is_pair(low: Limit, high: Limit) -> Bool {
 
 // These two are the extreme rays at every position from the last edge on.
 pub fn Polygon.lowest(self) -> Ray {
-  claim @contains(result.line()) and @has_side(result.from) and @has_side(:edge(result.to))
+  claim @contains(result.line()) and @has_limit(result.from) and @has_limit(:edge(result.to))
   claim result.from.side() == :high and result.to.side == :low
 
   tip(@lows, @highs)
 }
 
 pub fn Polygon.highest(self) -> Ray {
-  claim @contains(result.line()) and @has_side(result.from) and @has_side(:edge(result.to))
+  claim @contains(result.line()) and @has_limit(result.from) and @has_limit(:edge(result.to))
   claim result.from.side() == :low and result.to.side == :high
 
   tip(@highs, @lows)
@@ -75,8 +75,8 @@ pub fn Polygon.highest(self) -> Ray {
 
 // Keeps the rays that clear the edge. Returns none if there aren't any.
 pub fn Polygon.clipped(take self, edge: Edge) -> Polygon? {
-  proved require every side: Limit {
-    if @has_side(side) { side.rank() <= edge.position }
+  proved require every limit: Limit {
+    if @has_limit(limit) { limit.rank() <= edge.position }
   }
 
   claim every line: Line {
@@ -84,9 +84,9 @@ pub fn Polygon.clipped(take self, edge: Edge) -> Polygon? {
       == ((old self).contains(line) and line.clears(:edge(edge)))
   }
 
-  claim every side: Limit {
-    if result is some(left) and left.has_side(side) {
-      side == :edge(edge) or (old self).has_side(side)
+  claim every limit: Limit {
+    if result is some(left) and left.has_limit(limit) {
+      limit == :edge(edge) or (old self).has_limit(limit)
     }
   }
 
@@ -121,8 +121,8 @@ fn clip(edit near: Deque<Limit>, edit far: Deque<Limit>, edge: Edge) -> Bool {
       == (is_inside(line, (old near).items(), (old far).items()) and line.clears(:edge(edge)))
   }
 
-  claim every side in near.items() { side == :edge(edge) or (old near).items().has(side) }
-  claim every side in far.items() { (old far).items().has(side) }
+  claim every kept in near.items() { kept == :edge(edge) or (old near).items().has(kept) }
+  claim every kept in far.items() { (old far).items().has(kept) }
 
   limit = Limit.edge(edge)
   spec old_near = near.items()

@@ -9,8 +9,8 @@ spec fn Beam.is_exact(self, beamline: Beamline, count: Int) -> Bool {
     :bounded(polygon) => (every line: Line {
       polygon.contains(line) == gets_past(line, beamline, count)
     })
-      and every side: Limit {
-        if polygon.has_side(side) { is_real_limit(side, beamline, count) }
+      and every limit: Limit {
+        if polygon.has_limit(limit) { is_real_limit(limit, beamline, count) }
       }
   }
 }
