@@ -128,7 +128,13 @@ pub spec fn ray_toward(beamline: Beamline, index: Int, height: Int) -> Line {
   Line { offset: source.extent.low * run - rise * source.position, rise, run }
 }
 
-pub proof fn unbounded_without_limits(light: Light, beamline: Beamline, count: Int, position: Int) {
+// `Light.is_exact` only says the converse. This rules out a dark or a finite span for such a beam.
+pub proof fn unbounded_beam_has_unbounded_light(
+  light: Light,
+  beamline: Beamline,
+  count: Int,
+  position: Int,
+) {
   require light.is_exact(beamline, count, position)
   claim if is_unbounded(beamline, count) { light is :unbounded }
 

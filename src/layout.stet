@@ -177,7 +177,7 @@ fn parse_field(keyword: Keyword, word: Str) -> (Key, Micrometers) {
     else fail BadLine { reason: "a {keyword.name} doesn't take {label}=" }
 
   unit = if key is :slope_low | :slope_high { "um/m" } else { "micrometers" }
-  value = parse_micrometers(digits)
+  value = parse_number(digits)
     else fail BadLine { reason: "{word} isn't a whole number of {unit}, of up to 18 digits" }
 
   if digits.has('_') and not is_grouped_in_threes(digits) {
@@ -187,9 +187,8 @@ fn parse_field(keyword: Keyword, word: Str) -> (Key, Micrometers) {
   (key, value)
 }
 
-fn parse_micrometers(text: Str) -> Micrometers? {
-  Micrometers.of(try text.replace("_", "").to_int())
-}
+// Reads a length or a slope, which have the same range.
+fn parse_number(text: Str) -> Micrometers? { Micrometers.of(try text.replace("_", "").to_int()) }
 
 // The digits have an underscore at every fourth place from the end, as in -12_000_000.
 fn is_grouped_in_threes(number: Str) -> Bool {

@@ -1,7 +1,7 @@
 // Narrowing an opening or the fan never widens the beam. This holds of any exact stations, and so
 // of those that `trace_beam` returns.
 import ./beamline { Beamline, Component, Extent, Fan }
-import ./envelope { Light, Station, unbounded_without_limits }
+import ./envelope { Light, Station, unbounded_beam_has_unbounded_light }
 import ./passing { gets_past }
 import ./rays { Line }
 
@@ -19,8 +19,13 @@ pub proof fn narrowing_never_widens(
 
   no_new_ray_passes(wide, narrow, index)
   no_new_ray_passes(wide, narrow, index + 1)
-  unbounded_without_limits(before.arriving, wide, index, wide.components[index].position)
-  unbounded_without_limits(before.leaving, wide, index + 1, wide.components[index].position)
+  unbounded_beam_has_unbounded_light(before.arriving, wide, index, wide.components[index].position)
+  unbounded_beam_has_unbounded_light(
+    before.leaving,
+    wide,
+    index + 1,
+    wide.components[index].position,
+  )
 }
 
 // Nothing has moved along the beam, and no opening reaches farther than it did, even if misaligned.

@@ -1,7 +1,7 @@
 // Puts the spans, the extreme rays and the verdicts into tables.
 import unicode { Align }
 import ./beamline { Beamline, Component, Extent, Kind, Micrometers, Barrier }
-import ./envelope { Light, Station, are_exact, trace_beam, unbounded_without_limits }
+import ./envelope { Light, Station, are_exact, trace_beam, unbounded_beam_has_unbounded_light }
 import ./fraction { Fraction }
 import ./passing {
   is_extreme, is_limited, is_real_edge, is_real_limit, is_real_ray, deserves_pass, is_first_spill,
@@ -9,10 +9,10 @@ import ./passing {
 }
 import ./rays { Edge, Limit, Ray, Side, outermost_edge }
 import ./true_report {
-  Row, has_a_body, is_bodies_section, is_stops_section, are_body_rows, are_ray_rows, are_slit_rows,
-  are_span_rows, are_stop_rows, is_ray_row, is_rays_section, is_reason, is_section, is_slit_row,
-  is_slits_section, is_span, is_span_row, is_spans_section, is_verdict_row, is_true_report,
-  tells_amount, tells_spare,
+  Row, any_slit_has_body, is_bodies_section, is_stops_section, are_body_rows, are_ray_rows,
+  are_slit_rows, are_span_rows, are_stop_rows, is_ray_row, is_rays_section, is_reason, is_section,
+  is_slit_row, is_slits_section, is_span, is_span_row, is_spans_section, is_verdict_row,
+  is_true_report, tells_amount, tells_spare,
 }
 import ./units { Unit }
 import ./verdicts {
@@ -43,7 +43,7 @@ pub fn report(beamline: Beamline, unit: Unit = :um) -> Report {
   }
 
   sections.push(verdicts_section("Beam stops ({unit.name})", stops))
-  prove if has_a_body(beamline) { is_bodies_section(sections[3], beamline, unit) }
+  prove if any_slit_has_body(beamline) { is_bodies_section(sections[3], beamline, unit) }
   prove is_stops_section(sections[sections.size - 1], beamline, unit)
   Report { text: sections.join("\n"), all_pass }
 }
@@ -58,7 +58,7 @@ fn section(title: Str, take heading: Row, alignments: [Align], take rows: List<R
 
 fn spans_section(beamline: Beamline, stations: [Station], first_spill: Size?, unit: Unit) -> Text {
   proved require are_exact(stations, beamline)
-  proved require is_spill_before(first_spill, beamline, beamline.components.size)
+  proved require is_first_spill_or_none(first_spill, beamline, beamline.components.size)
   claim is_spans_section(result, beamline, unit)
 
   source = beamline.source
@@ -90,7 +90,7 @@ fn span_row(
   unit: Unit,
 ) -> Row {
   proved require index < beamline.components.size and station.is_exact(beamline, index)
-  proved require is_spill_before(first_spill, beamline, beamline.components.size)
+  proved require is_first_spill_or_none(first_spill, beamline, beamline.components.size)
   claim is_span_row(result, beamline, index, unit)
 
   component = beamline.components[index]
@@ -142,7 +142,7 @@ fn rays_section(beamline: Beamline, stations: [Station]) -> Text {
   for index, station in stations {
     invariant are_ray_rows(rows, beamline, index)
 
-    proof unbounded_without_limits(
+    proof unbounded_beam_has_unbounded_light(
       station.arriving,
       beamline,
       index,
@@ -243,7 +243,7 @@ fn judge_all(beamline: Beamline, stations: [Station], unit: Unit) -> Verdicts {
   claim are_shown_bodies(result.bodies, beamline, beamline.components.size, unit)
   claim are_stop_rows(result.stops, beamline, beamline.components.size, unit)
   claim result.all_pass == all_are_safe(beamline, beamline.components.size)
-  claim is_spill_before(result.first_spill, beamline, beamline.components.size)
+  claim is_first_spill_or_none(result.first_spill, beamline, beamline.components.size)
 
   shows_bodies = beamline.components.any(each => each.kind is :slit(slit) and slit.body is not none)
   var bodies = List<Row>(), stops = List<Row>(), all_pass = true
@@ -253,7 +253,7 @@ fn judge_all(beamline: Beamline, stations: [Station], unit: Unit) -> Verdicts {
       and are_stop_rows(stops, beamline, index, unit)
 
     // A later spill never takes the place of the first.
-    invariant is_spill_before(first_spill, beamline, index)
+    invariant is_first_spill_or_none(first_spill, beamline, index)
 
     barrier = barrier_of(component.kind) else {
       if shows_bodies and component.kind is :slit(_) { bodies.push(unchecked_row(component.name)) }
@@ -297,7 +297,7 @@ fn judge(
 ) -> (Row, Bool) {
   proved require index < beamline.components.size and station.is_exact(beamline, index)
   proved require stop_or_body(beamline.components[index].kind) == barrier
-  proved require is_spill_before(first_spill, beamline, index)
+  proved require is_first_spill_or_none(first_spill, beamline, index)
   claim is_verdict_row(result.0, beamline, index, unit)
   claim result.1 == deserves_pass(barrier, beamline, index)
 

@@ -14,12 +14,12 @@ pub type Row = List<Text>
 
 pub spec fn is_true_report(text: Str, beamline: Beamline, unit: Unit) -> Bool {
   any sections: List<Text> {
-    sections.size == (if has_a_body(beamline) { 5 } else { 4 })
+    sections.size == (if any_slit_has_body(beamline) { 5 } else { 4 })
       and text == sections.join("\n")
       and is_spans_section(sections[0], beamline, unit)
       and is_rays_section(sections[1], beamline)
       and is_slits_section(sections[2], beamline)
-      and (not has_a_body(beamline) or is_bodies_section(sections[3], beamline, unit))
+      and (not any_slit_has_body(beamline) or is_bodies_section(sections[3], beamline, unit))
       and is_stops_section(sections[sections.size - 1], beamline, unit)
   }
 }
@@ -142,13 +142,13 @@ pub spec fn is_rays_section(text: Str, beamline: Beamline) -> Bool {
 
 // Of the first `count` components, each one that a bounded beam reaches has two rows, in order.
 pub spec fn are_ray_rows(rows: [Row], beamline: Beamline, count: Int) -> Bool {
-  lit = range_list(0, count).filter(index => is_bounded(beamline, index))
+  lit = range_list(0, count).filter(index => has_extreme_rays(beamline, index))
   rows.size == 2 * lit.size and every at, row in rows {
     is_ray_row(row, if at % 2 == 0 { :low } else { :high }, beamline, lit[at / 2])
   }
 }
 
-pub spec fn is_bounded(beamline: Beamline, count: Int) -> Bool {
+pub spec fn has_extreme_rays(beamline: Beamline, count: Int) -> Bool {
   not is_unbounded(beamline, count) and not is_dark(beamline, count)
 }
 
@@ -234,12 +234,12 @@ pub spec fn true_effect(opening: Extent, beamline: Beamline, index: Int) -> Str 
   }
 }
 
-pub spec fn has_body(beamline: Beamline, index: Int) -> Bool {
+pub spec fn is_slit_with_body(beamline: Beamline, index: Int) -> Bool {
   beamline.components.get(index)?.kind is some(:slit(slit)) and slit.body is not none
 }
 
-pub spec fn has_a_body(beamline: Beamline) -> Bool {
-  any index in 0..beamline.components.size { has_body(beamline, index) }
+pub spec fn any_slit_has_body(beamline: Beamline) -> Bool {
+  any index in 0..beamline.components.size { is_slit_with_body(beamline, index) }
 }
 
 pub spec fn is_bodies_section(text: Str, beamline: Beamline, unit: Unit) -> Bool {
@@ -257,7 +257,7 @@ pub spec fn are_body_rows(rows: [Row], beamline: Beamline, count: Int, unit: Uni
 }
 
 pub spec fn is_body_row(row: [Text], beamline: Beamline, index: Int, unit: Unit) -> Bool {
-  if has_body(beamline, index) { return is_verdict_row(row, beamline, index, unit) }
+  if is_slit_with_body(beamline, index) { return is_verdict_row(row, beamline, index, unit) }
   component = beamline.components.get(index) else return false
   [name, "UNCHECKED", reason] = row else return false
   name == component.name and reason == "it has no body, so it's taken for an endless wall"

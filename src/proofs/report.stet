@@ -12,7 +12,7 @@ proof fn span_is_true(
   claim span_cells(light, position, unit) is [from, to]
     and is_span(from, to, beamline, count, position, unit)
 
-  unbounded_without_limits(light, beamline, count, position)
+  unbounded_beam_has_unbounded_light(light, beamline, count, position)
   if light is :between(span) {
     prove is_extreme(span.lowest.line(), :low, beamline, count, position)
     prove is_extreme(span.highest.line(), :high, beamline, count, position)
@@ -36,7 +36,7 @@ proof fn reason_is_true(
 
   claim is_reason(reason, barrier, beamline, index, unit)
 
-  unbounded_without_limits(light, beamline, index, position)
+  unbounded_beam_has_unbounded_light(light, beamline, index, position)
   if light is :between(span) and cover(barrier, position, light) is :spare(low, high) {
     prove is_extreme(span.lowest.line(), :low, beamline, index, position)
     prove is_extreme(span.highest.line(), :high, beamline, index, position)
@@ -46,12 +46,16 @@ proof fn reason_is_true(
 }
 
 // This is the first of the first `count` components to spill, or none if none of them does.
-spec fn is_spill_before(first_spill: Size?, beamline: Beamline, count: Int) -> Bool {
+spec fn is_first_spill_or_none(first_spill: Size?, beamline: Beamline, count: Int) -> Bool {
   index = first_spill else return none_spill(beamline, count)
   index < count and is_first_spill(beamline, index)
 }
 
 // The table of bodies has no rows at all unless some slit has a body.
 spec fn are_shown_bodies(rows: [Row], beamline: Beamline, count: Int, unit: Unit) -> Bool {
-  if has_a_body(beamline) { are_body_rows(rows, beamline, count, unit) } else { rows.size == 0 }
+  if any_slit_has_body(beamline) {
+    are_body_rows(rows, beamline, count, unit)
+  } else {
+    rows.size == 0
+  }
 }
