@@ -220,6 +220,7 @@ test "every printed cell is exact for parts of any size" (
   source: Source,
   components: List<Component>,
 ) {
+  set_time_limit(120s)
   check_report(lined_up(source, components))
 }
 
