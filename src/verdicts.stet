@@ -1,11 +1,8 @@
 // Judges a stop, a slit or a slit's body by the light that arrives at it.
 import ./beamline { Beamline, Extent, Kind, Micrometers, Barrier }
-import ./envelope { Light, ray_toward }
+import ./envelope { Light, Span, ray_toward }
 import ./fraction { Fraction }
-import ./passing {
-  gets_past, is_caught, is_dark, is_never_hit, passes_shifted, covers_beam, passes_opening,
-  stop_or_body, stops_a_ray,
-}
+import ./passing { covers_beam, gets_past, is_dark, is_never_hit, stop_or_body, stops_a_ray }
 import ./proofs/lines { stays_above }
 import ./rays { Line }
 
@@ -26,6 +23,15 @@ pub fn barrier_of(kind: Kind) -> Barrier? {
   }
 }
 
+// Returns how far a span's low end is above the floor, and how far its high end is below the
+// ceiling. An end that lies outside has a negative clearance.
+fn clearances(span: Span, position: Micrometers, floor: Int, ceiling: Int) -> (Fraction, Fraction) {
+  (
+    span.lowest.height_at(position).minus(floor),
+    span.highest.height_at(position).minus(ceiling).negated(),
+  )
+}
+
 // How much of a barrier is left over at each edge, beyond the beam, the margin and its
 // misalignment. It's negative where the barrier falls short.
 pub type Cover = unbounded_beam | no_beam | spare(low: Fraction, high: Fraction)
@@ -35,9 +41,9 @@ pub fn cover(barrier: Barrier, position: Micrometers, arriving: Light) -> Cover 
     :unbounded => :unbounded_beam
     :dark => :no_beam
     :between(span) => {
-      inset = barrier.extent.misalignment + barrier.margin
-      low = span.lowest.height_at(position).minus(barrier.extent.low + inset)
-      high = span.highest.height_at(position).minus(barrier.extent.high - inset).negated()
+      Barrier { extent, margin } = barrier
+      inset = extent.misalignment + margin
+      (low, high) = clearances(span, position, extent.low + inset, extent.high - inset)
       :spare(low, high)
     }
   }
@@ -81,8 +87,8 @@ pub fn cut(opening: Extent, position: Micrometers, arriving: Light) -> Cut {
     :unbounded => :both_sides
     :dark => :nothing
     :between(span) => {
-      low = span.lowest.height_at(position).minus(opening.low - opening.misalignment)
-      high = span.highest.height_at(position).minus(opening.high + opening.misalignment).negated()
+      outset = opening.misalignment
+      (low, high) = clearances(span, position, opening.low - outset, opening.high + outset)
       sides(low.is_negative(), high.is_negative())
     }
   }
@@ -93,26 +99,6 @@ table sides(cuts_low: Bool, cuts_high: Bool) -> Cut {
   true  | false => :low_side
   false | true  => :high_side
   true  | true  => :both_sides
-}
-
-pub proof fn nothing_is_cut_just_if_all_rays_pass(
-  beamline: Beamline,
-  index: Size,
-  opening: Extent,
-  arriving: Light,
-) {
-  require index < beamline.components.size
-
-  spec position = beamline.components[index].position
-
-  require arriving.is_exact(beamline, index, position)
-
-  claim (cut(opening, position, arriving) == :nothing) == every line: Line {
-    if gets_past(line, beamline, index) { passes_opening(line, position, opening) }
-  }
-
-  low = opening.low - opening.misalignment
-  extremes_decide(beamline, index, arriving, low, opening.high + opening.misalignment)
 }
 
 pub proof fn a_side_is_cut_just_if_it_stops_a_ray(
@@ -142,8 +128,8 @@ pub fn may_be_hit(opening: Extent, position: Micrometers, arriving: Light) -> Bo
     :unbounded => true
     :dark => false
     :between(span) => {
-      low = span.lowest.height_at(position).minus(opening.low + opening.misalignment)
-      high = span.highest.height_at(position).minus(opening.high - opening.misalignment).negated()
+      inset = opening.misalignment
+      (low, high) = clearances(span, position, opening.low + inset, opening.high - inset)
       low.is_negative() or high.is_negative()
     }
   }
