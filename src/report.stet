@@ -1,23 +1,22 @@
 // Puts the spans, the extreme rays and the verdicts into tables.
 import unicode { Align }
-import ./beamline { Beamline, Component, Extent, Kind, Micrometers, Barrier }
+import ./beamline { Barrier, Beamline, Extent, Kind, Micrometers }
 import ./envelope { Light, Station, are_exact, trace_beam, unbounded_beam_has_unbounded_light }
 import ./fraction { Fraction }
 import ./passing {
-  is_extreme, is_limited, is_real_edge, is_real_limit, is_real_ray, deserves_pass, is_first_spill,
-  none_spill, stop_or_body, all_are_safe,
+  all_are_safe, is_extreme, is_limited, is_real_edge, is_real_limit, is_real_ray, stop_or_body,
 }
 import ./rays { Edge, Limit, Ray, Side, outermost_edge }
 import ./true_report {
-  Row, any_slit_has_body, is_bodies_section, is_stops_section, are_body_rows, are_ray_rows,
-  are_slit_rows, are_span_rows, are_stop_rows, is_ray_row, is_rays_section, is_reason, is_section,
-  is_slit_row, is_slits_section, is_span, is_span_row, is_spans_section, is_verdict_row,
-  is_true_report, tells_amount, tells_spare,
+  Row, any_slit_has_body, are_body_rows, are_ray_rows, are_slit_rows, are_stop_rows,
+  is_bodies_section, is_body_row, is_ray_row, is_rays_section, is_reason, is_section, is_slit,
+  is_slit_row, is_slits_section, is_span, is_span_row, is_spans_section, is_stops_section,
+  is_true_report, is_verdict_row, tells_amount, tells_spare,
 }
 import ./units { Unit }
 import ./verdicts {
-  Cover, Cut, a_side_is_cut_just_if_it_stops_a_ray, cover, cut, barrier_of, may_be_hit,
-  may_be_hit_just_if_a_shift_stops_a_ray, may_spill, passes_just_if_beam_is_covered,
+  Cover, Cut, Finding, a_side_is_cut_just_if_it_stops_a_ray, all_pass, are_right, cut,
+  is_first_spill_or_none, judge_all, may_be_hit, may_be_hit_just_if_a_shift_stops_a_ray,
 }
 
 part proofs/report
@@ -31,21 +30,21 @@ pub fn report(beamline: Beamline, unit: Unit = :um) -> Report {
   claim result.all_pass == all_are_safe(beamline, beamline.components.size)
 
   stations = trace_beam(beamline)
-  Verdicts { bodies, stops, all_pass, first_spill } = judge_all(beamline, stations, unit)
+  findings = judge_all(beamline, stations)
   var sections: List<Text> = [
-    spans_section(beamline, stations, first_spill, unit),
+    spans_section(beamline, stations, findings, unit),
     rays_section(beamline, stations),
     slits_section(beamline, stations),
   ]
 
-  if not bodies.is_empty() {
-    sections.push(verdicts_section("Slit bodies ({unit.name})", bodies))
+  if beamline.components.any(each => each.kind is :slit(slit) and slit.body is not none) {
+    sections.push(bodies_section(beamline, findings, unit))
   }
 
-  sections.push(verdicts_section("Beam stops ({unit.name})", stops))
+  sections.push(stops_section(beamline, findings, unit))
   prove if any_slit_has_body(beamline) { is_bodies_section(sections[3], beamline, unit) }
   prove is_stops_section(sections[sections.size - 1], beamline, unit)
-  Report { text: sections.join("\n"), all_pass }
+  Report { text: sections.join("\n"), all_pass: all_pass(findings) }
 }
 
 fn section(title: Str, take heading: Row, alignments: [Align], take rows: List<Row>) -> Text {
@@ -56,9 +55,8 @@ fn section(title: Str, take heading: Row, alignments: [Align], take rows: List<R
   "{title}\n{unicode.format_table(rows, alignments)}"
 }
 
-fn spans_section(beamline: Beamline, stations: [Station], first_spill: Size?, unit: Unit) -> Text {
-  proved require are_exact(stations, beamline)
-  proved require is_first_spill_or_none(first_spill, beamline, beamline.components.size)
+fn spans_section(beamline: Beamline, stations: [Station], findings: [Finding], unit: Unit) -> Text {
+  proved require are_exact(stations, beamline) and are_right(findings, beamline)
   claim is_spans_section(result, beamline, unit)
 
   source = beamline.source
@@ -69,11 +67,11 @@ fn spans_section(beamline: Beamline, stations: [Station], first_spill: Size?, un
     [source.name, "source", position, "", "", unit.write_whole(low), unit.write_whole(high)],
   ]
   for index, station in stations {
-    rows.push(span_row(beamline, index, station, first_spill, unit))
+    rows.push(span_row(beamline, index, station, findings[index].earlier_spill, unit))
   }
 
   var heading: Row = ["name", "kind", "position", "lit from", "lit to", "leaves from", "leaves to"]
-  if first_spill is some(slit) and slit < stations.size - 1 { heading.push("warning") }
+  if findings.any(finding => finding.earlier_spill is not none) { heading.push("warning") }
   section(
     "Lit spans ({unit.name})",
     heading,
@@ -86,11 +84,11 @@ fn span_row(
   beamline: Beamline,
   index: Size,
   station: Station,
-  first_spill: Size?,
+  earlier_spill: Size?,
   unit: Unit,
 ) -> Row {
   proved require index < beamline.components.size and station.is_exact(beamline, index)
-  proved require is_first_spill_or_none(first_spill, beamline, beamline.components.size)
+  proved require is_first_spill_or_none(earlier_spill, beamline, index)
   claim is_span_row(result, beamline, index, unit)
 
   component = beamline.components[index]
@@ -104,7 +102,7 @@ fn span_row(
     proof span_is_true(station.leaving, beamline, index + 1, component.position, unit)
   }
 
-  if first_spill is some(slit) and slit < index {
+  if earlier_spill is some(slit) {
     if component.kind is not :slit(_) { row += ["", ""] }
     row.push(spill_warning(beamline.components[slit].name))
   }
@@ -236,84 +234,61 @@ table slit_effect(sides: Cut, is_dark_behind: Bool, can_be_hit: Bool) -> Str {
   :both_sides | false | _     => "cuts both sides"
 }
 
-data Verdicts { bodies: List<Row>, stops: List<Row>, all_pass: Bool, first_spill: Size? }
+fn bodies_section(beamline: Beamline, findings: [Finding], unit: Unit) -> Text {
+  proved require are_right(findings, beamline)
+  claim is_bodies_section(result, beamline, unit)
 
-fn judge_all(beamline: Beamline, stations: [Station], unit: Unit) -> Verdicts {
-  proved require are_exact(stations, beamline)
-  claim are_shown_bodies(result.bodies, beamline, beamline.components.size, unit)
-  claim are_stop_rows(result.stops, beamline, beamline.components.size, unit)
-  claim result.all_pass == all_are_safe(beamline, beamline.components.size)
-  claim is_first_spill_or_none(result.first_spill, beamline, beamline.components.size)
-
-  shows_bodies = beamline.components.any(each => each.kind is :slit(slit) and slit.body is not none)
-  var bodies = List<Row>(), stops = List<Row>(), all_pass = true
-  var first_spill: Size? = none
+  var rows = List<Row>()
   for index, component in beamline.components {
-    invariant are_shown_bodies(bodies, beamline, index, unit)
-      and are_stop_rows(stops, beamline, index, unit)
+    invariant are_body_rows(rows, beamline, index, unit)
 
-    // A later spill never takes the place of the first.
-    invariant is_first_spill_or_none(first_spill, beamline, index)
-
-    barrier = barrier_of(component.kind) else {
-      if shows_bodies and component.kind is :slit(_) { bodies.push(unchecked_row(component.name)) }
-      continue
-    }
-
-    (row, passes) = judge(beamline, index, barrier, stations[index], first_spill, unit)
-    if not passes { all_pass = false }
-    if component.kind is :stop(_) {
-      stops.push(row)
-      continue
-    }
-
-    bodies.push(row)
-    arriving = stations[index].arriving
-    proof may_be_hit_just_if_a_shift_stops_a_ray(beamline, index, barrier.extent, arriving)
-    if first_spill is none and may_spill(barrier, component.position, arriving) {
-      first_spill = index
+    if component.kind is :slit(_) {
+      rows.push(verdict_row(beamline, index, findings[index], unit))
     }
   }
 
-  Verdicts { bodies, stops, all_pass, first_spill }
+  section("Slit bodies ({unit.name})", ["name", "verdict", "reason"], [], rows)
+}
+
+fn stops_section(beamline: Beamline, findings: [Finding], unit: Unit) -> Text {
+  proved require are_right(findings, beamline)
+  claim is_stops_section(result, beamline, unit)
+
+  var rows = List<Row>()
+  for index, component in beamline.components {
+    invariant are_stop_rows(rows, beamline, index, unit)
+
+    if component.kind is :stop(_) {
+      rows.push(verdict_row(beamline, index, findings[index], unit))
+    }
+  }
+
+  section("Beam stops ({unit.name})", ["name", "verdict", "reason"], [], rows)
+}
+
+fn verdict_row(beamline: Beamline, index: Size, finding: Finding, unit: Unit) -> Row {
+  proved require index < beamline.components.size and finding.is_right(beamline, index)
+  claim if is_slit(beamline, index) { is_body_row(result, beamline, index, unit) }
+  claim if beamline.components[index].kind is :stop(_) {
+    is_verdict_row(result, beamline, index, unit)
+  }
+
+  component = beamline.components[index]
+  reason = match finding.verdict {
+    :unchecked => return unchecked_row(component.name)
+    :behind_spill(slit) => spill_warning(beamline.components[slit].name)
+    :measured(found) => cover_reason(found, unit)
+  }
+
+  proof if finding.verdict is :measured(found) and stop_or_body(component.kind) is some(barrier) {
+    reason_is_true(beamline, index, barrier, found, reason, unit)
+  }
+
+  [component.name, if finding.verdict.is_failure() { "FAIL" } else { "PASS" }, reason]
 }
 
 fn unchecked_row(name: Str) -> Row {
   [name, "UNCHECKED", "it has no body, so it's taken for an endless wall"]
-}
-
-fn verdicts_section(title: Str, take rows: List<Row>) -> Text {
-  section(title, ["name", "verdict", "reason"], [], rows)
-}
-
-// Returns the row of a stop or a body, and whether it passes.
-fn judge(
-  beamline: Beamline,
-  index: Size,
-  barrier: Barrier,
-  station: Station,
-  first_spill: Size?,
-  unit: Unit,
-) -> (Row, Bool) {
-  proved require index < beamline.components.size and station.is_exact(beamline, index)
-  proved require stop_or_body(beamline.components[index].kind) == barrier
-  proved require is_first_spill_or_none(first_spill, beamline, index)
-  claim is_verdict_row(result.0, beamline, index, unit)
-  claim result.1 == deserves_pass(barrier, beamline, index)
-
-  component = beamline.components[index]
-
-  // Spilled rays aren't traced, so nothing that's worked out behind a spill can be trusted.
-  if first_spill is some(slit) {
-    return ([component.name, "FAIL", spill_warning(beamline.components[slit].name)], false)
-  }
-
-  proof passes_just_if_beam_is_covered(beamline, index, barrier, station.arriving)
-  found = cover(barrier, component.position, station.arriving)
-  verdict = if found.passes() { "PASS" } else { "FAIL" }
-  reason = cover_reason(found, unit)
-  proof reason_is_true(beamline, index, barrier, station.arriving, reason, unit)
-  ([component.name, verdict, reason], found.passes())
 }
 
 fn cover_reason(found: Cover, unit: Unit) -> Text {

@@ -1,5 +1,5 @@
 import ./audit { audit }
-import ./beamline { Source }
+import ./beamline { Component, Source }
 import ./layout
 import ./model { Metal, Part, Spread, Step, lined_up, mixed_row, with_bodies }
 

@@ -1,15 +1,80 @@
-// Judges a stop, a slit or a slit's body by the light that arrives at it.
-import ./beamline { Beamline, Extent, Kind, Micrometers, Barrier }
-import ./envelope { Light, Span, ray_toward }
+// Judges each stop, slit and slit's body by the light that arrives at it, and by any earlier spill.
+import ./beamline { Barrier, Beamline, Component, Extent, Kind, Micrometers }
+import ./envelope {
+  Light, Span, Station, are_exact, ray_toward, unbounded_beam_has_unbounded_light,
+}
 import ./fraction { Fraction }
-import ./passing { covers_beam, gets_past, is_dark, is_never_hit, stop_or_body, stops_a_ray }
+import ./passing {
+  covers_beam, deserves_pass, gets_past, is_dark, is_extreme, is_first_spill, is_never_hit,
+  is_unbounded, none_spill, spills, stop_or_body, stops_a_ray,
+}
 import ./proofs/lines { stays_above }
-import ./rays { Line }
+import ./rays { Line, Side }
 
 part proofs/verdicts
 
+pub type Verdict =
+  | unchecked  // It's a screen, or a slit with no body.
+  | behind_spill(slit: Size)
+  | measured(Cover)
+
+pub fn Verdict.is_failure(self) -> Bool {
+  match self {
+    :unchecked => false
+    :behind_spill(_) => true
+    :measured(found) => not found.passes()
+  }
+}
+
+// What's found at one component. `earlier_spill` is the index of the first slit that spills, if
+// that's listed before this component.
+pub data Finding { earlier_spill: Size?, verdict: Verdict }
+
+// Returns a finding for each component.
+pub fn judge_all(beamline: Beamline, stations: [Station]) -> List<Finding> {
+  proved require are_exact(stations, beamline)
+  claim are_right(result, beamline)
+
+  var findings = List<Finding>()
+  var earlier_spill: Size? = none
+  for index, component in beamline.components {
+    invariant findings.size == index and is_first_spill_or_none(earlier_spill, beamline, index)
+    invariant every done, each in findings { each.is_right(beamline, done) }
+
+    arriving = stations[index].arriving
+    finding = Finding { earlier_spill, verdict: judge(component, arriving, earlier_spill) }
+    proof finding_is_right(beamline, index, arriving, finding)
+    findings.push(finding)
+
+    proof may_spill_just_if_a_ray_gets_around(beamline, index, arriving)
+    if earlier_spill is none and may_spill(component, arriving) { earlier_spill = index }
+  }
+
+  findings
+}
+
+pub fn all_pass(findings: [Finding]) -> Bool {
+  not findings.any(finding => finding.verdict.is_failure())
+}
+
+fn judge(component: Component, arriving: Light, earlier_spill: Size?) -> Verdict {
+  barrier = barrier_of(component.kind) else return :unchecked
+
+  // Spilled rays aren't traced, so nothing that's worked out behind a spill can be trusted.
+  if earlier_spill is some(slit) { return :behind_spill(slit) }
+  :measured(cover(barrier, component.position, arriving))
+}
+
+// A ray gets around a body just if it would hit a slit with the body's outer edges. The margin
+// plays no part, and a stop never spills.
+fn may_spill(component: Component, arriving: Light) -> Bool {
+  component.kind is :slit(_)
+    and barrier_of(component.kind) is some(body)
+    and may_be_hit(body.extent, component.position, arriving)
+}
+
 // Returns a stop, or a slit's body. A slit's misalignment shifts its body too.
-pub fn barrier_of(kind: Kind) -> Barrier? {
+fn barrier_of(kind: Kind) -> Barrier? {
   claim result == stop_or_body(kind)
 
   match kind {
@@ -36,7 +101,7 @@ fn clearances(span: Span, position: Micrometers, floor: Int, ceiling: Int) -> (F
 // misalignment. It's negative where the barrier falls short.
 pub type Cover = unbounded_beam | no_beam | spare(low: Fraction, high: Fraction)
 
-pub fn cover(barrier: Barrier, position: Micrometers, arriving: Light) -> Cover {
+fn cover(barrier: Barrier, position: Micrometers, arriving: Light) -> Cover {
   match arriving {
     :unbounded => :unbounded_beam
     :dark => :no_beam
@@ -50,7 +115,7 @@ pub fn cover(barrier: Barrier, position: Micrometers, arriving: Light) -> Cover 
 }
 
 // A barrier that no ray reaches hasn't been checked, and a mistyped slit may be the cause.
-pub fn Cover.passes(self) -> Bool {
+fn Cover.passes(self) -> Bool {
   match self {
     :unbounded_beam | :no_beam => false
     :spare(low, high) => not low.is_negative() and not high.is_negative()
@@ -152,10 +217,4 @@ pub proof fn may_be_hit_just_if_a_shift_stops_a_ray(
   low = opening.low + opening.misalignment
   extremes_decide(beamline, index, arriving, low, opening.high - opening.misalignment)
   innermost_edges_decide(beamline, index, opening)
-}
-
-// A ray gets around a body just if it would hit a slit with the body's outer edges. The margin
-// plays no part.
-pub fn may_spill(body: Barrier, position: Micrometers, arriving: Light) -> Bool {
-  may_be_hit(body.extent, position, arriving)
 }

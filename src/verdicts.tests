@@ -1,4 +1,4 @@
-import ./beamline { Beamline, Component, Slit, Source }
+import ./beamline { Slit, Source }
 import ./envelope { trace_beam }
 import ./model { Part, Small, lit_behind, row, whole }
 

@@ -23,39 +23,16 @@ proof fn reason_is_true(
   beamline: Beamline,
   index: Size,
   barrier: Barrier,
-  light: Light,
+  found: Cover,
   reason: Str,
   unit: Unit,
 ) {
-  require index < beamline.components.size
-
-  spec position = beamline.components[index].position
-
-  require light.is_exact(beamline, index, position)
-  require reason == cover_reason(cover(barrier, position, light), unit)
-
+  require index < beamline.components.size, found.is_exact(barrier, beamline, index)
+  require reason == cover_reason(found, unit)
   claim is_reason(reason, barrier, beamline, index, unit)
 
-  unbounded_beam_has_unbounded_light(light, beamline, index, position)
-  if light is :between(span) and cover(barrier, position, light) is :spare(low, high) {
-    prove is_extreme(span.lowest.line(), :low, beamline, index, position)
-    prove is_extreme(span.highest.line(), :high, beamline, index, position)
+  if found is :spare(low, high) {
     prove tells_spare(spare_text(low, unit), barrier, :low, beamline, index, unit)
     prove tells_spare(spare_text(high, unit), barrier, :high, beamline, index, unit)
-  }
-}
-
-// This is the first of the first `count` components to spill, or none if none of them does.
-spec fn is_first_spill_or_none(first_spill: Size?, beamline: Beamline, count: Int) -> Bool {
-  index = first_spill else return none_spill(beamline, count)
-  index < count and is_first_spill(beamline, index)
-}
-
-// The table of bodies has no rows at all unless some slit has a body.
-spec fn are_shown_bodies(rows: [Row], beamline: Beamline, count: Int, unit: Unit) -> Bool {
-  if any_slit_has_body(beamline) {
-    are_body_rows(rows, beamline, count, unit)
-  } else {
-    rows.size == 0
   }
 }

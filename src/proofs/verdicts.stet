@@ -1,5 +1,94 @@
-// Why a verdict on the two extreme rays holds for every ray.
+// What makes a finding right, and why a verdict on the two extreme rays holds for every ray.
 part of verdicts
+
+pub spec fn are_right(findings: [Finding], beamline: Beamline) -> Bool {
+  findings.size == beamline.components.size
+    and every index, finding in findings { finding.is_right(beamline, index) }
+}
+
+pub spec fn Finding.is_right(self, beamline: Beamline, index: Int) -> Bool {
+  component = beamline.components.get(index) else return false
+  if not is_first_spill_or_none(@earlier_spill, beamline, index) { return false }
+  barrier = stop_or_body(component.kind) else return @verdict is :unchecked
+  @verdict.is_failure() != deserves_pass(barrier, beamline, index) and match @verdict {
+    :unchecked => false
+    :behind_spill(slit) => @earlier_spill == slit
+    :measured(found) => @earlier_spill is none and found.is_exact(barrier, beamline, index)
+  }
+}
+
+// This is the first of the first `count` components to spill, or none if none of them does.
+pub spec fn is_first_spill_or_none(slit: Size?, beamline: Beamline, count: Int) -> Bool {
+  index = slit else return none_spill(beamline, count)
+  index < count and is_first_spill(beamline, index)
+}
+
+// The cover is measured from just the rays that reach this component.
+pub spec fn Cover.is_exact(self, barrier: Barrier, beamline: Beamline, index: Int) -> Bool {
+  if is_unbounded(beamline, index) { return self is :unbounded_beam }
+  if is_dark(beamline, index) { return self is :no_beam }
+  self is :spare(low, high)
+    and is_spare(low, barrier, :low, beamline, index)
+    and is_spare(high, barrier, :high, beamline, index)
+}
+
+pub spec fn is_spare(
+  spare: Fraction,
+  barrier: Barrier,
+  side: Side,
+  beamline: Beamline,
+  index: Int,
+) -> Bool {
+  component = beamline.components.get(index) else return false
+  inset = barrier.extent.misalignment + barrier.margin
+  any line: Line {
+    is_extreme(line, side, beamline, index, component.position)
+      and spare.denominator == line.run
+      and spare.numerator == match side {
+        :low => line.above(component.position, barrier.extent.low + inset)
+        :high => -line.above(component.position, barrier.extent.high - inset)
+      }
+  }
+}
+
+proof fn cover_is_exact(beamline: Beamline, index: Size, barrier: Barrier, light: Light) {
+  require index < beamline.components.size
+
+  spec position = beamline.components[index].position
+
+  require light.is_exact(beamline, index, position)
+
+  claim cover(barrier, position, light).is_exact(barrier, beamline, index)
+
+  unbounded_beam_has_unbounded_light(light, beamline, index, position)
+  if light is :between(span) {
+    prove is_extreme(span.lowest.line(), :low, beamline, index, position)
+    prove is_extreme(span.highest.line(), :high, beamline, index, position)
+  }
+}
+
+proof fn finding_is_right(beamline: Beamline, index: Size, arriving: Light, finding: Finding) {
+  require index < beamline.components.size
+  require arriving.is_exact(beamline, index, beamline.components[index].position)
+  require is_first_spill_or_none(finding.earlier_spill, beamline, index)
+  require finding.verdict == judge(beamline.components[index], arriving, finding.earlier_spill)
+  claim finding.is_right(beamline, index)
+
+  if stop_or_body(beamline.components[index].kind) is some(barrier) {
+    cover_is_exact(beamline, index, barrier, arriving)
+    passes_just_if_beam_is_covered(beamline, index, barrier, arriving)
+  }
+}
+
+proof fn may_spill_just_if_a_ray_gets_around(beamline: Beamline, index: Size, arriving: Light) {
+  require index < beamline.components.size
+  require arriving.is_exact(beamline, index, beamline.components[index].position)
+  claim may_spill(beamline.components[index], arriving) == spills(beamline, index)
+
+  if stop_or_body(beamline.components[index].kind) is some(body) {
+    may_be_hit_just_if_a_shift_stops_a_ray(beamline, index, body.extent, arriving)
+  }
+}
 
 spec fn none_land_below(beamline: Beamline, index: Int, low: Int) -> Bool {
   require 0 <= index < beamline.components.size
