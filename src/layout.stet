@@ -1,6 +1,5 @@
 // Reads a layout file, which has a line such as `slit mask at=12_000_000 low=-900 high=900` for
 // each part. A malformed line is refused, since a guess could change a stop's verdict.
-import unicode
 import ./beamline {
   Allowance, Beamline, Body, Component, Extent, Fan, Kind, Micrometers, Slit, Source, Barrier,
 }
@@ -12,9 +11,6 @@ import ./true_layout {
 part proofs/layout
 
 const byte_order_mark = "\u{feff}"
-
-// A vertical tab, a form feed, and Unicode's next line, line separator and paragraph separator.
-const unusual_line_breaks = ["\u{b}", "\u{c}", "\u{85}", "\u{2028}", "\u{2029}"]
 
 pub type LayoutError = no_source | bad_line(number: Int, reason: Text)
 
@@ -33,48 +29,27 @@ table takes(keyword: Keyword, key: Key) -> Bool {
 
 type Entry { keyword: Keyword, name: Text, values: Map<Key, Micrometers> }
 
-pub fn parse(text: Str) -> Beamline {
+pub fn parse(file: Str) -> Beamline {
   claim if succeeds {
-    is_layout_of(text.trim_prefix(byte_order_mark).lines(), result)
+    is_layout_of(file.trim_prefix(byte_order_mark).lines(), result)
   }
 
-  claim if succeeds { has_whole_lines(text.trim_prefix(byte_order_mark)) }
+  claim if succeeds { has_whole_lines(file.trim_prefix(byte_order_mark)) }
 
-  body = text.trim_prefix(byte_order_mark)
-  lines = body.lines()
+  text = file.trim_prefix(byte_order_mark)
+  lines = text.lines()
   var beamline: Beamline? = none, names = Set<Text>()
   for index, line in lines {
     // The beamline has one part for each line so far that has any words.
     invariant is_read_so_far(lines[..index].filter(each => has_words(each)), beamline)
     invariant every each in lines[..index] { has_whole_words(each) }
-    invariant if index == lines.size { has_whole_lines(body) }
+    invariant if index == lines.size { has_whole_lines(text) }
 
-    (content, comment) = line.cut('#')
-    words = content.words().list()
-
-    // This comes first, since the cut may be the cause of anything else that's wrong with the line.
-    if index == lines.size - 1 and not words.is_empty() and not body.ends_with("\n") {
-      reason = "the file may be cut short: this line needs a line break (LF or CR LF)"
-      fail LayoutError.bad_line(index + 1, reason)
+    has_line_break = index < lines.size - 1 or text.ends_with("\n")
+    words = parse_words(line, has_line_break) catch e {
+      fail LayoutError.bad_line(index + 1, e.reason)
     }
 
-    if may_hide_a_line(line) {
-      fail LayoutError.bad_line(index + 1, "lines have to end with LF or CR LF")
-    }
-
-    if has_control_code(comment else "") {
-      fail LayoutError.bad_line(index + 1, "the comment has a control character")
-    }
-
-    if has_direction_mark(comment else "") {
-      fail LayoutError.bad_line(index + 1, "the comment has an invisible direction mark")
-    }
-
-    if comment is not none and ends_in_a_word(content) {
-      fail LayoutError.bad_line(index + 1, "a comment needs a space before its #")
-    }
-
-    proof if comment is not none { words_stay_whole(content, line.bytes[content.size..]) }
     if words.is_empty() { continue }
     spec before = beamline
     add_entry(edit beamline, edit names, parse_entry(words)) catch e {
@@ -88,21 +63,68 @@ pub fn parse(text: Str) -> Beamline {
   beamline else fail LayoutError.no_source
 }
 
-// An editor may start a new line where we don't, and a comment would then hide that line from us.
-fn may_hide_a_line(line: Str) -> Bool {
-  if line.has('\r') { return true }
-  (_, some(comment)) = line.cut('#') else return false
-  unusual_line_breaks.any(line_break => comment.contains(line_break))
+// Returns the words before any comment. It fails if they may not be all that the line's writer
+// meant, or all that its reader sees.
+fn parse_words(line: Str, has_line_break: Bool) -> List<Str> {
+  claim if succeeds { result == words_of(line) and has_whole_words(line) }
+  claim if succeeds and has_words(line) { has_line_break }
+
+  (content, after_hash) = line.cut('#')
+  words = content.words().list()
+
+  // This comes first, since the cut may be the cause of anything else that's wrong with the line.
+  if not has_line_break and not words.is_empty() {
+    fail BadLine { reason: "the file may be cut short: this line needs a line break (LF or CR LF)" }
+  }
+
+  if content.has('\r') { fail BadLine { reason: Hazard.line_break.reason } }
+  comment = after_hash else return words
+  if worst_hazard(comment) is some(hazard) { fail BadLine { reason: hazard.reason } }
+  if ends_in_a_word(content) {
+    fail BadLine { reason: "a comment needs a space before its #" }
+  }
+
+  proof words_stay_whole(content, line.bytes[content.size..])
+  words
 }
 
-// A terminal obeys a backspace or an escape, and can then show a comment as if it were a part.
-fn has_control_code(comment: Str) -> Bool {
-  comment.chars.any(c => c != '\t' and unicode.category(c) is :control)
+// The ways that a character can make some of a comment look like a part. The worst is first.
+table Hazard     | reason: Str {
+  // An editor may start a new line where we don't, and a comment would then hide that line from us.
+  line_break     | "lines have to end with LF or CR LF"
+
+  // A terminal obeys a backspace or an escape, and can then show a comment as if it were a part.
+  control_code   | "the comment has a control character"
+
+  // A viewer that obeys one of these may show the # at the far end of the line, after the comment.
+  direction_mark | "the comment has an invisible direction mark"
 }
 
-// A viewer that obeys one of these may show the # at the far end of the line, after the comment.
-fn has_direction_mark(comment: Str) -> Bool {
-  comment.chars.any(c => Int(c) is 0x61c | 0x200e | 0x200f | 0x202a..=0x202e | 0x2066..=0x2069)
+fn hazard_of(c: Char) -> Hazard? {
+  match Int(c) {
+    // A vertical tab, a form feed, CR, and Unicode's next line, line and paragraph separators.
+    0xb..=0xd | 0x85 | 0x2028 | 0x2029 => :line_break
+
+    // Every other control character, apart from a tab and the LF that no line holds.
+    0..=8 | 0xe..=0x1f | 0x7f..=0x84 | 0x86..=0x9f => :control_code
+    0x61c | 0x200e | 0x200f | 0x202a..=0x202e | 0x2066..=0x2069 => :direction_mark
+    else => none
+  }
+}
+
+const printable_ascii = ascii_set_where(c => c is ' '..='~')
+
+fn worst_hazard(comment: [u8]) -> Hazard? {
+  var worst: Hazard? = none, at = 0
+  loop {
+    // Most of a comment is plain ASCII, which is quicker to skip than to decode.
+    at = comment.skip(at, printable_ascii)
+    (c, size) = comment.decode_char(at) else return worst
+    at += size
+    hazard = hazard_of(c) else continue
+    if hazard == :line_break { return hazard }
+    if worst is none or hazard == :control_code { worst = hazard }
+  }
 }
 
 fn ends_in_a_word(text: Str) -> Bool { text.bytes.last() is some(byte) and not byte.is_space() }
