@@ -15,8 +15,8 @@ import ./true_report {
 }
 import ./units { Unit }
 import ./verdicts {
-  Cover, Cut, Finding, a_side_is_cut_just_if_it_stops_a_ray, all_pass, are_right, cut,
-  is_first_spill_or_none, judge_all, may_be_hit, may_be_hit_just_if_a_shift_stops_a_ray,
+  Cover, Cut, Verdict, a_side_is_cut_just_if_it_stops_a_ray, all_pass, cut, find_first_spill,
+  is_first_spill_or_none, judge, may_be_hit, may_be_hit_just_if_a_shift_stops_a_ray, spill_before,
 }
 
 part proofs/report
@@ -30,21 +30,21 @@ pub fn report(beamline: Beamline, unit: Unit = :um) -> Report {
   claim result.all_pass == all_are_safe(beamline, beamline.components.size)
 
   stations = trace_beam(beamline)
-  findings = judge_all(beamline, stations)
+  first_spill = find_first_spill(beamline, stations)
   var sections: List<Text> = [
-    spans_section(beamline, stations, findings, unit),
+    spans_section(beamline, stations, first_spill, unit),
     rays_section(beamline, stations),
     slits_section(beamline, stations),
   ]
 
   if beamline.components.any(each => each.kind is :slit(slit) and slit.body is not none) {
-    sections.push(bodies_section(beamline, findings, unit))
+    sections.push(bodies_section(beamline, stations, first_spill, unit))
   }
 
-  sections.push(stops_section(beamline, findings, unit))
+  sections.push(stops_section(beamline, stations, first_spill, unit))
   prove if any_slit_has_body(beamline) { is_bodies_section(sections[3], beamline, unit) }
   prove is_stops_section(sections[sections.size - 1], beamline, unit)
-  Report { text: sections.join("\n"), all_pass: all_pass(findings) }
+  Report { text: sections.join("\n"), all_pass: all_pass(beamline, stations, first_spill) }
 }
 
 fn section(title: Str, take heading: Row, alignments: [Align], take rows: List<Row>) -> Text {
@@ -55,8 +55,8 @@ fn section(title: Str, take heading: Row, alignments: [Align], take rows: List<R
   "{title}\n{unicode.format_table(rows, alignments)}"
 }
 
-fn spans_section(beamline: Beamline, stations: [Station], findings: [Finding], unit: Unit) -> Text {
-  proved require are_exact(stations, beamline) and are_right(findings, beamline)
+fn spans_section(beamline: Beamline, stations: [Station], first_spill: Size?, unit: Unit) -> Text {
+  proved require are_exact(stations, beamline) and is_first_spill_or_none(first_spill, beamline)
   claim is_spans_section(result, beamline, unit)
 
   source = beamline.source
@@ -67,11 +67,11 @@ fn spans_section(beamline: Beamline, stations: [Station], findings: [Finding], u
     [source.name, "source", position, "", "", unit.write_whole(low), unit.write_whole(high)],
   ]
   for index, station in stations {
-    rows.push(span_row(beamline, index, station, findings[index].earlier_spill, unit))
+    rows.push(span_row(beamline, index, station, first_spill, unit))
   }
 
   var heading: Row = ["name", "kind", "position", "lit from", "lit to", "leaves from", "leaves to"]
-  if findings.any(finding => finding.earlier_spill is not none) { heading.push("warning") }
+  if spill_before(stations.size - 1, first_spill) is not none { heading.push("warning") }
   section(
     "Lit spans ({unit.name})",
     heading,
@@ -84,11 +84,11 @@ fn span_row(
   beamline: Beamline,
   index: Size,
   station: Station,
-  earlier_spill: Size?,
+  first_spill: Size?,
   unit: Unit,
 ) -> Row {
   proved require index < beamline.components.size and station.is_exact(beamline, index)
-  proved require is_first_spill_or_none(earlier_spill, beamline, index)
+  proved require is_first_spill_or_none(first_spill, beamline)
   claim is_span_row(result, beamline, index, unit)
 
   component = beamline.components[index]
@@ -102,7 +102,7 @@ fn span_row(
     proof span_is_true(station.leaving, beamline, index + 1, component.position, unit)
   }
 
-  if earlier_spill is some(slit) {
+  if spill_before(index, first_spill) is some(slit) {
     if component.kind is not :slit(_) { row += ["", ""] }
     row.push(spill_warning(beamline.components[slit].name))
   }
@@ -234,57 +234,57 @@ table slit_effect(sides: Cut, is_dark_behind: Bool, can_be_hit: Bool) -> Str {
   :both_sides | false | _     => "cuts both sides"
 }
 
-fn bodies_section(beamline: Beamline, findings: [Finding], unit: Unit) -> Text {
-  proved require are_right(findings, beamline)
+fn bodies_section(beamline: Beamline, stations: [Station], first_spill: Size?, unit: Unit) -> Text {
+  proved require are_exact(stations, beamline) and is_first_spill_or_none(first_spill, beamline)
   claim is_bodies_section(result, beamline, unit)
 
   var rows = List<Row>()
   for index, component in beamline.components {
     invariant are_body_rows(rows, beamline, index, unit)
 
-    if component.kind is :slit(_) {
-      rows.push(verdict_row(beamline, index, findings[index], unit))
-    }
+    if component.kind is not :slit(_) { continue }
+    verdict = judge(beamline, index, stations[index], first_spill)
+    rows.push(verdict_row(beamline, index, verdict, unit))
   }
 
   section("Slit bodies ({unit.name})", ["name", "verdict", "reason"], [], rows)
 }
 
-fn stops_section(beamline: Beamline, findings: [Finding], unit: Unit) -> Text {
-  proved require are_right(findings, beamline)
+fn stops_section(beamline: Beamline, stations: [Station], first_spill: Size?, unit: Unit) -> Text {
+  proved require are_exact(stations, beamline) and is_first_spill_or_none(first_spill, beamline)
   claim is_stops_section(result, beamline, unit)
 
   var rows = List<Row>()
   for index, component in beamline.components {
     invariant are_stop_rows(rows, beamline, index, unit)
 
-    if component.kind is :stop(_) {
-      rows.push(verdict_row(beamline, index, findings[index], unit))
-    }
+    if component.kind is not :stop(_) { continue }
+    verdict = judge(beamline, index, stations[index], first_spill)
+    rows.push(verdict_row(beamline, index, verdict, unit))
   }
 
   section("Beam stops ({unit.name})", ["name", "verdict", "reason"], [], rows)
 }
 
-fn verdict_row(beamline: Beamline, index: Size, finding: Finding, unit: Unit) -> Row {
-  proved require index < beamline.components.size and finding.is_right(beamline, index)
+fn verdict_row(beamline: Beamline, index: Size, verdict: Verdict, unit: Unit) -> Row {
+  proved require index < beamline.components.size and verdict.is_right(beamline, index)
   claim if is_slit(beamline, index) { is_body_row(result, beamline, index, unit) }
   claim if beamline.components[index].kind is :stop(_) {
     is_verdict_row(result, beamline, index, unit)
   }
 
   component = beamline.components[index]
-  reason = match finding.verdict {
+  reason = match verdict {
     :unchecked => return unchecked_row(component.name)
     :behind_spill(slit) => spill_warning(beamline.components[slit].name)
     :measured(found) => cover_reason(found, unit)
   }
 
-  proof if finding.verdict is :measured(found) and stop_or_body(component.kind) is some(barrier) {
+  proof if verdict is :measured(found) and stop_or_body(component.kind) is some(barrier) {
     reason_is_true(beamline, index, barrier, found, reason, unit)
   }
 
-  [component.name, if finding.verdict.is_failure() { "FAIL" } else { "PASS" }, reason]
+  [component.name, if verdict.is_failure() { "FAIL" } else { "PASS" }, reason]
 }
 
 fn unchecked_row(name: Str) -> Row {

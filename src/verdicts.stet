@@ -5,8 +5,8 @@ import ./envelope {
 }
 import ./fraction { Fraction }
 import ./passing {
-  covers_beam, deserves_pass, gets_past, is_dark, is_extreme, is_first_spill, is_never_hit,
-  is_unbounded, none_spill, spills, stop_or_body, stops_a_ray,
+  all_are_safe, covers_beam, deserves_pass, gets_past, is_dark, is_extreme, is_first_spill,
+  is_never_hit, is_unbounded, none_spill, spills, stop_or_body, stops_a_ray,
 }
 import ./proofs/lines { stays_above }
 import ./rays { Line, Side }
@@ -26,43 +26,51 @@ pub fn Verdict.is_failure(self) -> Bool {
   }
 }
 
-// What's found at one component. `earlier_spill` is the index of the first slit that spills, if
-// that's listed before this component.
-pub data Finding { earlier_spill: Size?, verdict: Verdict }
-
-// Returns a finding for each component.
-pub fn judge_all(beamline: Beamline, stations: [Station]) -> List<Finding> {
+// Returns the index of the first slit that spills.
+pub fn find_first_spill(beamline: Beamline, stations: [Station]) -> Size? {
   proved require are_exact(stations, beamline)
-  claim are_right(result, beamline)
+  claim is_first_spill_or_none(result, beamline)
 
-  var findings = List<Finding>()
-  var earlier_spill: Size? = none
   for index, component in beamline.components {
-    invariant findings.size == index and is_first_spill_or_none(earlier_spill, beamline, index)
-    invariant every done, each in findings { each.is_right(beamline, done) }
+    invariant none_spill(beamline, index)
 
-    arriving = stations[index].arriving
-    finding = Finding { earlier_spill, verdict: judge(component, arriving, earlier_spill) }
-    proof finding_is_right(beamline, index, arriving, finding)
-    findings.push(finding)
-
-    proof may_spill_just_if_a_ray_gets_around(beamline, index, arriving)
-    if earlier_spill is none and may_spill(component, arriving) { earlier_spill = index }
+    proof may_spill_just_if_a_ray_gets_around(beamline, index, stations[index].arriving)
+    if may_spill(component, stations[index].arriving) { return index }
   }
 
-  findings
+  none
 }
 
-pub fn all_pass(findings: [Finding]) -> Bool {
-  not findings.any(finding => finding.verdict.is_failure())
+// Returns the beamline's first spill if the component at this index is listed after it.
+pub fn spill_before(index: Int, first_spill: Size?) -> Size? {
+  if first_spill is some(slit) and slit < index { slit } else { none }
 }
 
-fn judge(component: Component, arriving: Light, earlier_spill: Size?) -> Verdict {
+pub fn judge(beamline: Beamline, index: Size, station: Station, first_spill: Size?) -> Verdict {
+  proved require index < beamline.components.size and station.is_exact(beamline, index)
+  proved require is_first_spill_or_none(first_spill, beamline)
+  claim result.is_right(beamline, index)
+
+  component = beamline.components[index]
   barrier = barrier_of(component.kind) else return :unchecked
 
   // Spilled rays aren't traced, so nothing that's worked out behind a spill can be trusted.
-  if earlier_spill is some(slit) { return :behind_spill(slit) }
-  :measured(cover(barrier, component.position, arriving))
+  if spill_before(index, first_spill) is some(slit) { return :behind_spill(slit) }
+
+  proof cover_is_exact(beamline, index, barrier, station.arriving)
+  proof passes_just_if_beam_is_covered(beamline, index, barrier, station.arriving)
+  :measured(cover(barrier, component.position, station.arriving))
+}
+
+pub fn all_pass(beamline: Beamline, stations: [Station], first_spill: Size?) -> Bool {
+  proved require are_exact(stations, beamline) and is_first_spill_or_none(first_spill, beamline)
+  claim result == all_are_safe(beamline, beamline.components.size)
+
+  for index, station in stations {
+    if judge(beamline, index, station, first_spill).is_failure() { return false }
+  }
+
+  true
 }
 
 // A ray gets around a body just if it would hit a slit with the body's outer edges. The margin

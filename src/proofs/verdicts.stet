@@ -1,26 +1,19 @@
-// What makes a finding right, and why a verdict on the two extreme rays holds for every ray.
+// What makes a verdict right, and why one on the two extreme rays holds for every ray.
 part of verdicts
 
-pub spec fn are_right(findings: [Finding], beamline: Beamline) -> Bool {
-  findings.size == beamline.components.size
-    and every index, finding in findings { finding.is_right(beamline, index) }
+pub spec fn is_first_spill_or_none(slit: Size?, beamline: Beamline) -> Bool {
+  index = slit else return none_spill(beamline, beamline.components.size)
+  is_first_spill(beamline, index)
 }
 
-pub spec fn Finding.is_right(self, beamline: Beamline, index: Int) -> Bool {
+pub spec fn Verdict.is_right(self, beamline: Beamline, index: Int) -> Bool {
   component = beamline.components.get(index) else return false
-  if not is_first_spill_or_none(@earlier_spill, beamline, index) { return false }
-  barrier = stop_or_body(component.kind) else return @verdict is :unchecked
-  @verdict.is_failure() != deserves_pass(barrier, beamline, index) and match @verdict {
+  barrier = stop_or_body(component.kind) else return self is :unchecked
+  @is_failure() != deserves_pass(barrier, beamline, index) and match self {
     :unchecked => false
-    :behind_spill(slit) => @earlier_spill == slit
-    :measured(found) => @earlier_spill is none and found.is_exact(barrier, beamline, index)
+    :behind_spill(slit) => slit < index and is_first_spill(beamline, slit)
+    :measured(found) => none_spill(beamline, index) and found.is_exact(barrier, beamline, index)
   }
-}
-
-// This is the first of the first `count` components to spill, or none if none of them does.
-pub spec fn is_first_spill_or_none(slit: Size?, beamline: Beamline, count: Int) -> Bool {
-  index = slit else return none_spill(beamline, count)
-  index < count and is_first_spill(beamline, index)
 }
 
 // The cover is measured from just the rays that reach this component.
@@ -64,19 +57,6 @@ proof fn cover_is_exact(beamline: Beamline, index: Size, barrier: Barrier, light
   if light is :between(span) {
     prove is_extreme(span.lowest.line(), :low, beamline, index, position)
     prove is_extreme(span.highest.line(), :high, beamline, index, position)
-  }
-}
-
-proof fn finding_is_right(beamline: Beamline, index: Size, arriving: Light, finding: Finding) {
-  require index < beamline.components.size
-  require arriving.is_exact(beamline, index, beamline.components[index].position)
-  require is_first_spill_or_none(finding.earlier_spill, beamline, index)
-  require finding.verdict == judge(beamline.components[index], arriving, finding.earlier_spill)
-  claim finding.is_right(beamline, index)
-
-  if stop_or_body(beamline.components[index].kind) is some(barrier) {
-    cover_is_exact(beamline, index, barrier, arriving)
-    passes_just_if_beam_is_covered(beamline, index, barrier, arriving)
   }
 }
 
