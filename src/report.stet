@@ -31,17 +31,21 @@ pub fn report(beamline: Beamline, unit: Unit = :um) -> Report {
 
   stations = trace_beam(beamline)
   first_spill = find_first_spill(beamline, stations)
+
+  // These rows take fewer page faults if they're made before any other table's rows are freed.
+  bodies = body_rows(beamline, stations, first_spill, unit)
+  stops = stop_rows(beamline, stations, first_spill, unit)
   var sections: List<Text> = [
     spans_section(beamline, stations, first_spill, unit),
     rays_section(beamline, stations),
     slits_section(beamline, stations),
   ]
 
-  if beamline.components.any(each => each.kind is :slit(slit) and slit.body is not none) {
-    sections.push(bodies_section(beamline, stations, first_spill, unit))
+  if not bodies.is_empty() {
+    sections.push(verdicts_section("Slit bodies ({unit.name})", bodies))
   }
 
-  sections.push(stops_section(beamline, stations, first_spill, unit))
+  sections.push(verdicts_section("Beam stops ({unit.name})", stops))
   prove if any_slit_has_body(beamline) { is_bodies_section(sections[3], beamline, unit) }
   prove is_stops_section(sections[sections.size - 1], beamline, unit)
   Report { text: sections.join("\n"), all_pass: all_pass(beamline, stations, first_spill) }
@@ -234,9 +238,17 @@ table slit_effect(sides: Cut, is_dark_behind: Bool, can_be_hit: Bool) -> Str {
   :both_sides | false | _     => "cuts both sides"
 }
 
-fn bodies_section(beamline: Beamline, stations: [Station], first_spill: Size?, unit: Unit) -> Text {
+// Returns no rows at all unless some slit has a body.
+fn body_rows(beamline: Beamline, stations: [Station], first_spill: Size?, unit: Unit) -> List<Row> {
   proved require are_exact(stations, beamline) and is_first_spill_or_none(first_spill, beamline)
-  claim is_bodies_section(result, beamline, unit)
+  claim if any_slit_has_body(beamline) {
+    are_body_rows(result, beamline, beamline.components.size, unit)
+  } else {
+    result.is_empty()
+  }
+
+  shows_bodies = beamline.components.any(each => each.kind is :slit(slit) and slit.body is not none)
+  if not shows_bodies { return [] }
 
   var rows = List<Row>()
   for index, component in beamline.components {
@@ -247,12 +259,12 @@ fn bodies_section(beamline: Beamline, stations: [Station], first_spill: Size?, u
     rows.push(verdict_row(beamline, index, verdict, unit))
   }
 
-  section("Slit bodies ({unit.name})", ["name", "verdict", "reason"], [], rows)
+  rows
 }
 
-fn stops_section(beamline: Beamline, stations: [Station], first_spill: Size?, unit: Unit) -> Text {
+fn stop_rows(beamline: Beamline, stations: [Station], first_spill: Size?, unit: Unit) -> List<Row> {
   proved require are_exact(stations, beamline) and is_first_spill_or_none(first_spill, beamline)
-  claim is_stops_section(result, beamline, unit)
+  claim are_stop_rows(result, beamline, beamline.components.size, unit)
 
   var rows = List<Row>()
   for index, component in beamline.components {
@@ -263,7 +275,11 @@ fn stops_section(beamline: Beamline, stations: [Station], first_spill: Size?, un
     rows.push(verdict_row(beamline, index, verdict, unit))
   }
 
-  section("Beam stops ({unit.name})", ["name", "verdict", "reason"], [], rows)
+  rows
+}
+
+fn verdicts_section(title: Str, take rows: List<Row>) -> Text {
+  section(title, ["name", "verdict", "reason"], [], rows)
 }
 
 fn verdict_row(beamline: Beamline, index: Size, verdict: Verdict, unit: Unit) -> Row {
