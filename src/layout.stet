@@ -135,8 +135,7 @@ fn add_entry(edit beamline: Beamline?, edit names: Set<Text>, entry: Entry) {
   }
 
   name = entry.name
-  if names.has(name) { fail BadLine { reason: "the name {name} is already used" } }
-  names.add(name)
+  if not names.add(name) { fail BadLine { reason: "the name {name} is already used" } }
 
   position = entry.required(:at)
   kind: Kind = match entry.keyword {
@@ -210,7 +209,10 @@ fn parse_field(keyword: Keyword, word: Str) -> (Key, Micrometers) {
 }
 
 // Reads a length or a slope, which have the same range.
-fn parse_number(text: Str) -> Micrometers? { Micrometers.of(try text.replace("_", "").to_int()) }
+fn parse_number(text: Str) -> Micrometers? {
+  number = if text.has('_') { text.replace("_", "").to_int() } else { text.to_int() }
+  Micrometers.of(try number)
+}
 
 // The digits have an underscore at every fourth place from the end, as in -12_000_000.
 fn is_grouped_in_threes(number: Str) -> Bool {
