@@ -1,6 +1,7 @@
 import random
 import ./beamline { Component, Extent, Fan }
-import ./model { Lit, Part, Ratio, Small, Spread, lit_behind, ratio, row, whole }
+import ./model { Lit, Ratio, lit_behind, ratio, whole }
+import ./sketches { Outline, Spread, Tiny, slits_then }
 
 fn height(ray: Ray, at: Int) -> Ratio {
   fraction = ray.height_at(at)
@@ -29,8 +30,8 @@ fn matches_model(beamline: Beamline) -> Bool {
   true
 }
 
-test "every span matches the model" (source: Part, slits: [Part; 6], gap: Small) {
-  expect matches_model(row(source, slits, gap, :screen))
+test "every span matches the model" (source: Outline, slits: [Outline; 6], gap: Tiny) {
+  expect matches_model(slits_then(source, slits, gap, :screen))
 }
 
 // Generated slits seldom leave more than a few corners, but those of a flared horn all do.
@@ -57,8 +58,8 @@ fn passes_through(ray: Ray, at: Int, opening: Extent) -> Bool {
     and height(ray, at).is_at_most(whole(opening.high + opening.misalignment))
 }
 
-test "each extreme ray passes every earlier opening" (source: Part, slits: [Part; 6]) {
-  beamline = row(source, slits, 1, :screen)
+test "each extreme ray passes every earlier opening" (source: Outline, slits: [Outline; 6]) {
+  beamline = slits_then(source, slits, 1, :screen)
   for index, station in trace_beam(beamline) {
     :between(span) = station.arriving else continue
     for ray in [span.lowest, span.highest] {
@@ -70,32 +71,33 @@ test "each extreme ray passes every earlier opening" (source: Part, slits: [Part
   }
 }
 
-test "closing a slit's jaws never widens the beam" (parts: [Part; 5], which: Small, step: Small) {
+test "closing a slit's jaws never widens the beam" (parts: [Outline; 5], which: Tiny, step: Tiny) {
   var narrowed = parts
   edit slit = narrowed[which + 1]
   if slit.down + slit.up < 2 * step or min(slit.down, slit.up) - step < -2 { return }
   slit.down -= step
   slit.up -= step
 
-  wide = row(parts[0], parts[1..], 3, :screen)
+  wide = slits_then(parts[0], parts[1..], 3, :screen)
   at = wide.components[4].position
-  :between(after) = trace_beam(row(parts[0], narrowed[1..], 3, :screen))[4].arriving else return
+  :between(after) =
+    trace_beam(slits_then(parts[0], narrowed[1..], 3, :screen))[4].arriving else return
   :between(before) = trace_beam(wide)[4].arriving else panic("narrowing lit a dark screen")
   expect height(before.lowest, at).is_at_most(height(after.lowest, at))
   expect height(after.highest, at).is_at_most(height(before.highest, at))
 }
 
 test "narrowing the fan never widens the beam" (
-  parts: [Part; 5],
+  parts: [Outline; 5],
   spread: Spread,
-  steps: [Small; 2],
+  steps: [Tiny; 2],
 ) {
   wide = spread.fan()
   low = min(wide.low + steps[0] * 250_000, wide.high)
   narrow = Fan { low, high: max(wide.high - steps[1] * 250_000, low) }
-  beamline = row(parts[0], parts[1..], 3, :screen, wide)
+  beamline = slits_then(parts[0], parts[1..], 3, :screen, wide)
   wide_stations = trace_beam(beamline)
-  for index, station in trace_beam(row(parts[0], parts[1..], 3, :screen, narrow)) {
+  for index, station in trace_beam(slits_then(parts[0], parts[1..], 3, :screen, narrow)) {
     at = beamline.components[index].position
     :between(after) = station.arriving else continue
     :between(before) = wide_stations[index].arriving else panic("narrowing lit a dark part")

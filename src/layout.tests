@@ -1,5 +1,5 @@
 import random
-import ./model { lined_up }
+import ./sketches { lined_up }
 
 const source_line = "source s at=0 low=-1 high=1"
 

@@ -1,7 +1,6 @@
-// A slow model of the lit span, which has no polygon and shares no arithmetic with the program, and
-// the beamlines that tests generate for it.
+// A slow model of the lit span, which has no polygon and shares no arithmetic with the program.
 import big { Integer }
-import ./beamline { Beamline, Body, Component, Extent, Fan, Kind, Slit, Source, Barrier }
+import ./beamline { Beamline, Extent, Fan }
 
 // `below` is positive. Both parts can have any size, so the model can follow the largest layouts.
 pub data Ratio { above: Integer, below: Integer }
@@ -98,94 +97,4 @@ pub fn lit_behind(beamline: Beamline, count: Int, at: Int) -> Lit {
   }
 
   if bounds(fan, gates, at) is some((low, high)) { :from_to(low, high) } else { :everything }
-}
-
-// Small numbers make ties, grazing rays and closed slits common.
-pub type Small = Int where 0 <= it <= 3
-pub type Reach = Int where -2 <= it <= 12
-pub data Part { gap: Small, down: Reach, up: Reach, misalignment: Small }
-
-pub fn Part.extent(self) -> Extent {
-  Extent { low: min(-@down, @up), high: max(-@down, @up), misalignment: @misalignment }
-}
-
-// The parts are only micrometers apart, so slopes in halves often tie with those between two edges.
-pub data Spread { down: Reach, up: Reach }
-
-pub fn Spread.fan(self) -> Fan {
-  Fan { low: min(-@down, @up) * 500_000, high: max(-@down, @up) * 500_000 }
-}
-
-// Builds a source, a row of slits, and one last component.
-pub fn row(source: Part, slits: [Part], last_gap: Small, last: Kind, fan: Fan? = none) -> Beamline {
-  var beamline = Beamline(Source { name: "source", position: -2, extent: source.extent(), fan })
-  var position = -1
-  for index, slit in slits {
-    position += slit.gap
-    beamline.add(Component {
-      name: "slit{index}",
-      position,
-      kind: :slit(Slit { opening: slit.extent() }),
-    })
-  }
-
-  beamline.add(Component { name: "last", position: position + last_gap, kind: last })
-  beamline
-}
-
-// Slits are the commonest, since they shape the beam.
-pub data Step { part: Part, choice: Small, margin: Small }
-
-// Builds a source, and then slits, stops and screens in any order.
-pub fn mixed_row(source: Part, steps: [Step], fan: Fan? = none) -> Beamline {
-  var components = List<Component>(), position = -1
-  for step in steps {
-    position += step.part.gap
-    kind: Kind = match step.choice {
-      0 | 1 => :slit(Slit { opening: step.part.extent() })
-      2 => :screen
-      else => :stop(Barrier { extent: step.part.extent(), margin: step.margin })
-    }
-
-    components.push(Component { name: "", position, kind })
-  }
-
-  lined_up(Source { name: "", position: -2, extent: source.extent(), fan }, components)
-}
-
-// Builds a beamline from parts of any size. Each gets a name of its own, which may be an odd one.
-pub fn lined_up(source: Source, components: [Component]) -> Beamline {
-  stems = ["mask", "Mask", "slit", "ä-", "光", "a,", ""]
-  var beamline = Beamline(Source { ..source, name: "source" })
-  for index, component in components.sorted_by(each => each.position) {
-    if component.position <= source.position { continue }
-    beamline.add(Component { ..component, name: "{stems[index % stems.size]}{index / stems.size}" })
-  }
-
-  beamline
-}
-
-// How far a body reaches past its opening's edges.
-pub type Overhang = Int where 0 <= it <= 20
-pub data Metal { down: Overhang, up: Overhang, margin: Small }
-
-// Gives each slit the body that has its index, if there is one.
-pub fn with_bodies(bare: Beamline, metals: [Metal?]) -> Beamline {
-  var beamline = Beamline(bare.source)
-  for index, component in bare.components {
-    var next = component
-    if component.kind is :slit(Slit { opening, .. }) and metals[index] is some(metal) {
-      body = Body {
-        low: opening.low - metal.down,
-        high: opening.high + metal.up,
-        margin: metal.margin,
-      }
-
-      next.kind = :slit(Slit { opening, body })
-    }
-
-    beamline.add(next)
-  }
-
-  beamline
 }

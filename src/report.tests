@@ -1,7 +1,7 @@
 import ./audit { audit }
 import ./beamline { Component, Source }
 import ./layout
-import ./model { Metal, Part, Spread, Step, lined_up, mixed_row, with_bodies }
+import ./sketches { Metal, Outline, Sketch, Spread, lined_up, mixed_beamline, with_bodies }
 
 fn report_on(lines: [Str], unit: Unit = :um) -> Report {
   report(layout.parse("source s at=10 low=-1 high=1\n" + lines.join("\n") + "\n"), unit)
@@ -181,16 +181,16 @@ fn check_report(beamline: Beamline) {
   expect in_mm.text.split_text("\n\n")[1..3] == found.text.split_text("\n\n")[1..3]
 }
 
-test "every printed cell matches the model" (source: Part, steps: [Step; 7]) {
-  check_report(mixed_row(source, steps))
+test "every printed cell matches the model" (source: Outline, parts: [Sketch; 7]) {
+  check_report(mixed_beamline(source, parts))
 }
 
 test "every printed cell matches the model with a fan" (
-  source: Part,
+  source: Outline,
   spread: Spread,
-  steps: [Step; 7],
+  parts: [Sketch; 7],
 ) {
-  check_report(mixed_row(source, steps, spread.fan()))
+  check_report(mixed_beamline(source, parts, spread.fan()))
 }
 
 // Cuts the column of warnings off the table of spans.
@@ -204,12 +204,12 @@ fn without_warnings(text: Str) -> Text {
 }
 
 test "bodies match the model, and change no span, ray or label" (
-  source: Part,
+  source: Outline,
   spread: Spread?,
-  steps: [Step; 7],
+  parts: [Sketch; 7],
   metals: [Metal?; 7],
 ) {
-  bare = mixed_row(source, steps, spread?.fan())
+  bare = mixed_beamline(source, parts, spread?.fan())
   beamline = with_bodies(bare, metals)
   check_report(beamline)
   expect without_warnings(report(beamline).text)

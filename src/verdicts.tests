@@ -1,6 +1,7 @@
 import ./beamline { Slit, Source }
 import ./envelope { trace_beam }
-import ./model { Part, Small, lit_behind, row, whole }
+import ./model { lit_behind, whole }
+import ./sketches { Outline, Tiny, slits_then }
 
 // At position 4 this lights -1 2/3 to 1 2/3, and at position 6 it lights -3 to 3.
 fn sample_light() -> Light {
@@ -48,9 +49,9 @@ test "a slit may be hit by two thirds of a micrometer, or if its misalignment le
   expect may_be_hit(Extent { low: -3, high: 3, misalignment: 100 }, 4, sample_light())
 }
 
-test "a stop's verdict matches the model" (parts: [Part; 5], gap: Small, margin: Small) {
+test "a stop's verdict matches the model" (parts: [Outline; 5], gap: Tiny, margin: Tiny) {
   stop = Barrier { extent: parts[4].extent(), margin }
-  beamline = row(parts[0], parts[1..4], gap, :stop(stop))
+  beamline = slits_then(parts[0], parts[1..4], gap, :stop(stop))
   position = beamline.components[3].position
   expected = match lit_behind(beamline, 3, position) {
     :everything | :nothing => false
