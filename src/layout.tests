@@ -23,15 +23,17 @@ test "reads each kind of line, around comments and blank lines" {
   ]
 }
 
+fn error_of(text: Str) -> LayoutError? {
+  _ = parse(text) catch e { return e }
+  none
+}
+
 // Returns why a line is refused, when it follows a source and a screen. It ends with CR LF, so that
 // a CR at its own end is still a bare one.
 fn refusal(line: Str) -> Text? {
-  _ = parse("{source_line}\nscreen first at=10\n\n{line}\r\n") catch e {
-    :bad_line(4, reason) = e else panic("the wrong line was blamed")
-    return reason
-  }
-
-  none
+  error = try error_of("{source_line}\nscreen first at=10\n\n{line}\r\n")
+  :bad_line(4, reason) = error else panic("the wrong line was blamed")
+  reason
 }
 
 test "a malformed line is refused" {
@@ -139,7 +141,7 @@ test "of all the ways to mix digits and underscores, just the plain and the grou
       typed = pattern.to_radix(2, size).replace("0", "_")
       is_well_typed = typed.replace("_", "").to_int() is some(number)
         and (typed == "{number}" or typed == number.with_commas().replace(",", "_"))
-      is_read = blamed_line("source s at={sign}{typed} low=0 high=0\n") is none
+      is_read = error_of("source s at={sign}{typed} low=0 high=0\n") is none
       expect (typed, is_read) == (typed, is_well_typed)
     }
   }
@@ -359,7 +361,8 @@ test "a slip on any line is refused, with that line's number" (
     }
 
     (lines, indexes) = written_lines(edit rng, drafts)
-    expect blamed_line(written_file(edit rng, lines)) == indexes[which] + 1
+    expect error_of(written_file(edit rng, lines)) is some(:bad_line(number, _))
+      and number == indexes[which] + 1
   }
 }
 
@@ -413,13 +416,4 @@ test "an earlier bad line is blamed before a missing line break" {
 test "a last line that needs no line break still can't have a bare CR" {
   last = each("\r", "# note\r", "# note\rstop a at=20 low=0 high=0 margin=0")
   expect parse("{source_line}\n{last}") fails :bad_line(2, "lines have to end with LF or CR LF")
-}
-
-fn blamed_line(text: Str) -> Int? {
-  _ = parse(text) catch e {
-    :bad_line(number, _) = e else return none
-    return number
-  }
-
-  none
 }
