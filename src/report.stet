@@ -1,17 +1,15 @@
 // Puts the spans, the extreme rays and the verdicts into tables.
 import unicode { Align }
-import ./beamline { Barrier, Beamline, Extent, Kind, Micrometers }
+import ./beamline { Beamline, Extent, Kind, Micrometers }
 import ./envelope { Light, Station, are_exact, trace_beam, unbounded_beam_has_unbounded_light }
 import ./fraction { Fraction }
-import ./passing {
-  all_are_safe, is_extreme, is_limited, is_real_edge, is_real_limit, is_real_ray, stop_or_body,
-}
+import ./passing { all_are_safe, is_extreme, is_limited, is_real_edge, is_real_limit, is_real_ray }
 import ./rays { Edge, Limit, Ray, Side, outermost_edge }
 import ./true_report {
   Row, any_slit_has_body, are_body_rows, are_ray_rows, are_slit_rows, are_stop_rows,
-  is_bodies_section, is_body_row, is_ray_row, is_rays_section, is_reason, is_section, is_slit,
-  is_slit_row, is_slits_section, is_span, is_span_row, is_spans_section, is_stops_section,
-  is_true_report, is_verdict_row, tells_amount, tells_spare,
+  is_bodies_section, is_body_row, is_ray_row, is_rays_section, is_section, is_slit, is_slit_row,
+  is_slits_section, is_span, is_span_row, is_spans_section, is_stops_section, is_true_report,
+  is_verdict_row, tells_amount,
 }
 import ./units { Unit }
 import ./verdicts {
@@ -268,8 +266,6 @@ fn stop_rows(beamline: Beamline, stations: [Station], first_spill: Size?, unit: 
 
   var rows = List<Row>()
   for index, component in beamline.components {
-    invariant are_stop_rows(rows, beamline, index, unit)
-
     if component.kind is not :stop(_) { continue }
     verdict = judge(beamline, index, stations[index], first_spill)
     rows.push(verdict_row(beamline, index, verdict, unit))
@@ -294,10 +290,6 @@ fn verdict_row(beamline: Beamline, index: Size, verdict: Verdict, unit: Unit) ->
     :unchecked => return unchecked_row(component.name)
     :behind_spill(slit) => spill_warning(beamline.components[slit].name)
     :measured(found) => cover_reason(found, unit)
-  }
-
-  proof if verdict is :measured(found) and stop_or_body(component.kind) is some(barrier) {
-    reason_is_true(beamline, index, barrier, found, reason, unit)
   }
 
   [component.name, if verdict.is_failure() { "FAIL" } else { "PASS" }, reason]

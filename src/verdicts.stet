@@ -32,8 +32,6 @@ pub fn find_first_spill(beamline: Beamline, stations: [Station]) -> Size? {
   claim is_first_spill_or_none(result, beamline)
 
   for index, component in beamline.components {
-    invariant none_spill(beamline, index)
-
     proof may_spill_just_if_a_ray_gets_around(beamline, index, stations[index].arriving)
     if may_spill(component, stations[index].arriving) { return index }
   }

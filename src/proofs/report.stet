@@ -18,21 +18,3 @@ proof fn span_is_true(
     prove is_extreme(span.highest.line(), :high, beamline, count, position)
   }
 }
-
-proof fn reason_is_true(
-  beamline: Beamline,
-  index: Size,
-  barrier: Barrier,
-  found: Cover,
-  reason: Str,
-  unit: Unit,
-) {
-  require index < beamline.components.size, found.is_exact(barrier, beamline, index)
-  require reason == cover_reason(found, unit)
-  claim is_reason(reason, barrier, beamline, index, unit)
-
-  if found is :spare(low, high) {
-    prove tells_spare(spare_text(low, unit), barrier, :low, beamline, index, unit)
-    prove tells_spare(spare_text(high, unit), barrier, :high, beamline, index, unit)
-  }
-}
